@@ -1,0 +1,86 @@
+// Splits loose prose into words, so that everything else can match whole words in any case and
+// still quote the text as it was written.
+import unicode
+
+// What separates a word from the one before it.
+pub type Gap =
+  | space
+  | joiner  // a hyphen or an apostrophe, as in "peanut-free" or "cow's"
+  | line_break
+  | symbol  // anything else that isn't below, such as a dash, a bracket or a slash
+  | comma   // or a colon
+  | stop    // the end of a sentence, or the start of the text
+
+// `key` is the word in the form that it's compared in. `start` and `end` are byte offsets.
+pub data Word { key: Text, start: Size, end: Size, gap_before: Gap }
+
+// One or more consecutive words, by their indexes.
+pub data Span { first: Size, last: Size } where first <= last
+
+pub type Prose { pub readonly text: Text, pub readonly words: List<Word> }
+
+pub fn Prose.new(text: Str) -> Prose {
+  claim result.text == text
+
+  var words = List<Word>(), at: Size = 0
+  loop {
+    start = find_char(text, at, starts_word)
+    if start == text.size { return Prose { text, words } }
+    end = find_char(text, start, c => not continues_word(c))
+    gap_before = if words.is_empty() { Gap.stop } else { gap_of(text[at..start]) }
+    words.push(Word { key: key_of(text[start..end]), start, end, gap_before })
+    at = end
+  }
+}
+
+// Returns these words exactly as they were written, with whatever is between them.
+pub fn Prose.quote(self, span: Span) -> Str {
+  @text[@words[span.first].start..@words[span.last].end]
+}
+
+// Returns the offset of the first wanted character at or after `from`, or else the text's size.
+fn find_char(text: Str, from: Size, is_wanted: fn(Char) -> Bool) -> Size {
+  for (offset, c) in unicode.char_indices(text[from..]) {
+    if is_wanted(c) { return from + offset }
+  }
+
+  text.size
+}
+
+// Modifier letters are left out, since they serve as apostrophes and footnote marks.
+fn starts_word(c: Char) -> Bool {
+  (unicode.is_letter(c) and unicode.category(c) is not :modifier_letter) or unicode.is_digit(c)
+}
+
+fn continues_word(c: Char) -> Bool {
+  starts_word(c) or unicode.category(c) is :nonspacing_mark | :spacing_mark or is_invisible(c)
+}
+
+// A soft hyphen, for example, mustn't hide a word. A zero-width space does separate two.
+fn is_invisible(c: Char) -> Bool { c != '\u{200b}' and unicode.is_default_ignorable(c) }
+
+fn is_accent(c: Char) -> Bool { c is '\u{300}'..='\u{36f}' }
+
+// Drops case, accents, ligatures and invisible characters.
+fn key_of(word: Str) -> Text {
+  if word.is_ascii() { return word.lower_ascii() }
+  var key = ""
+  for c in unicode.fold_full(unicode.nfkd(word)).chars {
+    if not is_accent(c) and not is_invisible(c) { key.push_char(c) }
+  }
+
+  key
+}
+
+fn gap_of(between: Str) -> Gap {
+  match between {
+    "-" | "\u{2010}" | "\u{2011}" | "'" | "\u{2019}" | "\u{2bc}" => :joiner
+    "." => :comma  // With no space after it, as in "99.9", it may not end the sentence.
+    _ if between.bytes.any(b => b is '.' | ';' | '!' | '?') => :stop
+    _ if between.has(',') or between.has(':') => :comma
+    _ if between.has('\n') => :line_break
+    // A tab is a symbol, because it separates the cells of a pasted table.
+    _ if unicode.trim(between).is_empty() and not between.has('\t') => :space
+    else => :symbol
+  }
+}
