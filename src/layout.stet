@@ -1,0 +1,51 @@
+// The layout that menus and synonym lists share: "Name: text", continued on indented lines.
+// Anything else is refused, since text that's skipped or given to the wrong name could hide an
+// allergen.
+import unicode
+
+// Something wrong with an input file, in words for the nurse. `line` is none for the whole file.
+pub data Mistake { line: Size?, message: Text }
+
+// A line that isn't blank. Its text is trimmed.
+pub data Line { number: Size, text: Text, is_indented: Bool }
+
+// `after_colon` is the rest of the `head` line.
+pub data Entry { name: Text, after_colon: Text, head: Line, continued: List<Line> = [] }
+
+pub fn Line.mistake(self, message: Str) -> Mistake { Mistake { line: @number, message } }
+
+pub fn read_lines(file: Str) -> List<Line> {
+  var lines = List<Line>()
+  for at, raw in file.lines() {
+    text = unicode.trim(raw)
+    line = Line { number: at + 1, text, is_indented: not raw.starts_with(text) }
+
+    // UTF-16 can pass for UTF-8 with a zero between letters, and then no word would match.
+    if text.bytes.any(b => b < ' ' and b != '\t') {
+      fail line.mistake("there's a control character here, so save the file as plain UTF-8 text")
+    }
+
+    if not text.is_empty() { lines.push(line) }
+  }
+
+  lines
+}
+
+// `noun` is what the entries are, such as "dish", for messages.
+pub fn read_entries(file: Str, noun: Str) -> List<Entry> {
+  var entries = List<Entry>()
+  for line in read_lines(file) {
+    if line.is_indented {
+      edit entry = entries.last() else fail line.mistake("the first {noun} can't be indented")
+      entry.continued.push(line)
+    } else if line.text.cut(':') is (name, some(rest)) and not name.is_empty() {
+      entries.push(Entry { name: unicode.trim(name), after_colon: unicode.trim(rest), head: line })
+    } else {
+      fail line.mistake(
+        "begin a {noun} with a name and a colon, or indent this line to continue the {noun} above"
+      )
+    }
+  }
+
+  entries
+}

@@ -1,0 +1,33 @@
+fn summary(file: Str) -> List<(Int, Text, Text)> {
+  read_dishes("lunch", file).map(dish => (Int(dish.line), dish.name, dish.prose.text))
+}
+
+test "a dish is its name, its description and the indented lines below" {
+  expect summary("\u{feff}Satay : fried in arachis\r\n\r\n\toil. Note: hot \r\nApple:")
+    == [(1, "Satay", "Satay : fried in arachis\noil. Note: hot"), (4, "Apple", "Apple:")]
+}
+
+test "text that belongs to no dish is refused" {
+  expect summary("Satay: chicken\nMay contain peanuts") fails Mistake { line: 2, .. }
+  expect summary("  May contain: peanuts") fails Mistake { line: 1, .. }
+  expect summary(": peanuts") fails Mistake { line: 1, .. }
+}
+
+test "an empty menu is refused" {
+  expect summary(each("", " \n\n")) fails Mistake { line: none, .. }
+}
+
+test "UTF-16, and lines that end with only a carriage return, are refused" {
+  expect summary(each("A\u{0}:\u{0}", "A: b\rC: d")) fails Mistake { line: 1, .. }
+}
+
+test "no word of a menu is lost" (lines: List<(Bool, Text)>) {
+  var file = "First:"
+  for (is_indented, text) in lines {
+    file.add(if is_indented { "\n  {text}" } else { "\nDish: {text}" })
+  }
+
+  dishes = read_dishes("lunch", file) catch _ { return }
+  expect dishes.flat_map(dish => dish.prose.words.map(word => word.key))
+    == Prose(file).words.map(word => word.key)
+}
