@@ -17,6 +17,8 @@ pub data Word { key: Text, start: Size, end: Size, gap_before: Gap }
 // One or more consecutive words, by their indexes.
 pub data Span { first: Size, last: Size } where first <= last
 
+pub fn Span.covers(self, other: Span) -> Bool { @first <= other.first and other.last <= @last }
+
 pub type Prose { pub readonly text: Text, pub readonly words: List<Word> }
 
 pub fn Prose.new(text: Str) -> Prose {

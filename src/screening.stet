@@ -1,0 +1,63 @@
+// Checks every dish against every student, with one search of each dish.
+import ./exposure
+import ./glossary { Glossary, Term }
+import ./menu { Dish }
+import ./prose { Prose, Span }
+import ./students { Student }
+
+// `phrase` is as the caterer wrote it.
+pub data Exposure { allergen: Text, phrase: Text }
+
+// `index` is the dish's place among those that were screened.
+pub data UnsafeDish { index: Size, exposures: List<Exposure> }
+
+pub data Verdict { student: Student, unsafe_dishes: List<UnsafeDish> = [] }
+
+// One allergen of one student, by their indexes.
+data Allergy { student: Size, allergen: Size }
+
+// Returns a verdict for each student, in order.
+pub fn screen(going: [Student], dishes: [Dish]) -> List<Verdict> {
+  terms = Glossary<Allergy>.new(synonym_terms(going))
+  var verdicts = going.map(student => Verdict { student })
+  for index, dish in dishes {
+    for student, exposures in exposures_by_student(going, terms, dish.prose) {
+      verdicts[student].unsafe_dishes.push(UnsafeDish { index, exposures })
+    }
+  }
+
+  verdicts
+}
+
+fn synonym_terms(going: [Student]) -> List<Term<Allergy>> {
+  var terms = List<Term<Allergy>>()
+  for student_index, student in going {
+    for allergen_index, allergen in student.allergens {
+      meaning = Allergy { student: student_index, allergen: allergen_index }
+      for phrase in allergen.synonyms { terms.push(Term { phrase, meaning }) }
+    }
+  }
+
+  terms
+}
+
+// Leaves out the students who aren't exposed to anything.
+fn exposures_by_student(
+  going: [Student],
+  terms: Glossary<Allergy>,
+  dish: Prose,
+) -> Map<Size, List<Exposure>> {
+  var mentions = Map<Allergy, List<Span>>()
+  for hit in terms.find(dish.words) { mentions.get_or_insert(hit.meaning, []).push(hit.span) }
+
+  var by_student = Map<Size, List<Exposure>>()
+  for allergy, spans in mentions {
+    allergen = going[allergy.student].allergens[allergy.allergen].name
+    for span in exposure.exposing_phrases(spans) {
+      by_student.get_or_insert(allergy.student, [])
+        .push(Exposure { allergen, phrase: dish.quote(span) })
+    }
+  }
+
+  by_student
+}

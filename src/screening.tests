@@ -1,0 +1,46 @@
+import ./students { Allergen }
+
+// Each list is an allergen's synonyms, with commas between them.
+fn student_with(lists: [Str]) -> Student {
+  allergens = lists.map(list => {
+    synonyms: List<Text> = list.split_text(", ").map(synonym => "{synonym}")
+    Allergen { name: synonyms[0], synonyms }
+  })
+
+  Student { name: "Ada", allergens }
+}
+
+fn dish_of(text: Str) -> Dish {
+  Dish { name: "Dish", menu_name: "lunch", line: 1, prose: Prose(text) }
+}
+
+fn phrases_in(verdict: Verdict) -> Text {
+  verdict.unsafe_dishes.flat_map(dish => dish.exposures.map(found => found.phrase)).join(" | ")
+}
+
+// Returns the phrases that are cited for a student who is allergic to peanuts and tree nuts.
+fn cited(text: Str) -> Text {
+  ada = student_with(["peanut, groundnut, arachis oil, peanut butter", "tree nut, nut, walnut"])
+  phrases_in(screen([ada], [dish_of(text)])[0])
+}
+
+test "each synonym is cited as it was written" {
+  expect cited("GroundNut stew, fried in Arachis-Oil") == "GroundNut | Arachis-Oil"
+  expect cited("Nutmeg and coconut doughnut") == ""
+}
+
+test "the longest synonym is the one that's cited" {
+  expect cited("peanut butter, tree nut, peanut") == "peanut butter | peanut | tree nut"
+}
+
+test "each student is checked against their own list" {
+  going = [student_with(["milk, butter"]), student_with([]), student_with(["nut, peanut butter"])]
+  verdicts = screen(going, [dish_of("apple"), dish_of("peanut butter"), dish_of("Milk")])
+  expect verdicts[0].unsafe_dishes == [
+    UnsafeDish { index: 1, exposures: [Exposure { allergen: "milk", phrase: "butter" }] },
+    UnsafeDish { index: 2, exposures: [Exposure { allergen: "milk", phrase: "Milk" }] },
+  ]
+  expect verdicts[1].unsafe_dishes == []
+  expect verdicts[2].unsafe_dishes
+    == [UnsafeDish { index: 1, exposures: [Exposure { allergen: "nut", phrase: "peanut butter" }] }]
+}
