@@ -2,6 +2,7 @@
 import ./exposure
 import ./glossary { Glossary, Term }
 import ./menu { Dish }
+import ./plurals
 import ./prose { Prose, Span }
 import ./students { Student }
 
@@ -34,7 +35,9 @@ fn synonym_terms(going: [Student]) -> List<Term<Allergy>> {
   for student_index, student in going {
     for allergen_index, allergen in student.allergens {
       meaning = Allergy { student: student_index, allergen: allergen_index }
-      for phrase in allergen.synonyms { terms.push(Term { phrase, meaning }) }
+      for synonym in allergen.synonyms {
+        for phrase in plurals.forms_of(synonym) { terms.push(Term { phrase, meaning }) }
+      }
     }
   }
 

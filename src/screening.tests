@@ -44,3 +44,8 @@ test "each student is checked against their own list" {
   expect verdicts[2].unsafe_dishes
     == [UnsafeDish { index: 1, exposures: [Exposure { allergen: "nut", phrase: "peanut butter" }] }]
 }
+
+test "a plural is the same synonym" {
+  expect cited("Peanuts, WALNUTS and tree nuts") == "Peanuts | WALNUTS | tree nuts"
+  expect cited("doughnuts") == ""
+}
