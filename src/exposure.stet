@@ -1,8 +1,15 @@
 // Decides which mentions of one allergen, in one dish, expose a student to it.
+import ./labels { Labels }
 import ./prose { Span }
 
 // Returns the phrases to cite, in the order that they were written.
-pub fn exposing_phrases(mentions: [Span]) -> List<Span> { outermost(mentions) }
+pub fn exposing_phrases(dish: Labels, mentions: [Span]) -> List<Span> {
+  outermost(outermost(mentions).map(mention => exposing_phrase(dish, mention)))
+}
+
+fn exposing_phrase(dish: Labels, mention: Span) -> Span {
+  if dish.warning_before(mention) is some(warning) { warning.joined(mention) } else { mention }
+}
 
 // Drops each span that's inside another, as "peanut" is inside "peanut butter".
 fn outermost(spans: [Span]) -> List<Span> {

@@ -19,6 +19,11 @@ pub data Span { first: Size, last: Size } where first <= last
 
 pub fn Span.covers(self, other: Span) -> Bool { @first <= other.first and other.last <= @last }
 
+// Returns both spans, and the words between them.
+pub fn Span.joined(self, other: Span) -> Span {
+  Span { first: min(@first, other.first), last: max(@last, other.last) }
+}
+
 pub type Prose { pub readonly text: Text, pub readonly words: List<Word> }
 
 pub fn Prose.new(text: Str) -> Prose {

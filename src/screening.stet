@@ -1,6 +1,8 @@
 // Checks every dish against every student, with one search of each dish.
+import ./cues { Cue }
 import ./exposure
-import ./glossary { Glossary, Term }
+import ./glossary { Glossary, Hit, Term }
+import ./labels { Labels }
 import ./menu { Dish }
 import ./plurals
 import ./prose { Prose, Span }
@@ -17,9 +19,11 @@ pub data Verdict { student: Student, unsafe_dishes: List<UnsafeDish> = [] }
 // One allergen of one student, by their indexes.
 data Allergy { student: Size, allergen: Size }
 
+type Meaning = synonym(Allergy) | cue(Cue)
+
 // Returns a verdict for each student, in order.
 pub fn screen(going: [Student], dishes: [Dish]) -> List<Verdict> {
-  terms = Glossary<Allergy>.new(synonym_terms(going))
+  terms = Glossary<Meaning>.new(synonym_terms(going) + cue_terms())
   var verdicts = going.map(student => Verdict { student })
   for index, dish in dishes {
     for student, exposures in exposures_by_student(going, terms, dish.prose) {
@@ -30,11 +34,11 @@ pub fn screen(going: [Student], dishes: [Dish]) -> List<Verdict> {
   verdicts
 }
 
-fn synonym_terms(going: [Student]) -> List<Term<Allergy>> {
-  var terms = List<Term<Allergy>>()
+fn synonym_terms(going: [Student]) -> List<Term<Meaning>> {
+  var terms = List<Term<Meaning>>()
   for student_index, student in going {
     for allergen_index, allergen in student.allergens {
-      meaning = Allergy { student: student_index, allergen: allergen_index }
+      meaning = Meaning.synonym(Allergy { student: student_index, allergen: allergen_index })
       for synonym in allergen.synonyms {
         for phrase in plurals.forms_of(synonym) { terms.push(Term { phrase, meaning }) }
       }
@@ -44,19 +48,29 @@ fn synonym_terms(going: [Student]) -> List<Term<Allergy>> {
   terms
 }
 
+fn cue_terms() -> List<Term<Meaning>> {
+  Cue.all.flat_map(cue => cue.phrases().map(phrase => Term { phrase, meaning: Meaning.cue(cue) }))
+}
+
 // Leaves out the students who aren't exposed to anything.
 fn exposures_by_student(
   going: [Student],
-  terms: Glossary<Allergy>,
+  terms: Glossary<Meaning>,
   dish: Prose,
 ) -> Map<Size, List<Exposure>> {
-  var mentions = Map<Allergy, List<Span>>()
-  for hit in terms.find(dish.words) { mentions.get_or_insert(hit.meaning, []).push(hit.span) }
+  var mentions = Map<Allergy, List<Span>>(), cue_hits = List<Hit<Cue>>()
+  for hit in terms.find(dish.words) {
+    match hit.meaning {
+      :synonym(allergy) => mentions.get_or_insert(allergy, []).push(hit.span)
+      :cue(cue) => cue_hits.push(Hit { span: hit.span, meaning: cue })
+    }
+  }
 
+  dish_labels = Labels(dish, cue_hits)
   var by_student = Map<Size, List<Exposure>>()
   for allergy, spans in mentions {
     allergen = going[allergy.student].allergens[allergy.allergen].name
-    for span in exposure.exposing_phrases(spans) {
+    for span in exposure.exposing_phrases(dish_labels, spans) {
       by_student.get_or_insert(allergy.student, [])
         .push(Exposure { allergen, phrase: dish.quote(span) })
     }

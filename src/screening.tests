@@ -49,3 +49,23 @@ test "a plural is the same synonym" {
   expect cited("Peanuts, WALNUTS and tree nuts") == "Peanuts | WALNUTS | tree nuts"
   expect cited("doughnuts") == ""
 }
+
+test "a may-contain phrase is cited from its start to the allergen" {
+  phrase = each(
+    "may contain tree nuts",
+    "MAY CONTAIN: traces of sesame, milk and peanuts",
+    "produced in a facility with walnuts",
+    "Made on equipment that also processes\ngroundnuts",
+  )
+  expect cited("Flapjack: oats ({phrase}).") == phrase
+}
+
+test "a may-contain phrase is cited once for each allergen" {
+  expect cited("May contain walnuts, nuts or peanuts")
+    == "May contain walnuts, nuts | May contain walnuts, nuts or peanuts"
+}
+
+test "a may-contain phrase only reaches the rest of its sentence" {
+  expect cited("Peanut bar, may contain sesame. Walnut topping") == "Peanut | Walnut"
+  expect cited("May contain sesame") == ""
+}

@@ -1,0 +1,43 @@
+// Reads the label phrases around a mention of an allergen.
+import ./cues { Cue }
+import ./glossary { Hit }
+import ./prose { Prose, Span, Word }
+
+// A dish's words and cues, indexed so that reading a mention doesn't rescan its sentence.
+pub type Labels {
+  pub readonly dish: read Prose,
+  sentence_starts: List<Size>,  // for each word, the index of its sentence's first word
+  warnings: List<Span>,
+}
+
+pub fn Labels.new(dish: Prose, hits: [Hit<Cue>]) -> Labels {
+  Labels {
+    dish,
+    sentence_starts: run_starts(dish.words, word => word.gap_before is :stop),
+    warnings: spans_of(hits, :warning),
+  }
+}
+
+// Returns the nearest start of a may-contain phrase that's earlier in the mention's sentence.
+pub fn Labels.warning_before(self, mention: Span) -> Span? { @cue_before(@warnings, mention) }
+
+fn Labels.cue_before(self, spans: [Span], phrase: Span) -> Span? {
+  cue = try spans.get(spans.partition_point(span => span.last < phrase.first) - 1)
+  if cue.last >= @sentence_starts[phrase.first] { cue } else { none }
+}
+
+// Returns the spans in order of their last words.
+fn spans_of(hits: [Hit<Cue>], cue: Cue) -> List<Span> {
+  hits.filter(hit => hit.meaning == cue).map(hit => hit.span).sorted_by(span => span.last)
+}
+
+// Splits the words into runs, and returns the index at which each word's run starts.
+fn run_starts(words: [Word], starts_run: fn(Word) -> Bool) -> List<Size> {
+  var starts = List<Size>(), start: Size = 0
+  for at, word in words {
+    if starts_run(word) { start = at }
+    starts.push(start)
+  }
+
+  starts
+}
