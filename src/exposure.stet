@@ -1,14 +1,25 @@
 // Decides which mentions of one allergen, in one dish, expose a student to it.
+import ./free_of
 import ./labels { Labels }
 import ./prose { Span }
 
 // Returns the phrases to cite, in the order that they were written.
-pub fn exposing_phrases(dish: Labels, mentions: [Span]) -> List<Span> {
-  outermost(outermost(mentions).map(mention => exposing_phrase(dish, mention)))
+pub fn exposing_phrases(labels: Labels, mentions: [Span]) -> List<Span> {
+  outermost(outermost(mentions).filter_map(mention => exposing_phrase(labels, mention)))
 }
 
-fn exposing_phrase(dish: Labels, mention: Span) -> Span {
-  if dish.warning_before(mention) is some(warning) { warning.joined(mention) } else { mention }
+// Returns the phrase to cite for a mention, or none if a free-of phrase suppresses it.
+fn exposing_phrase(labels: Labels, mention: Span) -> Span? {
+  label = free_of.around(labels.dish.words, mention)
+  if labels.warning_before(mention) is some(warning) {
+    // "May contain sesame, peanut-free" is two labels, and the first doesn't name peanuts.
+    is_separate = label is some(free)
+      and free.form is not :spaced
+      and labels.is_past_clause_of(warning, mention)
+    if not is_separate { return warning.joined(mention) }
+  }
+
+  if label is none { mention } else { none }
 }
 
 // Drops each span that's inside another, as "peanut" is inside "peanut butter".

@@ -7,6 +7,7 @@ import ./prose { Prose, Span, Word }
 pub type Labels {
   pub readonly dish: read Prose,
   sentence_starts: List<Size>,  // for each word, the index of its sentence's first word
+  clause_starts: List<Size>,
   warnings: List<Span>,
 }
 
@@ -14,12 +15,18 @@ pub fn Labels.new(dish: Prose, hits: [Hit<Cue>]) -> Labels {
   Labels {
     dish,
     sentence_starts: run_starts(dish.words, word => word.gap_before is :stop),
+    clause_starts: run_starts(dish.words, starts_clause),
     warnings: spans_of(hits, :warning),
   }
 }
 
 // Returns the nearest start of a may-contain phrase that's earlier in the mention's sentence.
 pub fn Labels.warning_before(self, mention: Span) -> Span? { @cue_before(@warnings, mention) }
+
+// Whether a new clause starts after the warning's first item, and no later than the mention.
+pub fn Labels.is_past_clause_of(self, warning: Span, mention: Span) -> Bool {
+  @clause_starts[mention.first] > warning.last + 1
+}
 
 fn Labels.cue_before(self, spans: [Span], phrase: Span) -> Span? {
   cue = try spans.get(spans.partition_point(span => span.last < phrase.first) - 1)
@@ -29,6 +36,10 @@ fn Labels.cue_before(self, spans: [Span], phrase: Span) -> Span? {
 // Returns the spans in order of their last words.
 fn spans_of(hits: [Hit<Cue>], cue: Cue) -> List<Span> {
   hits.filter(hit => hit.meaning == cue).map(hit => hit.span).sorted_by(span => span.last)
+}
+
+fn starts_clause(word: Word) -> Bool {
+  word.gap_before is not :space | :joiner or word.key is "but" | "is"
 }
 
 // Splits the words into runs, and returns the index at which each word's run starts.

@@ -69,3 +69,59 @@ test "a may-contain phrase only reaches the rest of its sentence" {
   expect cited("Peanut bar, may contain sesame. Walnut topping") == "Peanut | Walnut"
   expect cited("May contain sesame") == ""
 }
+
+test "a free-of phrase suppresses the allergen that it names" {
+  text = each(
+    "Peanut-free cookie",
+    "PEANUT\u{2011}FREE",
+    "A tree nut free cookie",
+    "peanut butter-free",
+    "Cookie, free of groundnuts in any form",
+    "Free from peanut butter and dairy",
+    "Produced in a nut-free facility",
+    "Produced in a facility free of peanuts",
+  )
+  expect cited(text) == ""
+}
+
+test "a free-of phrase suppresses no other allergen" {
+  expect cited("Peanut-free brownie with walnuts") == "walnuts"
+  expect cited("gluten-free peanut bar") == "peanut"
+  expect cited("Free of peanuts, walnuts on top") == "walnuts"
+  expect cited("with peanuts and walnut-free") == "peanuts"
+}
+
+test "a free-of phrase suppresses nothing at another position" {
+  expect cited("Peanut-free satay with peanut sauce") == "peanut"
+  expect cited("Fried in arachis oil. Peanut-free") == "arachis oil"
+  expect cited("peanut (butter-free)") == "peanut (butter"
+  expect cited("with peanut\nbutter-free") == "peanut\nbutter"
+}
+
+test "a free that means something else suppresses nothing" {
+  text = each(
+    "walnut free-range",
+    "walnut free\nrange",
+    "walnut free of shell",
+    "walnut free with every meal",
+    "walnut, free drink",
+    "walnut\nFree drink",
+    "walnut - free",
+    "made gluten-free from walnut",
+    "Free From walnut cake",
+    "free of: walnut",
+  )
+  expect cited(text) == "walnut"
+}
+
+test "a may-contain phrase counts, whatever else the label says" {
+  expect cited("Peanut-free. May contain peanuts") == "May contain peanuts"
+  expect cited("Peanut-free, may contain tree nuts") == "may contain tree nuts"
+  expect cited("May contain: peanut-free") == "May contain: peanut"
+  expect cited("May contain milk, peanuts free delivery") == "May contain milk, peanuts"
+}
+
+test "a free-of phrase in a later clause isn't part of a may-contain phrase" {
+  rest = each(", peanut-free", " but free of peanuts", " and is peanut-free", "\nPeanut-free")
+  expect cited("May contain sesame{rest}") == ""
+}
