@@ -19,7 +19,8 @@ fn exposing_phrase(labels: Labels, mention: Span) -> Span? {
     if not is_separate { return warning.joined(mention) }
   }
 
-  if label is none { mention } else { none }
+  free = label else return mention
+  labels.doubt_about(free.span).map(doubt => doubt.joined(free.span))
 }
 
 // Drops each span that's inside another, as "peanut" is inside "peanut butter".

@@ -9,6 +9,8 @@ pub type Labels {
   sentence_starts: List<Size>,  // for each word, the index of its sentence's first word
   clause_starts: List<Size>,
   warnings: List<Span>,
+  doubts_before: List<Span>,
+  doubts_after: List<Span>,
 }
 
 pub fn Labels.new(dish: Prose, hits: [Hit<Cue>]) -> Labels {
@@ -17,6 +19,8 @@ pub fn Labels.new(dish: Prose, hits: [Hit<Cue>]) -> Labels {
     sentence_starts: run_starts(dish.words, word => word.gap_before is :stop),
     clause_starts: run_starts(dish.words, starts_clause),
     warnings: spans_of(hits, :warning),
+    doubts_before: spans_of(hits, :doubt_before),
+    doubts_after: spans_of(hits, :doubt_after),
   }
 }
 
@@ -28,9 +32,41 @@ pub fn Labels.is_past_clause_of(self, warning: Span, mention: Span) -> Bool {
   @clause_starts[mention.first] > warning.last + 1
 }
 
+// Returns the words that negate or weaken a free-of phrase, if there are any.
+pub fn Labels.doubt_about(self, label: Span) -> Span? {
+  @qualifier_before(label)
+    else @answer_no_after(label)
+    else @cue_before(@doubts_before, label)
+    else @cue_after(@doubts_after, label)
+}
+
+// Finds the first word of "non nut-free", "no nut-free kitchen" or "99% lactose-free". These are
+// too common to count from further away.
+fn Labels.qualifier_before(self, label: Span) -> Span? {
+  word = try @dish.words.get(label.first - 1)
+  is_partial = @dish.text[word.end..].trim_start().starts_with("%") and word.key != "100"
+  if is_partial or word.key is "no" | "non" { Span.of_word(label.first - 1) } else { none }
+}
+
+// Finds the answer in "Nut-free? No.", but not the start of "Nut-free. No dairy."
+fn Labels.answer_no_after(self, label: Span) -> Span? {
+  word = try @dish.words.get(label.last + 1)
+  stands_alone = @dish.words.get(label.last + 2)?.gap_before != :space
+  if word.key is "no" | "n" | "false" and stands_alone {
+    Span.of_word(label.last + 1)
+  } else {
+    none
+  }
+}
+
 fn Labels.cue_before(self, spans: [Span], phrase: Span) -> Span? {
   cue = try spans.get(spans.partition_point(span => span.last < phrase.first) - 1)
   if cue.last >= @sentence_starts[phrase.first] { cue } else { none }
+}
+
+fn Labels.cue_after(self, spans: [Span], phrase: Span) -> Span? {
+  cue = try spans.get(spans.partition_point(span => span.last <= phrase.last))
+  if @sentence_starts[cue.last] <= phrase.last { cue } else { none }
 }
 
 // Returns the spans in order of their last words.

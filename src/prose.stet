@@ -17,6 +17,8 @@ pub data Word { key: Text, start: Size, end: Size, gap_before: Gap }
 // One or more consecutive words, by their indexes.
 pub data Span { first: Size, last: Size } where first <= last
 
+pub fn Span.of_word(index: Size) -> Span { Span { first: index, last: index } }
+
 pub fn Span.covers(self, other: Span) -> Bool { @first <= other.first and other.last <= @last }
 
 // Returns both spans, and the words between them.

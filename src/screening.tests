@@ -125,3 +125,30 @@ test "a free-of phrase in a later clause isn't part of a may-contain phrase" {
   rest = each(", peanut-free", " but free of peanuts", " and is peanut-free", "\nPeanut-free")
   expect cited("May contain sesame{rest}") == ""
 }
+
+test "a free-of phrase that's taken back is an exposure, and is cited with the doubt" {
+  phrase = each(
+    "NOT peanut-free",
+    "not\nfree of peanuts",
+    "isn’t gluten-free, dairy-free or nut-free",
+    "cannot guarantee that it is nut free",
+    "no longer nut-free",
+    "non-peanut-free",
+    "99% nut-free",
+    "can be made peanut-free",
+    "Peanut-free, on request",
+    "nut-free option",
+    "Peanut-free? No",
+  )
+  expect cited("Cake: {phrase}.") == phrase
+}
+
+test "a doubt about something else leaves a free-of phrase alone" {
+  text = each(
+    "Not spicy. Peanut-free. Custard on request",
+    "Peanut-free, not spicy",
+    "Option 1: non-dairy, 100% nut-free",
+    "70% cocoa, nut-free. No dairy",
+  )
+  expect cited(text) == ""
+}
