@@ -152,3 +152,94 @@ test "a doubt about something else leaves a free-of phrase alone" {
   )
   expect cited(text) == ""
 }
+
+// A model of the spec. A dish is built from sentences whose meaning is known, so the model needs no
+// search of its own.
+
+table Food | text: Str     | list: Str {
+  peanut   | "Peanuts"     | "peanut, arachis oil"
+  arachis  | "ARACHIS oil" | "peanut, arachis oil"
+  walnut   | "walnut"      | "tree nuts, walnuts"
+  tree_nut | "tree nuts"   | "tree nuts, walnuts"
+  egg      | "egg"         | "Egg"
+  eggplant | "eggplant"    | "eggplant"
+}
+
+// A sentence is the lead, the opening, a food and the closing. All but the lead would be cited.
+table Wording | lead: Str      | opening: Str                   | closing: Str | exposes: Bool {
+  plain       | "Served with " | ""                             | ""           | true
+  may_contain | "It "          | "may contain "                 | ""           | true
+  facility    | ""             | "Produced in a facility with " | ""           | true
+  not_free    | "It's "        | "not "                         | "-free"      | true
+  hyphenated  | ""             | ""                             | "-free"      | false
+  free_of     | "It's "        | "free of "                     | ""           | false
+}
+
+test "cites exactly what a model of the spec cites" (
+  allergies: List<Food>,
+  menu: List<List<(Wording, Food)>>,
+) {
+  going = allergies.map(food => student_with([food.list]))
+  dishes = menu.map(sentences => {
+    texts = sentences.map(((how, food)) => "{how.lead}{how.opening}{food.text}{how.closing}")
+    dish_of(texts.join(". "))
+  })
+
+  verdicts = screen(going, dishes)
+  for student, allergy in allergies {
+    allergen = allergy.list.cut(',').0
+    var expected = List<UnsafeDish>()
+    for index, sentences in menu {
+      exposures = sentences
+        .filter(((how, food)) => how.exposes and food.list == allergy.list)
+        .map(((how, food)) => Exposure {
+          allergen,
+          phrase: "{how.opening}{food.text}{how.closing}",
+        })
+
+      if not exposures.is_empty() { expected.push(UnsafeDish { index, exposures }) }
+    }
+
+    expect verdicts[student].unsafe_dishes == expected
+  }
+}
+
+// The harms, tried on jumbles of the words and punctuation that the rules look at.
+
+type Token = peanut | butter | walnut | free | of | may | contain | cannot | request | but
+
+table Between | text: Str {
+  space       | " "
+  hyphen      | "-"
+  comma       | ", "
+  stop        | ". "
+  line_break  | "\n"
+  dash        | " — "
+}
+
+fn jumble(tokens: [(Token, Between)]) -> Text {
+  tokens.map(((token, between)) => "{token.name}{between.text}").join("")
+}
+
+test "nothing else in a dish clears a may-contain phrase" (
+  before: List<(Token, Between)>,
+  after: List<(Token, Between)>,
+) {
+  expect cited("{jumble(before)}may contain groundnut {jumble(after)}").contains("groundnut")
+}
+
+test "nothing else in a dish clears a plain mention" (
+  before: List<(Token, Between)>,
+  after: List<(Token, Between)>,
+  between: Between,
+) {
+  text = "{jumble(before)}with groundnut{between.text}sauce {jumble(after)}"
+  expect cited(text).contains("groundnut")
+}
+
+test "a verdict doesn't depend on who else is going" (tokens: List<(Token, Between)>) {
+  dishes = [dish_of(jumble(tokens))]
+  ada = student_with(["peanut"])
+  other = student_with(["peanut butter, peanut", "butter peanut", "free"])
+  expect screen([other, ada], dishes)[1] == screen([ada], dishes)[0]
+}

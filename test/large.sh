@@ -1,0 +1,37 @@
+#!/bin/sh
+# Runs the built program on far more than a trip needs, which would show any quadratic step.
+set -eu
+
+expect_report() {
+  last_line=$1
+  shift
+  code=0
+  "$PROGRAM" "$@" > report || code=$?
+  test "$code" = 1
+  test "$(tail -n 1 report)" = "$last_line"
+}
+
+# 2,000 students with 21 synonyms each, and 20,000 dishes that each expose one student.
+awk 'BEGIN {
+  for (s = 0; s < 2000; s++) {
+    print "Student " s > "roster"
+    printf "Student %d:\n  peanut", s > "synonyms"
+    for (n = 0; n < 20; n++) printf ", food%d kind%d", s, n > "synonyms"
+    print "" > "synonyms"
+  }
+  for (d = 0; d < 20000; d++) {
+    printf "Dish %d: peanut-free stew.\n  May contain food%d kind%d.\n", d, d % 2000, d % 20 > "menu"
+  }
+}'
+expect_report "Checked 20,000 dishes for 2,000 students: 2,000 at risk." roster synonyms menu
+test "$(grep -c '^    peanut: "May contain food' report)" = 20000
+test "$(grep -c ': 10 unsafe dishes$' report)" = 2000
+
+# One sentence of 500,000 words.
+echo Ada > roster
+echo "Ada: peanut, peanut butter" > synonyms
+awk 'BEGIN {
+  printf "Stew: may contain"
+  for (n = 0; n < 100000; n++) printf " peanut butter, not peanut-free,"
+}' > menu
+expect_report "Checked 1 dish for 1 student: 1 at risk." roster synonyms menu
