@@ -44,7 +44,12 @@ pub fn Prose.new(text: Str) -> Prose {
 
 // Returns these words exactly as they were written, with whatever is between them.
 pub fn Prose.quote(self, span: Span) -> Str {
-  @text[@words[span.first].start..@words[span.last].end]
+  claim @text.contains(result)
+
+  start = @words[span.first].start
+  quoted = @text[start..@words[span.last].end]
+  prove appears_at(@text, quoted, start)
+  quoted
 }
 
 // Returns the offset of the first wanted character at or after `from`, or else the text's size.

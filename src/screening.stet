@@ -23,6 +23,20 @@ type Meaning = synonym(Allergy) | cue(Cue)
 
 // Returns a verdict for each student, in order.
 pub fn screen(going: [Student], dishes: [Dish]) -> List<Verdict> {
+  claim if succeeds {
+    result.size == going.size and every at, verdict in result { verdict.student == going[at] }
+  }
+
+  // Every flagged dish cites a phrase, and each phrase occurs in that dish's text.
+  claim if succeeds {
+    every verdict in result {
+      every flagged in verdict.unsafe_dishes {
+        flagged.index < dishes.size
+          and are_cited_from(flagged.exposures, dishes[flagged.index].prose)
+      }
+    }
+  }
+
   terms = Glossary<Meaning>.new(synonym_terms(going) + cue_terms())
   var verdicts = going.map(student => Verdict { student })
   for index, dish in dishes {
@@ -32,6 +46,10 @@ pub fn screen(going: [Student], dishes: [Dish]) -> List<Verdict> {
   }
 
   verdicts
+}
+
+spec fn are_cited_from(exposures: [Exposure], dish: Prose) -> Bool {
+  exposures.size > 0 and every found in exposures { dish.text.contains(found.phrase) }
 }
 
 fn synonym_terms(going: [Student]) -> List<Term<Meaning>> {
@@ -58,6 +76,8 @@ fn exposures_by_student(
   terms: Glossary<Meaning>,
   dish: Prose,
 ) -> Map<Size, List<Exposure>> {
+  claim every _, exposures in result { are_cited_from(exposures, dish) }
+
   var mentions = Map<Allergy, List<Span>>(), cue_hits = List<Hit<Cue>>()
   for hit in terms.find(dish.words) {
     match hit.meaning {

@@ -41,6 +41,13 @@ pub fn read_synonym_lists(file: Str) -> SynonymLists {
 
 // Returns the students who are going, in the roster's order.
 pub fn SynonymLists.students_on(self, roster: [Text]) -> List<Student> {
+  // Everyone on the roster gets the list that's under their name, or else nobody is checked.
+  claim succeeds == every name in roster { @by_student.has(unicode.name_key(name)) }
+  claim if succeeds {
+    result.size == roster.size
+      and every at, name in roster { @by_student.get(unicode.name_key(name)) == result[at] }
+  }
+
   missing = roster.filter(name => not @by_student.has(unicode.name_key(name)))
   if not missing.is_empty() { fail MissingLists { names: missing } }
   roster.map(name => @by_student.get(unicode.name_key(name)) else panic("no list is missing"))
