@@ -1,15 +1,47 @@
 // Decides which mentions of one allergen, in one dish, expose a student to it.
 import ./free_of
 import ./labels { Labels }
-import ./prose { Span }
+import ./prose { Span, Word }
 
 // Returns the phrases to cite, in the order that they were written.
 pub fn exposing_phrases(labels: Labels, mentions: [Span]) -> List<Span> {
+  // Every mention is cited, unless it's part of a mention of the same allergen that has "free"
+  // right beside it, and that no may-contain phrase names.
+  claim every mention in mentions {
+    is_covered(mention, result) or any named in mentions {
+      named.covers(mention)
+        and is_beside_free(labels.dish.words, named)
+        and not labels.follows_warning(named)
+    }
+  }
+
+  // Nothing is cited that doesn't have a mention in it.
+  claim every phrase in result {
+    any mention in mentions { phrase.covers(mention) }
+  }
+
   outermost(outermost(mentions).filter_map(mention => exposing_phrase(labels, mention)))
+}
+
+spec fn is_covered(span: Span, spans: [Span]) -> Bool {
+  any outer in spans { outer.first <= span.first and span.last <= outer.last }
+}
+
+spec fn is_beside_free(words: [Word], mention: Span) -> Bool {
+  (mention.last + 1 < words.size and words[mention.last + 1].key == "free")
+    or (2 <= mention.first < words.size
+      and words[mention.first - 2].key == "free"
+      and words[mention.first - 1].key is "of" | "from")
 }
 
 // Returns the phrase to cite for a mention, or none if a free-of phrase suppresses it.
 fn exposing_phrase(labels: Labels, mention: Span) -> Span? {
+  claim if result is some(phrase) {
+    phrase.covers(mention)
+  } else {
+    is_beside_free(labels.dish.words, mention) and not labels.follows_warning(mention)
+  }
+
   label = free_of.around(labels.dish.words, mention)
   if labels.warning_before(mention) is some(warning) {
     // "May contain sesame, peanut-free" is two labels, and the first doesn't name peanuts.
@@ -25,6 +57,9 @@ fn exposing_phrase(labels: Labels, mention: Span) -> Span? {
 
 // Drops each span that's inside another, as "peanut" is inside "peanut butter".
 fn outermost(spans: [Span]) -> List<Span> {
+  claim every span in spans { is_covered(span, result) }
+  claim every span in result { spans.has(span) }
+
   var kept = List<Span>()
   for span in spans.sorted_by(span => (span.first, -span.last)) {
     if not (kept.last() is some(previous) and previous.covers(span)) { kept.push(span) }

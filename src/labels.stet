@@ -12,8 +12,35 @@ pub type Labels {
   doubts_before: List<Span>,
   doubts_after: List<Span>,
 }
+  claim every i in 0..@warnings.size {
+    every j in i..@warnings.size { @warnings[i].last <= @warnings[j].last }
+  }
+  claim are_run_starts(@dish.words, @sentence_starts)
+    and are_run_starts(@dish.words, @clause_starts)
+
+// Whether the word plainly goes on with the clause of the word before it.
+spec fn runs_on(word: Word) -> Bool {
+  word.gap_before is :space | :joiner and word.key != "but" and word.key != "is"
+}
+
+spec fn are_run_starts(words: [Word], starts: [Size]) -> Bool {
+  starts.size == words.size
+    and every at, start in starts { start <= at and (start == 0 or not runs_on(words[start])) }
+}
+
+// Whether a may-contain phrase runs on to the mention with no punctuation between them.
+pub spec fn Labels.follows_warning(self, mention: Span) -> Bool {
+  any warning in @warnings {
+    warning.last < mention.first < @dish.words.size
+      and every at in warning.last + 1..mention.first + 1 { runs_on(@dish.words[at]) }
+  }
+}
 
 pub fn Labels.new(dish: Prose, hits: [Hit<Cue>]) -> Labels {
+  claim every hit in hits {
+    if hit.meaning is :warning { result.warnings.has(hit.span) }
+  }
+
   Labels {
     dish,
     sentence_starts: run_starts(dish.words, word => word.gap_before is :stop),
@@ -25,7 +52,13 @@ pub fn Labels.new(dish: Prose, hits: [Hit<Cue>]) -> Labels {
 }
 
 // Returns the nearest start of a may-contain phrase that's earlier in the mention's sentence.
-pub fn Labels.warning_before(self, mention: Span) -> Span? { @cue_before(@warnings, mention) }
+pub fn Labels.warning_before(self, mention: Span) -> Span? {
+  claim if @follows_warning(mention) {
+    result is some(warning) and not @is_past_clause_of(warning, mention)
+  }
+
+  @cue_before(@warnings, mention)
+}
 
 // Whether a new clause starts after the warning's first item, and no later than the mention.
 pub fn Labels.is_past_clause_of(self, warning: Span, mention: Span) -> Bool {
