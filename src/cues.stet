@@ -1,4 +1,4 @@
-// The wording that changes how an allergen elsewhere in the same sentence is read.
+// The wording that changes how an allergen is read. All but a disclaimer reach only their sentence.
 
 pub type Cue =
   // How a may-contain phrase begins. One that's missing here hides nothing, because the allergen
@@ -6,33 +6,41 @@ pub type Cue =
   | warning
   | doubt_before  // takes back a later free-of phrase, as in "not peanut-free"
   | doubt_after   // takes back an earlier one, as in "peanut-free on request"
+  | disclaimer    // takes back any in the dish, as in "Peanut-free. We can't guarantee this."
 
 pub fn Cue.phrases(self) -> List<Text> {
   match self {
     :warning => may_contain() + shared_facility()
     :doubt_before => phrases_in(negations) + phrases_in(hedges) + phrases_in(conditions)
     :doubt_after => phrases_in(afterthoughts) + phrases_in(conditions)
+    :disclaimer => disclaimers()
   }
 }
 
 const negations = """
-  not, never, neither, nor, unable, no longer, no guarantee, cannot, can't, cant, isn't, isnt,
+  not, never, neither, nor, unable, no longer, far from, cannot, can't, cant, isn't, isnt,
   aren't, wasn't, weren't, don't, doesn't, won't, couldn't
   """
 
 const hedges = """
-  almost, nearly, mostly, virtually, practically, usually, normally, may be, might be, can be,
-  could be, should be, can make
+  almost, nearly, mostly, virtually, practically, usually, normally, hardly, rarely, may be,
+  might be, can be, could be, should be, can make
   """
 
 const conditions = "if, unless, except, ask, request, requested, available, optional, optionally"
 
 const afterthoughts = """
-  not guaranteed, no guarantee, cannot, can't, apart from, option, options, version, versions,
-  alternative, alternatives
+  cannot, can't, apart from, option, options, version, versions, alternative, alternatives
   """
 
 fn phrases_in(list: Str) -> List<Text> { list.split(',').map(phrase => "{phrase.trim()}") }
+
+fn disclaimers() -> List<Text> {
+  combinations([
+    ["no", "not", "cannot", "can't", "don't", "isn't", "unable to", "not able to"],
+    ["guarantee", "guarantees", "guaranteed", "be guaranteed", "promise"],
+  ])
+}
 
 fn may_contain() -> List<Text> {
   combinations([["may", "might", "can", "could"], ["contain", "also contain", "still contain"]])

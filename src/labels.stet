@@ -11,6 +11,7 @@ pub type Labels {
   warnings: List<Span>,
   doubts_before: List<Span>,
   doubts_after: List<Span>,
+  disclaimer: Span?,
 }
   claim every i in 0..@warnings.size {
     every j in i..@warnings.size { @warnings[i].last <= @warnings[j].last }
@@ -48,6 +49,7 @@ pub fn Labels.new(dish: Prose, hits: [Hit<Cue>]) -> Labels {
     warnings: spans_of(hits, :warning),
     doubts_before: spans_of(hits, :doubt_before),
     doubts_after: spans_of(hits, :doubt_after),
+    disclaimer: spans_of(hits, :disclaimer).first(),
   }
 }
 
@@ -71,13 +73,15 @@ pub fn Labels.doubt_about(self, label: Span) -> Span? {
     else @answer_no_after(label)
     else @cue_before(@doubts_before, label)
     else @cue_after(@doubts_after, label)
+    else @open_question(label)
+    else @disclaimer
 }
 
 // Finds the first word of "non nut-free", "no nut-free kitchen" or "99% lactose-free". These are
 // too common to count from further away.
 fn Labels.qualifier_before(self, label: Span) -> Span? {
   word = try @dish.words.get(label.first - 1)
-  is_partial = @dish.text[word.end..].trim_start().starts_with("%") and word.key != "100"
+  is_partial = @dish.is_followed_by(label.first - 1, "%") and word.key != "100"
   if is_partial or word.key is "no" | "non" { Span.of_word(label.first - 1) } else { none }
 }
 
@@ -90,6 +94,12 @@ fn Labels.answer_no_after(self, label: Span) -> Span? {
   } else {
     none
   }
+}
+
+// "Nut-free?" promises nothing, unless the answer is yes.
+fn Labels.open_question(self, label: Span) -> Span? {
+  if @dish.words.get(label.last + 1) is some(answer) and answer.key == "yes" { return none }
+  if @dish.is_followed_by(label.last, "?") { label } else { none }
 }
 
 fn Labels.cue_before(self, spans: [Span], phrase: Span) -> Span? {

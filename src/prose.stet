@@ -52,6 +52,11 @@ pub fn Prose.quote(self, span: Span) -> Str {
   quoted
 }
 
+// Whether `mark` comes next after the word at `index`, apart from spaces.
+pub fn Prose.is_followed_by(self, index: Size, mark: Str) -> Bool {
+  @text[@words[index].end..].trim_start().starts_with(mark)
+}
+
 // Returns the offset of the first wanted character at or after `from`, or else the text's size.
 fn find_char(text: Str, from: Size, is_wanted: fn(Char) -> Bool) -> Size {
   for (offset, c) in unicode.char_indices(text[from..]) {

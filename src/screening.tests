@@ -139,14 +139,23 @@ test "a free-of phrase that's taken back is an exposure, and is cited with the d
     "Peanut-free, on request",
     "nut-free option",
     "Peanut-free? No",
+    "far from nut-free",
+    "Nut-free. Sadly, we can't guarantee",
+    "No guarantees! Nut-free",
   )
   expect cited("Cake: {phrase}.") == phrase
+}
+
+test "a free-of phrase that's a question counts only if the answer is yes" {
+  expect cited("Peanut-free? Not quite") == "Peanut-free"
+  expect cited("Peanut-free? Yes") == ""
 }
 
 test "a doubt about something else leaves a free-of phrase alone" {
   text = each(
     "Not spicy. Peanut-free. Custard on request",
     "Peanut-free, not spicy",
+    "Guaranteed nut-free",
     "Option 1: non-dairy, 100% nut-free",
     "70% cocoa, nut-free. No dairy",
   )
