@@ -1,5 +1,16 @@
 # Notes
 
+## Open questions
+Where the spec is silent, the checker prefers a needless call to the caterer to a missed allergen.
+- **Is "peanuts" a match for `peanut`?** Word boundaries alone would say no, and would clear the
+  dish. For now, a synonym's regular plural and singular match too, as whole words.
+- **Does "free of peanuts and walnuts" name both?** For now it suppresses only peanuts, since a list
+  can't be told from "free of peanuts, walnuts on top". "Peanut- and walnut-free" suppresses only
+  walnuts.
+- **Are "no peanuts" and "without peanuts" free-of phrases?** For now they aren't, and are flagged.
+- **Does "peanut-free" clear the dish's own "arachis oil"?** For now it doesn't, since that's at
+  another position. Likewise, "egg-free mayonnaise" is flagged if `mayonnaise` is on the list.
+
 ## Rules that must always hold
 1. A dish that mentions one of a student's synonyms is flagged for that student, unless that very
    mention is in a free-of phrase.
@@ -8,3 +19,26 @@
 4. Synonyms match in any case, and only as whole words.
 5. Every flagged dish cites a phrase that really occurs in its text.
 6. No student on the roster is skipped, and nobody is cleared because their list is missing.
+
+## Other rules
+- A dish's name is checked along with its description. Its phrases apply to no other dish.
+- Accents, ligatures and soft hyphens don't affect a match. Digits are part of a word, but footnote
+  marks aren't.
+- A synonym of several words matches across hyphens, brackets and line breaks, but not across a
+  comma, a colon or the end of a sentence. Of two that nest, the longer is cited.
+- A may-contain phrase reaches to the end of its sentence, and is cited from its start to the
+  allergen. A free-of phrase in a later clause is separate, as in "may contain sesame, peanut-free",
+  unless it's the bare "peanut free".
+- A free-of phrase has to be on one line. "Egg free range", "milk free with every meal" and "Free
+  From almond cake" aren't free-of phrases.
+- A negation or a hedge takes back the free-of phrases later in its sentence, a condition those
+  anywhere in its sentence, and a disclaimer such as "cannot guarantee" those anywhere in the dish.
+  src/cues.stet has the wording. "99% nut-free" and "Nut-free?", with no yes, are flagged too.
+- The report follows the roster, and then the menus. It calls an allergen by the first name on its
+  line. A line break or a tab in a phrase prints as a space, and a control character as U+FFFD.
+- Students' names are compared without regard to case. Those with a list who aren't on the roster
+  are named at the end of the report, in case one is a misspelling.
+- These are refused, with no report: an empty roster or menu, a student who is listed twice, a blank
+  list, a line that's neither indented nor "Name: …", an ASCII control code below the space other
+  than a tab, and synonyms that are run together, such as "soy/soya" or "egg and milk".
+  "Half-and-half" is one name.

@@ -1,0 +1,4 @@
+Ada Okafor
+Ben Carter
+Chloe Tan
+Dev Patel
