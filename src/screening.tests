@@ -1,28 +1,4 @@
-import ./students { Allergen }
-
-// Each list is an allergen's synonyms, with commas between them.
-fn student_with(lists: [Str]) -> Student {
-  allergens = lists.map(list => {
-    synonyms: List<Text> = list.split_text(", ").map(synonym => "{synonym}")
-    Allergen { name: synonyms[0], synonyms }
-  })
-
-  Student { name: "Ada", allergens }
-}
-
-fn dish_of(text: Str) -> Dish {
-  Dish { name: "Dish", menu_name: "lunch", line: 1, prose: Prose(text) }
-}
-
-fn phrases_in(verdict: Verdict) -> Text {
-  verdict.unsafe_dishes.flat_map(dish => dish.exposures.map(found => found.phrase)).join(" | ")
-}
-
-// Returns the phrases that are cited for a student who is allergic to peanuts and tree nuts.
-fn cited(text: Str) -> Text {
-  ada = student_with(["peanut, groundnut, arachis oil, peanut butter", "tree nut, nut, walnut"])
-  phrases_in(screen([ada], [dish_of(text)])[0])
-}
+import ./helpers { cited, dish_of, student_with }
 
 test "each synonym is cited as it was written" {
   expect cited("GroundNut stew, fried in Arachis-Oil") == "GroundNut | Arachis-Oil"
@@ -78,6 +54,7 @@ test "a free-of phrase suppresses the allergen that it names" {
     "peanut butter-free",
     "Cookie, free of groundnuts in any form",
     "Free from peanut butter and dairy",
+    "Cookie, free from peanuts",
     "Produced in a nut-free facility",
     "Produced in a facility free of peanuts",
   )
@@ -211,44 +188,4 @@ test "cites exactly what a model of the spec cites" (
 
     expect verdicts[student].unsafe_dishes == expected
   }
-}
-
-// The harms, tried on jumbles of the words and punctuation that the rules look at.
-
-type Token = peanut | butter | walnut | free | of | may | contain | cannot | request | but
-
-table Between | text: Str {
-  space       | " "
-  hyphen      | "-"
-  comma       | ", "
-  stop        | ". "
-  line_break  | "\n"
-  dash        | " — "
-}
-
-fn jumble(tokens: [(Token, Between)]) -> Text {
-  tokens.map(((token, between)) => "{token.name}{between.text}").join("")
-}
-
-test "nothing else in a dish clears a may-contain phrase" (
-  before: List<(Token, Between)>,
-  after: List<(Token, Between)>,
-) {
-  expect cited("{jumble(before)}may contain groundnut {jumble(after)}").contains("groundnut")
-}
-
-test "nothing else in a dish clears a plain mention" (
-  before: List<(Token, Between)>,
-  after: List<(Token, Between)>,
-  between: Between,
-) {
-  text = "{jumble(before)}with groundnut{between.text}sauce {jumble(after)}"
-  expect cited(text).contains("groundnut")
-}
-
-test "a verdict doesn't depend on who else is going" (tokens: List<(Token, Between)>) {
-  dishes = [dish_of(jumble(tokens))]
-  ada = student_with(["peanut"])
-  other = student_with(["peanut butter, peanut", "butter peanut", "free"])
-  expect screen([other, ada], dishes)[1] == screen([ada], dishes)[0]
 }

@@ -1,0 +1,29 @@
+// What the tests of screening share.
+import ./menu { Dish }
+import ./prose { Prose }
+import ./screening { Verdict, screen }
+import ./students { Allergen, Student }
+
+// Each list is an allergen's synonyms, with commas between them.
+pub fn student_with(lists: [Str]) -> Student {
+  allergens = lists.map(list => {
+    synonyms: List<Text> = list.split_text(", ").map(synonym => "{synonym}")
+    Allergen { name: synonyms[0], synonyms }
+  })
+
+  Student { name: "Ada", allergens }
+}
+
+pub fn dish_of(text: Str) -> Dish {
+  Dish { name: "Dish", menu_name: "lunch", line: 1, prose: Prose(text) }
+}
+
+fn phrases_in(verdict: Verdict) -> Text {
+  verdict.unsafe_dishes.flat_map(dish => dish.exposures.map(found => found.phrase)).join(" | ")
+}
+
+// Returns the phrases that are cited for a student who is allergic to peanuts and tree nuts.
+pub fn cited(text: Str) -> Text {
+  ada = student_with(["peanut, groundnut, arachis oil, peanut butter", "tree nut, nut, walnut"])
+  phrases_in(screen([ada], [dish_of(text)])[0])
+}
