@@ -1,9 +1,10 @@
 // Finds any number of phrases in a text in one pass, as whole words and in any case.
 import extra/multi_search
-import ./prose { Prose, Span, Word }
+import ./phrase { Phrase }
+import ./prose { Span, Word }
 
 // A phrase, and what it means to the caller. One phrase may be given many meanings.
-pub data Term<T> { phrase: Text, meaning: T }
+pub data Term<T> { phrase: Phrase, meaning: T }
 
 pub data Hit<T> { span: Span, meaning: T }
 
@@ -14,14 +15,12 @@ pub type Glossary<T: Copy> { searcher: multi_search.Searcher, needles: List<Need
 
 type Needle<T> { word_count: Size, meanings: List<T> }
 
-// Each phrase has to have a word in it.
 pub fn Glossary.new(terms: [Term<T>]) -> Glossary<T> {
   var by_text = Map<Text, Needle<T>>()
   for term in terms {
-    words = Prose(term.phrase).words
-    if words.is_empty() { panic("a term has no words") }
-    needle = Needle<T> { word_count: words.size, meanings: [] }
-    by_text.get_or_insert(spell(words).text, needle).meanings.push(term.meaning)
+    keys = term.phrase.keys
+    needle = Needle<T> { word_count: keys.size, meanings: [] }
+    by_text.get_or_insert(" {keys.join(" ")} ", needle).meanings.push(term.meaning)
   }
 
   texts = by_text.keys()

@@ -1,5 +1,10 @@
+import ./prose { Prose }
+
 fn glossary_of(phrases: [Str]) -> Glossary<Int> {
-  Glossary<Int>.new(List.filled_by(phrases.size, at => Term { phrase: phrases[at], meaning: at }))
+  Glossary<Int>.new(List.filled_by(phrases.size, at => Term {
+    phrase: Phrase(phrases[at]),
+    meaning: at,
+  }))
 }
 
 // Lists each hit as the index of its phrase, and the text that it matched.

@@ -1,5 +1,6 @@
 // What the tests of screening share.
 import ./menu { Dish }
+import ./phrase { Phrase }
 import ./prose { Prose }
 import ./screening { Verdict, screen }
 import ./students { Allergen, Student }
@@ -7,8 +8,8 @@ import ./students { Allergen, Student }
 // Each list is an allergen's synonyms, with commas between them.
 pub fn student_with(lists: [Str]) -> Student {
   allergens = lists.map(list => {
-    synonyms: List<Text> = list.split_text(", ").map(synonym => "{synonym}")
-    Allergen { name: synonyms[0], synonyms }
+    names = list.split_text(", ")
+    Allergen { name: names[0], synonyms: names.map(name => Phrase(name)) }
   })
 
   Student { name: "Ada", allergens }

@@ -4,6 +4,7 @@ import ./exposure
 import ./glossary { Glossary, Hit, Term }
 import ./labels { Labels }
 import ./menu { Dish }
+import ./phrase { Phrase }
 import ./plurals
 import ./prose { Prose, Span }
 import ./students { Student }
@@ -67,7 +68,8 @@ fn synonym_terms(going: [Student]) -> List<Term<Meaning>> {
 }
 
 fn cue_terms() -> List<Term<Meaning>> {
-  Cue.all.flat_map(cue => cue.phrases().map(phrase => Term { phrase, meaning: Meaning.cue(cue) }))
+  Cue.all.flat_map(cue => cue.phrases()
+    .map(text => Term { phrase: Phrase(text), meaning: Meaning.cue(cue) }))
 }
 
 // Leaves out the students who aren't exposed to anything.

@@ -1,10 +1,11 @@
 // Reads the roster and the synonym lists, and gives each student who is going their own list.
 import unicode
 import ./layout { Entry, Line, Mistake }
+import ./phrase { Phrase }
 import ./prose { Prose }
 
 // `synonyms` includes the name.
-pub data Allergen { name: Text, synonyms: List<Text> }
+pub data Allergen { name: Text, synonyms: List<Phrase> }
 
 pub data Student { name: Text, allergens: List<Allergen> }
 
@@ -97,7 +98,7 @@ fn read_allergen(line: Line) -> Allergen {
   }
 
   name = synonyms.first() else fail line.mistake("this line names no allergen")
-  Allergen { name, synonyms }
+  Allergen { name, synonyms: synonyms.map(synonym => Phrase(synonym)) }
 }
 
 fn says_none(text: Str) -> Bool { Prose(text).words is [word] and word.key == "none" }

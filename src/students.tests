@@ -12,8 +12,11 @@ test "each line of a list is one allergen, which goes by its first name" {
     Student {
       name: "Ada Okafor",
       allergens: [
-        Allergen { name: "peanut", synonyms: ["peanut", "groundnut", "arachis oil"] },
-        Allergen { name: "tree nut", synonyms: ["tree nut", "walnut"] },
+        Allergen {
+          name: "peanut",
+          synonyms: [Phrase("peanut"), Phrase("groundnut"), Phrase("arachis oil")],
+        },
+        Allergen { name: "tree nut", synonyms: [Phrase("tree nut"), Phrase("walnut")] },
       ],
     },
   ]
