@@ -1,5 +1,5 @@
 // Finds any number of phrases in a text in one pass, as whole words and in any case.
-import extra/multi_search
+import extra/multi_search { Searcher }
 import ./phrase { Phrase }
 import ./prose { Span, Word }
 
@@ -10,51 +10,187 @@ pub data Hit<T> { span: Span, meaning: T }
 
 pub type TooManyTerms {}
 
-// `needles` is in the order of the searcher's indexes.
-pub type Glossary<T: Copy> { searcher: multi_search.Searcher, needles: List<Needle<T>> }
-
-type Needle<T> { word_count: Size, meanings: List<T> }
-
-pub fn Glossary.new(terms: [Term<T>]) -> Glossary<T> {
-  var by_text = Map<Text, Needle<T>>()
-  for term in terms {
-    keys = term.phrase.keys
-    needle = Needle<T> { word_count: keys.size, meanings: [] }
-    by_text.get_or_insert(" {keys.join(" ")} ", needle).meanings.push(term.meaning)
+// The searcher finds where phrases may be, and `meanings` settles which are there.
+pub type Glossary<T: Copy + Equal> {
+  pub readonly terms: ProofOnly<List<Term<T>>>,
+  meanings: Map<List<Text>, List<T>>,
+  searcher: Searcher,
+}
+  claim every term in @terms {
+    @meanings.get(term.phrase.keys) is some(meanings) and meanings.has(term.meaning)
   }
+  claim every keys, meanings in @meanings {
+    every meaning in meanings {
+      any term in @terms { term.phrase.keys == keys and term.meaning == meaning }
+    }
+  }
+  claim every keys, _ in @meanings { never_misses(@searcher, spelled(keys)) }
 
-  texts = by_text.keys()
-  searcher = multi_search.compile(texts.map(text => text.bytes), :overlapping, ignore_case: false)
-    else fail TooManyTerms {}
-  Glossary { searcher, needles: by_text.values() }
+// Whether no search passes over the needle, or stops where it starts but short of its end.
+spec fn never_misses(searcher: Searcher, needle: [u8]) -> Bool {
+  every text: List<u8> {
+    every from in 0..=text.size {
+      every at in from..=text.size {
+        if appears_at(text, needle, at) {
+          searcher.find(text, from) is some(found)
+            and (found.start < at or (found.start == at and at + needle.size <= found.end))
+        }
+      }
+    }
+  }
 }
 
-// Returns every meaning of every occurrence, even those that overlap, in order of last word.
+pub fn Glossary.new(terms: [Term<T>]) -> Glossary<T> {
+  claim if succeeds { result.terms == terms }
+
+  var meanings = Map<List<Text>, List<T>>()
+  for term in terms {
+    meanings.get_or_insert(term.phrase.keys, []).push(term.meaning)
+  }
+
+  needles = meanings.keys().map(keys => spell(keys).bytes)
+  searcher = compile(needles) else fail TooManyTerms {}
+  Glossary { terms: proof_only(terms), meanings, searcher }
+}
+
+// The kind `overlapping` would be simpler to use, but it isn't proved to find every match.
+fn compile(needles: [List<u8>]) -> Searcher? {
+  claim if result is some(searcher) {
+    every needle in needles { never_misses(searcher, needle) }
+  }
+
+  multi_search.compile(needles.map(needle => needle[..]), :longest, ignore_case: false)
+}
+
+// Returns every meaning of every occurrence, even those that overlap, in order of first word.
 pub fn Glossary.find(self, words: [Word]) -> List<Hit<T>> {
-  spelling = spell(words)
+  claim every term in @terms {
+    every span: Span {
+      if term.phrase.is_at(words, span) { result.has(Hit { span, meaning: term.meaning }) }
+    }
+  }
+
+  claim every hit in result {
+    any term in @terms {
+      term.meaning == hit.meaning and term.phrase.is_at(words, hit.span)
+    }
+  }
+
+  keys = words.map(word => word.key)
   var hits = List<Hit<T>>()
-  @searcher.each_end(spelling.text, (end, index) => {
-    needle = @needles[index]
-    last = spelling.word_ends.partition_point(word_end => word_end < end)
-    span = Span { first: last + 1 - needle.word_count, last }
-    for meaning in needle.meanings { hits.push(Hit { span, meaning }) }
-  })
+  candidates = @candidates(keys)
+  prove every term in @terms {
+    every span: Span {
+      if term.phrase.is_at(words, span) {
+        keys[span.first..span.last + 1] == term.phrase.keys and candidates.has(span)
+      }
+    }
+  }
+
+  for at, span in candidates {
+    invariant every done in candidates[..at] {
+      every term in @terms {
+        if term.phrase.is_at(words, done) { hits.has(Hit { span: done, meaning: term.meaning }) }
+      }
+    }
+
+    if is_punctuated(words, span) { continue }
+    meanings = @meanings.get(keys[span.first..span.last + 1]) else continue
+    spec before = hits
+    for count, meaning in meanings {
+      invariant every hit in before { hits.has(hit) }
+      invariant every added in meanings[..count] { hits.has(Hit { span, meaning: added }) }
+
+      hits.push(Hit { span, meaning })
+    }
+  }
 
   hits
 }
 
-// `word_ends` has the offset after the space that follows each word.
-type Spelling { text: Text, word_ends: List<Size> }
+fn is_punctuated(words: [Word], span: Span) -> Bool {
+  words[span.first + 1..span.last + 1].any(word => word.gap_before is :comma | :stop)
+}
 
-// Writes words with a space on both sides of each, as in " soy | milk chocolate ", so that a needle
-// can only match whole words. The bar keeps a phrase from matching across a comma or a full stop.
-fn spell(words: [Word]) -> Spelling {
-  var text = " ", word_ends = List<Size>()
-  for at, word in words {
-    if at > 0 and word.gap_before is :comma | :stop { text.add("| ") }
-    text.add("{word.key} ")
-    word_ends.push(text.size)
+// Returns the start of each longest match, up to each of its words.
+fn Glossary.candidates(self, keys: [Text]) -> List<Span> {
+  claim every span: Span {
+    if span.last < keys.size and @meanings.has(keys[span.first..span.last + 1]) { result.has(span) }
   }
 
-  Spelling { text, word_ends }
+  spelling = spell(keys)
+  var spans = List<Span>(), next = @searcher.find(spelling.bytes, 0)
+  spec var from = 0
+  for first in 0..keys.size {
+    invariant 0 <= from <= spelling.spaces[first] and next == @searcher.find(spelling.bytes, from)
+    invariant every span: Span {
+      if span.first < first
+          and span.last < keys.size
+          and @meanings.has(keys[span.first..span.last + 1]) {
+        spans.has(span)
+      }
+    }
+
+    start = spelling.spaces[first]
+    if next is some(passed) and passed.start < start {
+      next = @searcher.find(spelling.bytes, start)
+      spec from = start
+    }
+
+    prove every last in first..keys.size {
+      if @meanings.has(keys[first..last + 1]) {
+        next is some(longest) and longest.start == start and spelling.spaces[last + 1] < longest.end
+      }
+    } by {
+      spelled_part(keys, first, last + 1)
+      prove never_misses(@searcher, spelled(keys[first..last + 1]))
+      prove appears_at(spelling.bytes, spelled(keys[first..last + 1]), start)
+    }
+
+    spec before = spans
+    if next is some(longest) and longest.start == start {
+      for last in first..keys.size {
+        invariant every span in before { spans.has(span) }
+        invariant every done in first..last { spans.has(Span { first, last: done }) }
+
+        if spelling.spaces[last + 1] >= longest.end { break }
+        spans.push(Span { first, last })
+      }
+    }
+
+    prove every span in before { spans.has(span) }
+    prove every last in first..keys.size {
+      if @meanings.has(keys[first..last + 1]) { spans.has(Span { first, last }) }
+    }
+  }
+
+  spans
+}
+
+// `spaces` has the offset of the space before each word, and then of the one after the last.
+type Spelling { bytes: List<u8>, spaces: List<Size> }
+
+// Words with a space on both sides of each, as in " soy milk ", so that they only match whole.
+spec fn spelled(keys: [Text]) -> [u8] { [' '] + keys.flat_map(key => key.bytes + [' ']) }
+
+fn spell(keys: [Text]) -> Spelling {
+  claim result.bytes == spelled(keys)
+  claim result.spaces.size == keys.size + 1
+  claim every at, space in result.spaces { space == spelled(keys[..at]).size - 1 }
+  claim result.spaces.is_sorted()
+
+  var bytes: List<u8> = [' '], spaces: List<Size> = [0]
+  for key in keys {
+    bytes.extend(key)
+    spaces.push(bytes.size)
+    bytes.push(' ')
+  }
+
+  Spelling { bytes, spaces }
+}
+
+proof fn spelled_part(keys: [Text], from: Int, to: Int) {
+  require 0 <= from <= to <= keys.size
+  claim appears_at(spelled(keys), spelled(keys[from..to]), spelled(keys[..from]).size - 1)
+  claim spelled(keys[..to]).size == spelled(keys[..from]).size - 1 + spelled(keys[from..to]).size
 }

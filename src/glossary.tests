@@ -31,6 +31,14 @@ test "a phrase spans hyphens and line breaks, but not commas or sentences" {
   expect found(["soy milk"], "soy, milk, soy. Milk") == ""
 }
 
+test "a phrase is found even if a longer one that starts with it is cut by a comma" {
+  expect found(["soy", "soy milk", "milk"], "soy, milk") == "0=soy; 2=milk"
+}
+
+test "a ligature that stands for several words is still one word" {
+  expect found(["صلى الله", "nut"], "\u{fdfa} nut") == "1=nut"
+}
+
 type Syllable = a | aa | b
 
 test "finds what comparing words at each position finds" (
