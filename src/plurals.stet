@@ -3,8 +3,32 @@
 // as "hummu", does no harm.
 import ./phrase { Phrase }
 
-// The forms include the synonym itself.
+// Whether the phrase is the synonym, or is the same but for the number of its last word.
+pub spec fn is_form_of(form: Phrase, synonym: Phrase) -> Bool {
+  last = synonym.keys.size - 1
+  form.keys.size == synonym.keys.size
+    and form.keys[..last] == synonym.keys[..last]
+    and is_form_of_word(form.keys[last], synonym.keys[last])
+}
+
+spec fn is_form_of_word(form: [u8], key: [u8]) -> Bool {
+  form == key or is_plural_of(form, key) or (key.size > 3 and is_plural_of(key, form))
+}
+
+spec fn is_plural_of(plural: [u8], singular: [u8]) -> Bool {
+  plural == singular + "s"
+    or (plural == singular + "es" and ends_like_peach(singular))
+    or (singular.ends_with("y") and plural == singular[..singular.size - 1] + "ies")
+}
+
+spec fn ends_like_peach(word: [u8]) -> Bool {
+  word.last() is some('s' | 'x' | 'z' | 'o') or word.ends_with("ch") or word.ends_with("sh")
+}
+
 pub fn forms_of(synonym: Phrase) -> List<Phrase> {
+  claim every form: Phrase { result.has(form) == is_form_of(form, synonym) }
+  claim result.has(synonym)
+
   last = synonym.keys.size - 1
   forms_of_word(synonym.keys[last]).map(form => {
     var keys = synonym.keys
@@ -14,6 +38,8 @@ pub fn forms_of(synonym: Phrase) -> List<Phrase> {
 }
 
 fn forms_of_word(key: Str) -> List<Text> {
+  claim every form: Text { result.has(form) == is_form_of_word(form, key) }
+
   var forms: List<Text> = [key, "{key}s"]
   if takes_es(key) { forms.push("{key}es") }
   if key.strip_suffix("y") is some(stem) { forms.push("{stem}ies") }
@@ -29,5 +55,7 @@ fn forms_of_word(key: Str) -> List<Text> {
 }
 
 fn takes_es(singular: Str) -> Bool {
+  claim result == ends_like_peach(singular)
+
   ["s", "x", "z", "ch", "sh", "o"].any(ending => singular.ends_with(ending))
 }
