@@ -68,7 +68,10 @@ fn find_char(text: Str, from: Size, is_wanted: fn(Char) -> Bool) -> Size {
 
 // Modifier letters are left out, since they serve as apostrophes and footnote marks.
 fn starts_word(c: Char) -> Bool {
-  (unicode.is_letter(c) and unicode.category(c) is not :modifier_letter) or unicode.is_digit(c)
+  unicode.is_digit(c)
+    or (unicode.is_letter(c)
+      and unicode.category(c) is not :modifier_letter
+      and not is_invisible(c))
 }
 
 fn continues_word(c: Char) -> Bool {
@@ -85,7 +88,8 @@ fn key_of(word: Str) -> Text {
   if word.is_ascii() { return word.lower_ascii() }
   var key = ""
   for c in unicode.fold_full(unicode.nfkd(word)).chars {
-    if not is_accent(c) and not is_invisible(c) { key.push_char(c) }
+    if is_accent(c) or is_invisible(c) { continue }
+    key.push_char(if c == 'ı' { 'i' } else { c })  // Folding keeps them apart, but both become I.
   }
 
   key

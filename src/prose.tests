@@ -11,6 +11,7 @@ test "words are runs of letters and digits" {
 test "case, accents and ligatures don't change a word" {
   expect keys("SÉSAME se\u{301}same Erdnuß shell\u{fb01}sh") == "sesame sesame erdnuss shellfish"
   expect keys("АРАХИС") == "арахис"
+  expect keys("fındık FINDIK") == "findik findik"
 }
 
 test "footnote marks and invisible characters don't hide a word" {
@@ -36,4 +37,23 @@ test "each word of any text is that one word when it's quoted" (text: Text) {
   for at, word in prose.words {
     expect keys(prose.quote(Span { first: at, last: at })) == word.key
   }
+}
+
+test "an invisible letter by itself isn't a word, which would split a synonym" {
+  expect keys("arachis {each("\u{3164}", "\u{115f}", "\u{ffa0}")} oil") == "arachis oil"
+}
+
+test "no letter of any alphabet is another word in its other case" {
+  var differing = ""
+  for code in 0..0x20000 {
+    c = Char.of(u32(code)) else continue
+    word = "a{c}a"
+    if not starts_word(c) or unicode.upper(word) == unicode.lower(word) { continue }
+    if keys(unicode.upper(word)) != keys(word) or keys(unicode.lower(word)) != keys(word) {
+      differing.push_char(c)
+    }
+  }
+
+  // The capitals of these two obsolete letters are written with an apostrophe, which ends a word.
+  expect differing == "ŉẚ"
 }
