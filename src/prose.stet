@@ -27,17 +27,57 @@ pub fn Span.joined(self, other: Span) -> Span {
 }
 
 pub type Prose { pub readonly text: Text, pub readonly words: List<Word> }
+  claim every word in @words { is_whole_word(@text, word) }
+  claim every later in 0..@words.size {
+    every earlier in 0..later { @words[earlier].end <= @words[later].start }
+  }
+  claim every at in 1..@words.size { has_its_gap(@text, @words[at - 1].end, @words[at]) }
+  // No letter or digit is left out of the words.
+  claim every at in 0..@text.size {
+    if char_is(@text, at, starts_word) {
+      any word in @words { word.start <= at < word.end }
+    }
+  }
+
+// Whether the word is a run of letters and digits that goes no further, and has that run's key.
+spec fn is_whole_word(text: Str, word: Word) -> Bool {
+  word.start < word.end <= text.size
+    and char_is(text, word.start, starts_word)
+    and (every at in word.start..word.end { not char_is(text, at, ends_word) })
+    and (word.end == text.size or char_is(text, word.end, ends_word))
+    and text.slice(word.start, word.end) is some(written)
+    and word.key == key_of(written)
+}
+
+spec fn has_its_gap(text: Str, previous_end: Int, word: Word) -> Bool {
+  opaque
+  text.slice(previous_end, word.start) is some(between) and word.gap_before == gap_of(between)
+}
+
+spec fn char_is(text: Str, at: Int, is_wanted: fn(Char) -> Bool) -> Bool {
+  text.bytes.decode_char(at) is some((c, _)) and is_wanted(c)
+}
 
 pub fn Prose.new(text: Str) -> Prose {
   claim result.text == text
 
   var words = List<Word>(), at: Size = 0
   loop {
+    invariant every word in words { word.end <= at and is_whole_word(text, word) }
+    invariant words.size == 0 or words[words.size - 1].end == at
+    invariant every i in 1..words.size { has_its_gap(text, words[i - 1].end, words[i]) }
+    invariant every later in 0..words.size {
+      every earlier in 0..later { words[earlier].end <= words[later].start }
+    }
+
     start = find_char(text, at, starts_word)
     if start == text.size { return Prose { text, words } }
-    end = find_char(text, start, c => not continues_word(c))
+    end = find_char(text, start, ends_word)
     gap_before = if words.is_empty() { Gap.stop } else { gap_of(text[at..start]) }
-    words.push(Word { key: key_of(text[start..end]), start, end, gap_before })
+    word = Word { key: key_of(text[start..end]), start, end, gap_before }
+    prove is_whole_word(text, word)
+    prove words.size == 0 or has_its_gap(text, at, word)
+    words.push(word)
     at = end
   }
 }
@@ -59,8 +99,13 @@ pub fn Prose.is_followed_by(self, index: Size, mark: Str) -> Bool {
 
 // Returns the offset of the first wanted character at or after `from`, or else the text's size.
 fn find_char(text: Str, from: Size, is_wanted: fn(Char) -> Bool) -> Size {
-  for (offset, c) in unicode.char_indices(text[from..]) {
-    if is_wanted(c) { return from + offset }
+  require from <= text.size
+  claim from <= result <= text.size
+  claim result == text.size or char_is(text, result, is_wanted)
+  claim every at in from..result { not char_is(text, at, is_wanted) }
+
+  for at in from..text.size {
+    if text.bytes.decode_char(at) is some((c, _)) and is_wanted(c) { return at }
   }
 
   text.size
@@ -74,8 +119,8 @@ fn starts_word(c: Char) -> Bool {
       and not is_invisible(c))
 }
 
-fn continues_word(c: Char) -> Bool {
-  starts_word(c) or unicode.category(c) is :nonspacing_mark | :spacing_mark or is_invisible(c)
+fn ends_word(c: Char) -> Bool {
+  not (starts_word(c) or unicode.category(c) is :nonspacing_mark | :spacing_mark or is_invisible(c))
 }
 
 // A soft hyphen, for example, mustn't hide a word. A zero-width space does separate two.
@@ -96,6 +141,19 @@ fn key_of(word: Str) -> Text {
 }
 
 fn gap_of(between: Str) -> Gap {
+  // Punctuation is never taken for a space or a hyphen, and nothing else is taken for a stop.
+  claim if result is :space | :joiner {
+    every byte in between.bytes { byte is not '.' | ';' | '!' | '?' | ',' | ':' | '\n' | '\t' }
+  }
+
+  claim if result is :stop {
+    any byte in between.bytes { byte is '.' | ';' | '!' | '?' }
+  }
+
+  claim if result is :comma {
+    any byte in between.bytes { byte is ',' | ':' | '.' }
+  }
+
   match between {
     "-" | "\u{2010}" | "\u{2011}" | "'" | "\u{2019}" | "\u{2bc}" => :joiner
     "." => :comma  // With no space after it, as in "99.9", it may not end the sentence.
