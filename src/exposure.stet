@@ -1,16 +1,17 @@
 // Decides which mentions of one allergen, in one dish, expose a student to it.
 import ./free_of
 import ./labels { Labels }
-import ./prose { Span, Word }
+import ./prose { Span }
+import ./rules
 
 // Returns the phrases to cite, in the order that they were written.
 pub fn exposing_phrases(labels: Labels, mentions: [Span]) -> List<Span> {
-  // Every mention is cited, unless it's part of a mention of the same allergen that has "free"
-  // right beside it, and that no may-contain phrase names.
+  // Every mention is cited, unless it's part of a mention of the same allergen that's in a
+  // free-of phrase, and that no may-contain phrase names.
   claim every mention in mentions {
     is_covered(mention, result) or any named in mentions {
       named.covers(mention)
-        and is_beside_free(labels.dish.words, named)
+        and rules.is_in_free_of(labels.dish.words, named)
         and not labels.follows_warning(named)
     }
   }
@@ -27,19 +28,12 @@ spec fn is_covered(span: Span, spans: [Span]) -> Bool {
   any outer in spans { outer.first <= span.first and span.last <= outer.last }
 }
 
-spec fn is_beside_free(words: [Word], mention: Span) -> Bool {
-  (mention.last + 1 < words.size and words[mention.last + 1].key == "free")
-    or (2 <= mention.first < words.size
-      and words[mention.first - 2].key == "free"
-      and words[mention.first - 1].key is "of" | "from")
-}
-
 // Returns the phrase to cite for a mention, or none if a free-of phrase suppresses it.
 fn exposing_phrase(labels: Labels, mention: Span) -> Span? {
   claim if result is some(phrase) {
     phrase.covers(mention)
   } else {
-    is_beside_free(labels.dish.words, mention) and not labels.follows_warning(mention)
+    rules.is_in_free_of(labels.dish.words, mention) and not labels.follows_warning(mention)
   }
 
   label = free_of.around(labels.dish.words, mention)
