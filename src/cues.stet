@@ -1,4 +1,7 @@
 // The wording that changes how an allergen is read. All but a disclaimer reach only their sentence.
+import ./glossary { Term }
+import ./phrase { Phrase }
+import ./prose { Span, Word }
 
 pub type Cue =
   // How a may-contain phrase begins. One that's missing here hides nothing, because the allergen
@@ -8,7 +11,15 @@ pub type Cue =
   | doubt_after   // takes back an earlier one, as in "peanut-free on request"
   | disclaimer    // takes back any in the dish, as in "Peanut-free. We can't guarantee this."
 
-pub fn Cue.phrases(self) -> List<Text> {
+pub const terms: List<Term<Cue>> =
+  Cue.all.flat_map(cue => cue.phrases().map(text => Term { phrase: Phrase(text), meaning: cue }))
+
+// Whether the span is some of this cue's wording.
+pub spec fn Cue.is_at(self, words: [Word], span: Span) -> Bool {
+  any term in terms { term.meaning == self and term.phrase.is_at(words, span) }
+}
+
+fn Cue.phrases(self) -> List<Text> {
   match self {
     :warning => may_contain() + shared_facility()
     :doubt_before => phrases_in(negations) + phrases_in(hedges) + phrases_in(conditions)

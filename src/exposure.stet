@@ -6,13 +6,10 @@ import ./rules
 
 // Returns the phrases to cite, in the order that they were written.
 pub fn exposing_phrases(labels: Labels, mentions: [Span]) -> List<Span> {
-  // Every mention is cited, unless it's part of a mention of the same allergen that's in a
-  // free-of phrase, and that no may-contain phrase names.
+  // Every mention is cited, unless it's part of a mention of the same allergen that's suppressed.
   claim every mention in mentions {
     is_covered(mention, result) or any named in mentions {
-      named.covers(mention)
-        and rules.is_in_free_of(labels.dish.words, named)
-        and not labels.follows_warning(named)
+      named.covers(mention) and rules.may_be_suppressed(labels.dish.words, named)
     }
   }
 
@@ -33,7 +30,7 @@ fn exposing_phrase(labels: Labels, mention: Span) -> Span? {
   claim if result is some(phrase) {
     phrase.covers(mention)
   } else {
-    rules.is_in_free_of(labels.dish.words, mention) and not labels.follows_warning(mention)
+    rules.may_be_suppressed(labels.dish.words, mention)
   }
 
   label = free_of.around(labels.dish.words, mention)

@@ -2,6 +2,7 @@
 import ./cues { Cue }
 import ./glossary { Hit }
 import ./prose { Prose, Span, Word }
+import ./rules
 
 // A dish's words and cues, indexed so that reading a mention doesn't rescan its sentence.
 pub type Labels {
@@ -13,34 +14,34 @@ pub type Labels {
   doubts_after: List<Span>,
   disclaimer: Span?,
 }
-  claim every i in 0..@warnings.size {
-    every j in i..@warnings.size { @warnings[i].last <= @warnings[j].last }
+  claim lists_every(@dish.words, :warning, @warnings)
+  claim @sentence_starts.size == @dish.words.size and @clause_starts.size == @dish.words.size
+  claim every at, start in @sentence_starts {
+    start <= at and (start == 0 or @dish.words[start].gap_before is :stop)
   }
-  claim are_run_starts(@dish.words, @sentence_starts)
-    and are_run_starts(@dish.words, @clause_starts)
+  claim every at, start in @clause_starts {
+    start <= at and (start == 0 or not rules.runs_on(@dish.words[start]))
+  }
 
-// Whether the word plainly goes on with the clause of the word before it.
-spec fn runs_on(word: Word) -> Bool {
-  word.gap_before is :space | :joiner and word.key != "but" and word.key != "is"
+// Whether the spans have every occurrence of the cue, in order of their last words.
+spec fn lists_every(words: [Word], cue: Cue, spans: [Span]) -> Bool {
+  (every span: Span { not cue.is_at(words, span) or spans.has(span) }) and are_in_order(spans)
 }
 
-spec fn are_run_starts(words: [Word], starts: [Size]) -> Bool {
-  starts.size == words.size
-    and every at, start in starts { start <= at and (start == 0 or not runs_on(words[start])) }
-}
-
-// Whether a may-contain phrase runs on to the mention with no punctuation between them.
-pub spec fn Labels.follows_warning(self, mention: Span) -> Bool {
-  any warning in @warnings {
-    warning.last < mention.first < @dish.words.size
-      and every at in warning.last + 1..mention.first + 1 { runs_on(@dish.words[at]) }
+spec fn are_in_order(spans: [Span]) -> Bool {
+  every i in 0..spans.size {
+    every j in i..spans.size { spans[i].last <= spans[j].last }
   }
 }
 
 pub fn Labels.new(dish: Prose, hits: [Hit<Cue>]) -> Labels {
-  claim every hit in hits {
-    if hit.meaning is :warning { result.warnings.has(hit.span) }
+  proved require every meaning: Cue {
+    every span: Span {
+      not meaning.is_at(dish.words, span) or hits.has(Hit { span, meaning })
+    }
   }
+
+  claim result.dish == dish
 
   Labels {
     dish,
@@ -55,8 +56,11 @@ pub fn Labels.new(dish: Prose, hits: [Hit<Cue>]) -> Labels {
 
 // Returns the nearest start of a may-contain phrase that's earlier in the mention's sentence.
 pub fn Labels.warning_before(self, mention: Span) -> Span? {
-  claim if @follows_warning(mention) {
-    result is some(warning) and not @is_past_clause_of(warning, mention)
+  claim every warning: Span {
+    if Cue.warning.is_at(@dish.words, warning)
+        and rules.is_earlier_in_sentence(@dish.words, warning.last, mention.first) {
+      result is some(nearest) and warning.last <= nearest.last
+    }
   }
 
   @cue_before(@warnings, mention)
@@ -64,6 +68,10 @@ pub fn Labels.warning_before(self, mention: Span) -> Span? {
 
 // Whether a new clause starts after the warning's first item, and no later than the mention.
 pub fn Labels.is_past_clause_of(self, warning: Span, mention: Span) -> Bool {
+  claim if result {
+    any at in warning.last + 2..mention.first + 1 { not rules.runs_on(@dish.words[at]) }
+  }
+
   @clause_starts[mention.first] > warning.last + 1
 }
 
@@ -114,6 +122,9 @@ fn Labels.cue_after(self, spans: [Span], phrase: Span) -> Span? {
 
 // Returns the spans in order of their last words.
 fn spans_of(hits: [Hit<Cue>], cue: Cue) -> List<Span> {
+  claim every hit in hits { hit.meaning != cue or result.has(hit.span) }
+  claim are_in_order(result)
+
   hits.filter(hit => hit.meaning == cue).map(hit => hit.span).sorted_by(span => span.last)
 }
 

@@ -1,5 +1,38 @@
 // The rules of NOTES.md, as terms for claims. None of this is built into the program.
+import ./cues { Cue }
 import ./prose { Span, Word }
+
+// Whether the labels allow this mention to be left out of the report.
+pub spec fn may_be_suppressed(words: [Word], mention: Span) -> Bool {
+  is_in_free_of(words, mention) and not is_in_may_contain(words, mention)
+}
+
+// Rule 2: a may-contain phrase names all that's later in its sentence, whatever commas, colons,
+// brackets or line breaks there are, except what has a label of its own.
+pub spec fn is_in_may_contain(words: [Word], mention: Span) -> Bool {
+  any warning: Span {
+    Cue.warning.is_at(words, warning)
+      and is_earlier_in_sentence(words, warning.last, mention.first)
+      and not has_own_label(words, warning, mention)
+  }
+}
+
+// As in "may contain sesame, peanut-free". It can't be the first item, or the bare "peanut free".
+pub spec fn has_own_label(words: [Word], warning: Span, mention: Span) -> Bool {
+  is_hyphenated = is_before_free(words, mention) and words[mention.last + 1].gap_before is :joiner
+  (is_hyphenated or is_after_free_of(words, mention))
+    and any at in warning.last + 2..mention.first + 1 { not runs_on(words[at]) }
+}
+
+// Whether the word plainly goes on with the clause of the word before it.
+pub spec fn runs_on(word: Word) -> Bool {
+  word.gap_before is :space | :joiner and word.key != "but" and word.key != "is"
+}
+
+pub spec fn is_earlier_in_sentence(words: [Word], earlier: Int, later: Int) -> Bool {
+  0 <= earlier < later < words.size
+    and every at in earlier + 1..later + 1 { words[at].gap_before is not :stop }
+}
 
 // Rule 3: whether the mention is in a free-of phrase of its own, with nothing between its words but
 // spaces and hyphens.

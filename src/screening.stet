@@ -4,7 +4,6 @@ import ./exposure
 import ./glossary { Glossary, Hit, Term }
 import ./labels { Labels }
 import ./menu { Dish }
-import ./phrase { Phrase }
 import ./plurals
 import ./prose { Prose, Span }
 import ./students { Student }
@@ -67,9 +66,16 @@ fn synonym_terms(going: [Student]) -> List<Term<Meaning>> {
   terms
 }
 
+spec fn knows_cues(glossary: Glossary<Meaning>) -> Bool {
+  every cue in cues.terms {
+    any term in glossary.terms {
+      term.phrase == cue.phrase and term.meaning == :cue(cue.meaning)
+    }
+  }
+}
+
 fn cue_terms() -> List<Term<Meaning>> {
-  Cue.all.flat_map(cue => cue.phrases()
-    .map(text => Term { phrase: Phrase(text), meaning: Meaning.cue(cue) }))
+  cues.terms.map(term => Term { phrase: term.phrase, meaning: Meaning.cue(term.meaning) })
 }
 
 // Leaves out the students who aren't exposed to anything.
@@ -78,19 +84,13 @@ fn exposures_by_student(
   terms: Glossary<Meaning>,
   dish: Prose,
 ) -> Map<Size, List<Exposure>> {
+  proved require knows_cues(terms)
   claim every _, exposures in result { are_cited_from(exposures, dish) }
 
-  var mentions = Map<Allergy, List<Span>>(), cue_hits = List<Hit<Cue>>()
-  for hit in terms.find(dish.words) {
-    match hit.meaning {
-      :synonym(allergy) => mentions.get_or_insert(allergy, []).push(hit.span)
-      :cue(cue) => cue_hits.push(Hit { span: hit.span, meaning: cue })
-    }
-  }
-
-  dish_labels = Labels(dish, cue_hits)
+  hits = terms.find(dish.words)
+  dish_labels = Labels(dish, cue_hits(hits))
   var by_student = Map<Size, List<Exposure>>()
-  for allergy, spans in mentions {
+  for allergy, spans in mentions_by_allergy(hits) {
     allergen = going[allergy.student].allergens[allergy.allergen].name
     for span in exposure.exposing_phrases(dish_labels, spans) {
       by_student.get_or_insert(allergy.student, [])
@@ -99,4 +99,26 @@ fn exposures_by_student(
   }
 
   by_student
+}
+
+fn cue_hits(hits: [Hit<Meaning>]) -> List<Hit<Cue>> {
+  claim every hit in hits {
+    if hit.meaning is :cue(cue) { result.has(Hit { span: hit.span, meaning: cue }) }
+  }
+
+  var found = List<Hit<Cue>>()
+  for hit in hits {
+    if hit.meaning is :cue(cue) { found.push(Hit { span: hit.span, meaning: cue }) }
+  }
+
+  found
+}
+
+fn mentions_by_allergy(hits: [Hit<Meaning>]) -> Map<Allergy, List<Span>> {
+  var mentions = Map<Allergy, List<Span>>()
+  for hit in hits {
+    if hit.meaning is :synonym(allergy) { mentions.get_or_insert(allergy, []).push(hit.span) }
+  }
+
+  mentions
 }
