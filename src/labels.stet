@@ -15,6 +15,11 @@ pub type Labels {
   disclaimer: Span?,
 }
   claim lists_every(@dish.words, :warning, @warnings)
+  claim lists_every(@dish.words, :doubt_before, @doubts_before)
+  claim lists_every(@dish.words, :doubt_after, @doubts_after)
+  claim every span: Span {
+    not Cue.disclaimer.is_at(@dish.words, span) or @disclaimer is not none
+  }
   claim @sentence_starts.size == @dish.words.size and @clause_starts.size == @dish.words.size
   claim every at, start in @sentence_starts {
     start <= at and (start == 0 or @dish.words[start].gap_before is :stop)
@@ -77,6 +82,8 @@ pub fn Labels.is_past_clause_of(self, warning: Span, mention: Span) -> Bool {
 
 // Returns the words that negate or weaken a free-of phrase, if there are any.
 pub fn Labels.doubt_about(self, label: Span) -> Span? {
+  claim if rules.is_taken_back(@dish.words, label.first, label.last) { result is not none }
+
   @qualifier_before(label)
     else @answer_no_after(label)
     else @cue_before(@doubts_before, label)

@@ -35,10 +35,13 @@ pub spec fn is_earlier_in_sentence(words: [Word], earlier: Int, later: Int) -> B
 }
 
 // Rule 3: whether the mention is in a free-of phrase of its own, with nothing between its words but
-// spaces and hyphens.
+// spaces and hyphens, which the dish doesn't take back.
 pub spec fn is_in_free_of(words: [Word], mention: Span) -> Bool {
-  is_unbroken(words, mention)
-    and (is_before_free(words, mention) or is_after_free_of(words, mention))
+  is_trailed =
+    is_before_free(words, mention) and not is_taken_back(words, mention.first, mention.last + 1)
+  is_led =
+    is_after_free_of(words, mention) and not is_taken_back(words, mention.first - 2, mention.last)
+  is_unbroken(words, mention) and (is_trailed or is_led)
 }
 
 pub spec fn is_unbroken(words: [Word], span: Span) -> Bool {
@@ -60,4 +63,13 @@ pub spec fn is_after_free_of(words: [Word], mention: Span) -> Bool {
     and words[mention.first - 1].key is "of" | "from"
     and words[mention.first - 1].gap_before is :space
     and words[mention.first].gap_before is :space
+}
+
+// Whether a cue takes back the free-of phrase that runs from the word `first` to the word `last`.
+pub spec fn is_taken_back(words: [Word], first: Int, last: Int) -> Bool {
+  any cue: Span {
+    (Cue.doubt_before.is_at(words, cue) and is_earlier_in_sentence(words, cue.last, first))
+      or (Cue.doubt_after.is_at(words, cue) and is_earlier_in_sentence(words, last, cue.last))
+      or Cue.disclaimer.is_at(words, cue)
+  }
 }
