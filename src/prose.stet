@@ -82,9 +82,17 @@ pub fn Prose.new(text: Str) -> Prose {
   }
 }
 
+// Whether `quoted` is the text from the start of the span's first word to the end of its last.
+pub spec fn Prose.is_quote(self, span: Span, quoted: [u8]) -> Bool {
+  span.last < @words.size
+    and @words[span.first].start < @words[span.last].end
+    and quoted == @text.bytes[@words[span.first].start..@words[span.last].end]
+}
+
 // Returns these words exactly as they were written, with whatever is between them.
 pub fn Prose.quote(self, span: Span) -> Str {
   claim @text.contains(result)
+  claim @is_quote(span, result)
 
   start = @words[span.first].start
   quoted = @text[start..@words[span.last].end]

@@ -14,6 +14,14 @@ pub spec fn is_mention(words: [Word], allergen: Allergen, span: Span) -> Bool {
   }
 }
 
+// A mention is let off only with itself or a longer name for the same allergen, as "peanut" is in
+// "peanut butter-free".
+pub spec fn must_be_cited(words: [Word], allergen: Allergen, span: Span) -> Bool {
+  is_mention(words, allergen, span) and not any named: Span {
+    named.covers(span) and is_mention(words, allergen, named) and may_be_suppressed(words, named)
+  }
+}
+
 // Whether the labels allow this mention to be left out of the report.
 pub spec fn may_be_suppressed(words: [Word], mention: Span) -> Bool {
   is_in_free_of(words, mention) and not is_in_may_contain(words, mention)

@@ -2,9 +2,10 @@
 import ./exposure
 import ./labels { Labels }
 import ./menu { Dish }
-import ./prose { Prose }
-import ./search { Search }
-import ./students { Student }
+import ./prose { Prose, Span }
+import ./rules
+import ./search { Allergy, Search }
+import ./students { Allergen, Student }
 
 // `phrase` is as the caterer wrote it.
 pub data Exposure { allergen: Text, phrase: Text }
@@ -20,6 +21,13 @@ pub fn screen(going: [Student], dishes: [Dish]) -> List<Verdict> {
     result.size == going.size and every at, verdict in result { verdict.student == going[at] }
   }
 
+  // Each mention of a student's allergen is cited in their verdict, unless it's suppressed.
+  claim if succeeds {
+    every verdict in result {
+      every index, dish in dishes { reports_dish(verdict, index, dish.prose) }
+    }
+  }
+
   // Every flagged dish cites a phrase, and each phrase occurs in that dish's text.
   claim if succeeds {
     every verdict in result {
@@ -33,12 +41,66 @@ pub fn screen(going: [Student], dishes: [Dish]) -> List<Verdict> {
   searcher = Search(going)
   var verdicts = going.map(student => Verdict { student })
   for index, dish in dishes {
-    for student, exposures in exposures_by_student(going, searcher, dish.prose) {
-      verdicts[student].unsafe_dishes.push(UnsafeDish { index, exposures })
+    invariant verdicts.size == going.size
+      and every at, verdict in verdicts { verdict.student == going[at] }
+    invariant every verdict in verdicts {
+      every done in 0..index { reports_dish(verdict, done, dishes[done].prose) }
     }
+
+    invariant every verdict in verdicts {
+      every flagged in verdict.unsafe_dishes {
+        flagged.index < dishes.size
+          and are_cited_from(flagged.exposures, dishes[flagged.index].prose)
+      }
+    }
+
+    add_dish(edit verdicts, index, exposures_by_student(going, searcher, dish.prose))
   }
 
   verdicts
+}
+
+fn add_dish(edit verdicts: [Verdict], index: Size, by_student: Map<Size, List<Exposure>>) {
+  claim every at, verdict in verdicts {
+    was = (old verdicts)[at]
+    verdict.student == was.student
+      and if by_student.get(at) is some(exposures) {
+        verdict.unsafe_dishes == was.unsafe_dishes + [UnsafeDish { index, exposures }]
+      } else {
+        verdict.unsafe_dishes == was.unsafe_dishes
+      }
+  }
+
+  for student, exposures in by_student {
+    verdicts[student].unsafe_dishes.push(UnsafeDish { index, exposures })
+  }
+}
+
+pub spec fn reports_dish(verdict: Verdict, index: Int, dish: Prose) -> Bool {
+  misses_nothing([], verdict.student, dish) or any flagged in verdict.unsafe_dishes {
+    flagged.index == index and misses_nothing(flagged.exposures, verdict.student, dish)
+  }
+}
+
+pub spec fn misses_nothing(exposures: [Exposure], student: Student, dish: Prose) -> Bool {
+  opaque
+  every allergen in student.allergens { cites_all(exposures, allergen, dish) }
+}
+
+spec fn cites_all(exposures: [Exposure], allergen: Allergen, dish: Prose) -> Bool {
+  opaque
+  every mention: Span {
+    if rules.must_be_cited(dish.words, allergen, mention) {
+      any found in exposures {
+        found.allergen == allergen.name and found.quotes(dish, mention)
+      }
+    }
+  }
+}
+
+// Whether the phrase is whole words of the dish, with the mention among them.
+spec fn Exposure.quotes(self, dish: Prose, mention: Span) -> Bool {
+  any span: Span { span.covers(mention) and dish.is_quote(span, @phrase) }
 }
 
 spec fn are_cited_from(exposures: [Exposure], dish: Prose) -> Bool {
@@ -51,18 +113,57 @@ fn exposures_by_student(
   searcher: Search,
   dish: Prose,
 ) -> Map<Size, List<Exposure>> {
+  proved require searcher.going == going
   claim every _, exposures in result { are_cited_from(exposures, dish) }
+  claim every at, student in going { misses_nothing(result.get(at) else [], student, dish) }
 
   findings = searcher.find(dish.words)
   dish_labels = Labels(dish, findings.cues)
   var by_student = Map<Size, List<Exposure>>()
+  prove every allergy: Allergy {
+    if allergy.among(going) is some(allergen) and not findings.mentions.has(allergy) {
+      cites_all([], allergen, dish)
+    }
+  }
+
   for allergy, spans in findings.mentions {
-    allergen = going[allergy.student].allergens[allergy.allergen].name
-    for span in exposure.exposing_phrases(dish_labels, spans) {
-      by_student.get_or_insert(allergy.student, [])
-        .push(Exposure { allergen, phrase: dish.quote(span) })
+    invariant every done: Allergy {
+      if done.among(going) is some(allergen) and not _rest.has(done) {
+        cites_all(by_student.get(done.student) else [], allergen, dish)
+      }
+    }
+
+    found = exposures_to(going[allergy.student].allergens[allergy.allergen], dish_labels, spans)
+    proof citing_more_misses_nothing(by_student.get(allergy.student) else [], found, dish)
+    if not found.is_empty() { by_student.get_or_insert(allergy.student, []).append(found) }
+  }
+
+  prove every at, student in going {
+    every index, allergen in student.allergens {
+      Allergy { student: at, allergen: index }.among(going) == allergen
+        and cites_all(by_student.get(at) else [], allergen, dish)
     }
   }
 
   by_student
+}
+
+fn exposures_to(allergen: Allergen, labels: Labels, mentions: [Span]) -> List<Exposure> {
+  proved require every span: Span {
+    mentions.has(span) == rules.is_mention(labels.dish.words, allergen, span)
+  }
+
+  claim cites_all(result, allergen, labels.dish)
+  claim every found in result { labels.dish.text.contains(found.phrase) }
+
+  exposure.exposing_phrases(labels, mentions)
+    .map(span => Exposure { allergen: allergen.name, phrase: labels.dish.quote(span) })
+}
+
+proof fn citing_more_misses_nothing(some_found: [Exposure], more: [Exposure], dish: Prose) {
+  claim every allergen: Allergen {
+    if cites_all(some_found, allergen, dish) or cites_all(more, allergen, dish) {
+      cites_all(some_found + more, allergen, dish)
+    }
+  }
 }
