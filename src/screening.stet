@@ -28,12 +28,13 @@ pub fn screen(going: [Student], dishes: [Dish]) -> List<Verdict> {
     }
   }
 
-  // Every flagged dish cites a phrase, and each phrase occurs in that dish's text.
+  // Every flagged dish cites a phrase. Each occurs in that dish's text, and has a synonym in it of
+  // the student's allergen that it's listed under.
   claim if succeeds {
     every verdict in result {
       every flagged in verdict.unsafe_dishes {
         flagged.index < dishes.size
-          and are_cited_from(flagged.exposures, dishes[flagged.index].prose)
+          and are_cited_from(flagged.exposures, verdict.student, dishes[flagged.index].prose)
       }
     }
   }
@@ -50,7 +51,7 @@ pub fn screen(going: [Student], dishes: [Dish]) -> List<Verdict> {
     invariant every verdict in verdicts {
       every flagged in verdict.unsafe_dishes {
         flagged.index < dishes.size
-          and are_cited_from(flagged.exposures, dishes[flagged.index].prose)
+          and are_cited_from(flagged.exposures, verdict.student, dishes[flagged.index].prose)
       }
     }
 
@@ -103,8 +104,17 @@ spec fn Exposure.quotes(self, dish: Prose, mention: Span) -> Bool {
   any span: Span { span.covers(mention) and dish.is_quote(span, @phrase) }
 }
 
-spec fn are_cited_from(exposures: [Exposure], dish: Prose) -> Bool {
-  exposures.size > 0 and every found in exposures { dish.text.contains(found.phrase) }
+spec fn are_cited_from(exposures: [Exposure], student: Student, dish: Prose) -> Bool {
+  exposures.size > 0 and every found in exposures {
+    any allergen in student.allergens { found.shows(allergen, dish) }
+  }
+}
+
+spec fn Exposure.shows(self, allergen: Allergen, dish: Prose) -> Bool {
+  opaque
+  @allergen == allergen.name and dish.text.contains(@phrase) and any mention: Span {
+    rules.is_mention(dish.words, allergen, mention) and @quotes(dish, mention)
+  }
 }
 
 // Leaves out the students who aren't exposed to anything.
@@ -114,7 +124,10 @@ fn exposures_by_student(
   dish: Prose,
 ) -> Map<Size, List<Exposure>> {
   proved require searcher.going == going
-  claim every _, exposures in result { are_cited_from(exposures, dish) }
+  claim every at, exposures in result {
+    at < going.size and are_cited_from(exposures, going[at], dish)
+  }
+
   claim every at, student in going { misses_nothing(result.get(at) else [], student, dish) }
 
   findings = searcher.find(dish.words)
@@ -127,6 +140,10 @@ fn exposures_by_student(
   }
 
   for allergy, spans in findings.mentions {
+    invariant every at, exposures in by_student {
+      at < going.size and are_cited_from(exposures, going[at], dish)
+    }
+
     invariant every done: Allergy {
       if done.among(going) is some(allergen) and not _rest.has(done) {
         cites_all(by_student.get(done.student) else [], allergen, dish)
@@ -154,7 +171,7 @@ fn exposures_to(allergen: Allergen, labels: Labels, mentions: [Span]) -> List<Ex
   }
 
   claim cites_all(result, allergen, labels.dish)
-  claim every found in result { labels.dish.text.contains(found.phrase) }
+  claim every found in result { found.shows(allergen, labels.dish) }
 
   exposure.exposing_phrases(labels, mentions)
     .map(span => Exposure { allergen: allergen.name, phrase: labels.dish.quote(span) })
