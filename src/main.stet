@@ -44,6 +44,25 @@ fn read_file<T: Owned>(file: cli.File, parse: fn(Str) -> T fails Mistake) -> T {
 
 // Reads every file before it prints, so that a partial report is never taken for a whole one.
 fn run(options: Options) -> Outcome {
+  // Those who are screened are those on the roster, and the outcome is that of their verdicts.
+  claim before screening.screen(going, _) {
+    any students.read_roster(_) returned roster {
+      any students.SynonymLists.students_on(_, names) returned listed {
+        names == roster and listed == going
+      }
+    }
+  }
+
+  claim if succeeds {
+    any screening.screen(_, _) returned verdicts {
+      if (every verdict in verdicts { verdict.unsafe_dishes.is_empty() }) {
+        result is :nothing_found
+      } else {
+        result is :unsafe_dishes
+      }
+    }
+  }
+
   roster = read_file(options.roster, text => students.read_roster(text))
   lists = read_file(options.synonyms, text => students.read_synonym_lists(text))
   dishes =
@@ -68,6 +87,9 @@ fn run(options: Options) -> Outcome {
 }
 
 fn main() -> u8 {
+  // Once it has started to check, it exits with 0 only if nothing was found.
+  claim if result == 0 and run called { run returned :nothing_found }
+
   options = cli.read<Options>(program) catch e { return cli.report(e) }
   outcome = run(options) catch failure {
     message = system.unquoted_line("{program}: {failure.message}")

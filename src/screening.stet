@@ -2,6 +2,7 @@
 import ./exposure
 import ./labels { Labels }
 import ./menu { Dish }
+import ./plurals
 import ./prose { Prose, Span }
 import ./rules
 import ./search { Allergy, Search }
@@ -25,6 +26,18 @@ pub fn screen(going: [Student], dishes: [Dish]) -> List<Verdict> {
   claim if succeeds {
     every verdict in result {
       every index, dish in dishes { reports_dish(verdict, index, dish.prose) }
+    }
+  }
+
+  // The harm, apart from the rules for labels and plurals: a dish that has a word on a student's
+  // list, and never says "free", is never passed for them.
+  claim if succeeds {
+    every verdict in result {
+      every index, dish in dishes {
+        if plainly_exposes(dish.prose, verdict.student) {
+          any flagged in verdict.unsafe_dishes { flagged.index == index }
+        }
+      }
     }
   }
 
@@ -77,13 +90,21 @@ fn add_dish(edit verdicts: [Verdict], index: Size, by_student: Map<Size, List<Ex
   }
 }
 
-pub spec fn reports_dish(verdict: Verdict, index: Int, dish: Prose) -> Bool {
+spec fn plainly_exposes(dish: Prose, student: Student) -> Bool {
+  (every word in dish.words { word.key != "free" }) and any allergen in student.allergens {
+    any synonym in allergen.synonyms {
+      any span: Span { synonym.is_at(dish.words, span) }
+    }
+  }
+}
+
+spec fn reports_dish(verdict: Verdict, index: Int, dish: Prose) -> Bool {
   misses_nothing([], verdict.student, dish) or any flagged in verdict.unsafe_dishes {
     flagged.index == index and misses_nothing(flagged.exposures, verdict.student, dish)
   }
 }
 
-pub spec fn misses_nothing(exposures: [Exposure], student: Student, dish: Prose) -> Bool {
+spec fn misses_nothing(exposures: [Exposure], student: Student, dish: Prose) -> Bool {
   opaque
   every allergen in student.allergens { cites_all(exposures, allergen, dish) }
 }
@@ -181,6 +202,23 @@ proof fn citing_more_misses_nothing(some_found: [Exposure], more: [Exposure], di
   claim every allergen: Allergen {
     if cites_all(some_found, allergen, dish) or cites_all(more, allergen, dish) {
       cites_all(some_found + more, allergen, dish)
+    }
+  }
+}
+
+proof fn plain_exposure_is_cited(dish: Prose, student: Student) {
+  about plainly_exposes
+  claim if plainly_exposes(dish, student) { not misses_nothing([], student, dish) }
+
+  prove every allergen in student.allergens {
+    every synonym in allergen.synonyms {
+      every span: Span {
+        if synonym.is_at(dish.words, span) and every word in dish.words { word.key != "free" } {
+          plurals.is_form_of(synonym, synonym)
+            and rules.must_be_cited(dish.words, allergen, span)
+            and not cites_all([], allergen, dish)
+        }
+      }
     }
   }
 }
