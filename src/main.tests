@@ -81,3 +81,102 @@ test "a menu can't control the terminal" with scenarios {
       .contains("  Egg\u{fffd}2J\u{fffd} (odd, line 1)")
   })
 }
+
+// A model of a whole run, from the three kinds of file to the report and the exit code.
+
+table Food | name_on_list: Str | list: Str                | on_menu: Str {
+  peanut   | "peanut"          | "peanut, arachis oil"    | "Arachis Oil"
+  walnut   | "tree nut"        | "tree nut, pecan,walnut" | "walnuts"
+  egg      | "Eggs"            | "Eggs"                   | "egg"
+}
+
+type Label = plain | may_contain | free_of
+type Few<T> = List<T> where it.size <= 3
+data ModelDish { is_at_tea: Bool, sentences: Few<(Label, Food)> }
+
+fn sentence(label: Label, food: Food) -> Text {
+  match label {
+    :plain => food.on_menu
+    :may_contain => "May contain: milk, {food.on_menu}"
+    :free_of => "{food.on_menu}-free"
+  }
+}
+
+// Each menu starts with a safe dish, and each sentence has a line of its own.
+fn menu_file(dishes: [ModelDish]) -> Text {
+  var file = "Water:\n"
+  for at, dish in dishes {
+    file.add("Dish {at}: stew.\n")
+    for (label, food) in dish.sentences { file.add("  {sentence(label, food)}.\n") }
+  }
+
+  file
+}
+
+// Returns what the report says of each dish that's unsafe for a student.
+fn unsafe_dishes(menu_name: Str, dishes: [ModelDish], allergies: [Food]) -> List<Text> {
+  var entries = List<Text>(), line = 2
+  for at, dish in dishes {
+    var mentioned = List<Food>(), cited = ""
+    for (_, food) in dish.sentences { mentioned.push_unique(food) }
+    for food in mentioned.filter(food => allergies.has(food)) {
+      for (label, _) in dish.sentences.filter(
+        ((label, named)) => named == food and label != :free_of
+      ) {
+        cited.add("    {food.name_on_list}: \"{sentence(label, food)}\"\n")
+      }
+    }
+
+    if not cited.is_empty() {
+      entries.push("  Dish {at} ({menu_name}, line {line})\n{cited}")
+    }
+
+    line += 1 + dish.sentences.size
+  }
+
+  entries
+}
+
+test "a whole run prints what a model of it prints" (
+  first: Few<Food>,
+  others: Few<Few<Food>>,
+  dishes: List<ModelDish>,
+) with scenarios {
+  lunch = dishes.filter(dish => not dish.is_at_tea)
+  tea = dishes.filter(dish => dish.is_at_tea)
+  var roster = "", lists = "", expected = "", at_risk = 0
+  for at, drawn in [first] + others {
+    allergies = Food.all.filter(food => drawn.has(food))
+    roster.add("student {at}\n")
+    list = if allergies.is_empty() {
+      " none"
+    } else {
+      allergies.map(food => "\n  {food.list}").join("")
+    }
+
+    lists = "Student {at}:{list}\n{lists}"  // The lists are in the opposite order to the roster.
+
+    entries = unsafe_dishes("lunch", lunch, allergies) + unsafe_dishes("tea", tea, allergies)
+    names = allergies.map(food => food.name_on_list).join(", ")
+    heading = match entries.size {
+      0 if allergies.is_empty() => ": no allergies"
+      0 => " ({names}): nothing found"
+      1 => " ({names}): 1 unsafe dish"
+      else => " ({names}): {entries.size} unsafe dishes"
+    }
+
+    expected.add("Student {at}{heading}\n{entries.join("")}\n")
+    if not entries.is_empty() { at_risk += 1 }
+  }
+
+  going = (others.size + 1).with_noun("student")
+  expected.add("Checked {dishes.size + 2} dishes for {going}: {at_risk} at risk.\n")
+  with_trip(() => {
+    write_file("roster", roster)
+    write_file("synonyms", lists)
+    write_file("lunch", menu_file(lunch))
+    write_file("tea", menu_file(tea))
+    expect run_command("roster synonyms lunch tea")
+      == CommandResult { exit_code: if at_risk > 0 { 1 } else { 0 }, stdout: expected }
+  })
+}
