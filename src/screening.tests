@@ -81,6 +81,13 @@ test "a free that means something else suppresses nothing" {
     "walnut free\nrange",
     "walnut free of shell",
     "walnut free with every meal",
+    "walnut free run",
+    "walnut free from shell",
+    "walnut free for all",
+    "walnut free to take",
+    "walnut free refill",
+    "walnut free refills",
+    "walnut. Free drink",
     "walnut, free drink",
     "walnut\nFree drink",
     "walnut - free",
