@@ -180,6 +180,8 @@ fn spell(keys: [Text]) -> Spelling {
   claim result.spaces.is_sorted()
 
   var bytes: List<u8> = [' '], spaces: List<Size> = [0]
+  bytes.reserve(keys.sum(key => key.size + 1))
+  spaces.reserve(keys.size)
   for key in keys {
     bytes.extend(key)
     spaces.push(bytes.size)

@@ -121,6 +121,7 @@ fn find_char(text: Str, from: Size, is_wanted: fn(Char) -> Bool) -> Size {
 
 // Modifier letters are left out, since they serve as apostrophes and footnote marks.
 fn starts_word(c: Char) -> Bool {
+  if c < '\u{80}' { return c is 'a'..='z' | 'A'..='Z' | '0'..='9' }
   unicode.is_digit(c)
     or (unicode.is_letter(c)
       and unicode.category(c) is not :modifier_letter
@@ -128,6 +129,7 @@ fn starts_word(c: Char) -> Bool {
 }
 
 fn ends_word(c: Char) -> Bool {
+  if c < '\u{80}' { return not starts_word(c) }
   not (starts_word(c) or unicode.category(c) is :nonspacing_mark | :spacing_mark or is_invisible(c))
 }
 
