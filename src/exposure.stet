@@ -51,6 +51,7 @@ fn outermost(spans: [Span]) -> List<Span> {
   claim every span in spans { is_covered(span, result) }
   claim every span in result { spans.has(span) }
 
+  if spans.size <= 1 { return copy spans }
   var kept = List<Span>()
   for span in spans.sorted_by(span => (span.first, -span.last)) {
     if not (kept.last() is some(previous) and previous.covers(span)) { kept.push(span) }
