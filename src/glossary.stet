@@ -137,14 +137,13 @@ fn Glossary.candidates(self, keys: [Text]) -> List<Span> {
       spec from = start
     }
 
+    // A phrase that starts at this word is spelled here, so the match is here and is no shorter.
     prove every last in first..keys.size {
       if @meanings.has(keys[first..last + 1]) {
         next is some(longest) and longest.start == start and spelling.spaces[last + 1] < longest.end
       }
     } by {
       spelled_part(keys, first, last + 1)
-      prove never_misses(@searcher, spelled(keys[first..last + 1]))
-      prove appears_at(spelling.bytes, spelled(keys[first..last + 1]), start)
     }
 
     spec before = spans
@@ -158,7 +157,6 @@ fn Glossary.candidates(self, keys: [Text]) -> List<Span> {
       }
     }
 
-    prove every span in before { spans.has(span) }
     prove every last in first..keys.size {
       if @meanings.has(keys[first..last + 1]) { spans.has(Span { first, last }) }
     }

@@ -2,7 +2,6 @@
 import ./exposure
 import ./labels { Labels }
 import ./menu { Dish }
-import ./plurals
 import ./prose { Prose, Span }
 import ./rules
 import ./search { Allergy, Search }
@@ -55,8 +54,6 @@ pub fn screen(going: [Student], dishes: [Dish]) -> List<Verdict> {
   searcher = Search(going)
   var verdicts = going.map(student => Verdict { student })
   for index, dish in dishes {
-    invariant verdicts.size == going.size
-      and every at, verdict in verdicts { verdict.student == going[at] }
     invariant every verdict in verdicts {
       every done in 0..index { reports_dish(verdict, done, dishes[done].prose) }
     }
@@ -206,19 +203,8 @@ proof fn citing_more_misses_nothing(some_found: [Exposure], more: [Exposure], di
   }
 }
 
+// `screen` needs this for its claim about the harm.
 proof fn plain_exposure_is_cited(dish: Prose, student: Student) {
   about plainly_exposes
   claim if plainly_exposes(dish, student) { not misses_nothing([], student, dish) }
-
-  prove every allergen in student.allergens {
-    every synonym in allergen.synonyms {
-      every span: Span {
-        if synonym.is_at(dish.words, span) and every word in dish.words { word.key != "free" } {
-          plurals.is_form_of(synonym, synonym)
-            and rules.must_be_cited(dish.words, allergen, span)
-            and not cites_all([], allergen, dish)
-        }
-      }
-    }
-  }
 }

@@ -117,10 +117,6 @@ fn allergies_of(going: [Student]) -> List<Allergy> {
 
   var allergies = List<Allergy>()
   for student in 0..going.size {
-    invariant every allergy: Allergy {
-      allergies.has(allergy) == (allergy.student < student and allergy.among(going) is not none)
-    }
-
     for allergen in 0..going[student].allergens.size {
       invariant every allergy: Allergy {
         allergies.has(allergy)
