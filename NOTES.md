@@ -2,6 +2,7 @@
 
 ## Open questions
 Where the spec is silent, the checker prefers a needless call to the caterer to a missed allergen.
+The last question is the exception.
 - **Is "peanuts" a match for `peanut`?** Word boundaries alone would say no, and would clear the
   dish. For now, a synonym's regular plural and singular match too, as whole words.
 - **Does "free of peanuts and walnuts" name both?** For now it suppresses only peanuts, since a list
@@ -10,6 +11,10 @@ Where the spec is silent, the checker prefers a needless call to the caterer to 
 - **Are "no peanuts" and "without peanuts" free-of phrases?** For now they aren't, and are flagged.
 - **Does "peanut-free" clear the dish's own "arachis oil"?** For now it doesn't, since that's at
   another position. Likewise, "egg-free mayonnaise" is flagged if `mayonnaise` is on the list.
+- **Should a bare "peanut free" count when another word follows?** For now it does, as in "peanut
+  free cookie", so a run-on such as "contains peanuts free delivery" is cleared. A may-contain
+  phrase overrides that only within its sentence, which a semicolon ends. Likewise, "made gluten
+  free from almonds" can't be told from "a cake free from almonds", and is cleared.
 
 ## Rules that must always hold
 1. A dish that mentions one of a student's synonyms is flagged for that student, unless that very
@@ -26,6 +31,8 @@ Where the spec is silent, the checker prefers a needless call to the caterer to 
   marks aren't.
 - A synonym of several words matches across hyphens, brackets and line breaks, but not across a
   comma, a colon or the end of a sentence. Of two that nest, the longer is cited.
+- A sentence ends at a semicolon, a question or exclamation mark, or a full stop that isn't directly
+  between two words.
 - A may-contain phrase reaches to the end of its sentence, and is cited from its start to the
   allergen. A free-of phrase in a later clause is separate, as in "may contain sesame, peanut-free",
   unless it's the bare "peanut free".

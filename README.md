@@ -55,16 +55,36 @@ A **menu** gives each dish's name, a colon and its description, which may go on 
   request". The checker knows the usual English ways of doing that, but not every way.
 
 ## What's proved, and what's tested
-Proved:
+Proved, for any students and dishes that are checked (src/rules.stet defines the terms):
 - Each student on the roster is given the list under their name, and gets a verdict. If anyone has
   no list, nobody is checked.
-- Every flagged dish cites at least one phrase, and each phrase occurs in that dish's text.
-- Of the mentions that the search finds, one is suppressed only if it, or a longer name for the same
-  allergen around it, has "free" right after it, or "free of" or "free from" right before it. Even
-  then it isn't suppressed if a may-contain phrase that was found runs on to that name with no
-  punctuation, line break, "but" or "is" between them.
+- **No mention is missed.** Wherever a dish's words are one of a student's synonyms, or its regular
+  plural or singular, that student's verdict has the dish and a phrase with those words in it,
+  unless the mention is suppressed. So a dish with a synonym and no "free" is always flagged.
+- A mention is suppressed only if it, or a longer name for the same allergen around it, has "free"
+  right after it, or "free of" or "free from" right before it. There can't be a full stop, comma,
+  colon, semicolon, question or exclamation mark, tab or line break in that phrase.
+- Even then it isn't suppressed after may-contain wording in the same sentence, however long the
+  list. The one exception is a label of its own in a later clause, such as ", peanut-free" or "but
+  free of peanuts".
+- Nor is it suppressed if the dish has a negation or a hedge earlier in that sentence, a condition
+  before or after it in that sentence, or a disclaimer anywhere.
+- Every flagged dish cites at least one phrase. Each is quoted from that dish's text, and has in it,
+  as whole words, a synonym of that student's allergen that it's listed under.
+- A dish's words are whole runs of letters and digits, and no letter or digit is left out of them.
+- A check exits with 0 only if no verdict has an unsafe dish.
 
-Only tested: reading the files, finding the synonyms and label phrases (with case, word boundaries
-and plurals), passing each mention to the right student, may-contain lists with commas, that a
-free-of phrase does suppress its mention unless it's taken back, and printing the report. The tests
-include a model of the spec, and a run with 2,000 students and 20,000 dishes.
+The proofs stop at these, which are only tested:
+- Reading the files into names, synonyms and dishes, and printing the report.
+- Which characters are letters, that case and accents make no difference to a word, and that a
+  bracket or a dash parts a free-of phrase as a comma does.
+- Which wording starts a may-contain phrase or takes back a free-of one. The proofs cover what's
+  listed in src/cues.stet, and wording that isn't there isn't recognized.
+- That "non", "99%", a question mark or the answer "no" takes back a free-of phrase, and that "free
+  range" and the like aren't free-of phrases.
+- That a free-of phrase does suppress its mention otherwise, and where a cited phrase starts and
+  ends. The proofs would allow a needless flag on a real mention.
+- That a check finishes, without a crash and without being refused for too many synonyms.
+
+The proofs assume the claims of Stet's own libraries. The tests include models of the label rules
+and of a whole run, and a run with 2,000 students and 20,000 dishes.
