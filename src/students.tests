@@ -48,3 +48,15 @@ test "names that are run together are refused" {
   list = each("soy/soya", "egg; milk", "egg and milk", "egg & milk", "nut (tree)", "Ben: milk")
   expect read_synonym_lists("Ada:\n  {list}") fails Mistake { line: 2, .. }
 }
+
+test "the word that links a list isn't taken for part of a name" {
+  list = each(
+    "almond, pecan, and walnut",
+    "almond, or walnut",
+    "almond, walnut etc.",
+    "tree nuts such as walnut",
+    "tree nuts, including walnut",
+    "almond&walnut",
+  )
+  expect read_synonym_lists("Ada: {list}") fails Mistake { line: 1, .. }
+}
