@@ -60,3 +60,59 @@ test "the word that links a list isn't taken for part of a name" {
   )
   expect read_synonym_lists("Ada: {list}") fails Mistake { line: 1, .. }
 }
+
+// Whether the list is refused, or else has each of the names as a synonym of its own.
+fn loses_no_name(list: Str, names: [Str]) -> Bool {
+  lists = read_synonym_lists("Ada: {list}") catch _ { return true }
+  synonyms = lists.by_student["ada"].allergens.flat_map(allergen => allergen.synonyms)
+  names.all(name => synonyms.has(Phrase(name)))
+}
+
+test "no name is lost to the words that link a list, wherever they are" {
+  link = each(
+    "and",
+    "AND",
+    "or",
+    "and/or",
+    "nor",
+    "plus",
+    "also",
+    "as well as",
+    "such as",
+    "also known as",
+    "aka",
+    "like",
+    "including",
+    "includes",
+    "incl",
+    "especially",
+    "eg",
+    "e.g.",
+    "ie",
+    "etc",
+  )
+  before = each(" ", ", ", ",\n  ", "\n  ", " (")
+  after = each(" ", ", ", "\n  ", ": ")
+  list = "pine nut{before}{link}{after}walnut"
+  expect (list, loses_no_name(list, ["pine nut", "walnut"])) == (list, true)
+}
+
+test "no name is lost to punctuation, other than a hyphen or an apostrophe within a name" {
+  space = each("", " ")
+  var losing = ""
+  for code in 0x21..0x3100 {
+    mark = Char.of(u32(code)) else continue
+    if not unicode.is_punctuation_or_symbol(mark) { continue }
+    if not loses_no_name("almond{mark}{space}walnut", ["almond", "walnut"]) {
+      losing.push_char(mark)
+    }
+  }
+
+  expect losing == if space.is_empty() { "'-\u{2010}\u{2011}\u{2019}" } else { "" }
+}
+
+test "a name may have spaces, hyphens, apostrophes and an ampersand between initials" {
+  name = each("sea bass", "mac-and-cheese", "aka-miso", "M&Ms", "FD&C red 40", "ras el hanout")
+  lists = read_synonym_lists("Ada: egg, {name}, etc.")
+  expect lists.by_student["ada"].allergens[0].synonyms[1] == Phrase(name)
+}
