@@ -47,5 +47,5 @@ The last question is the exception.
   are named at the end of the report, in case one is a misspelling.
 - These are refused, with no report: an empty roster or menu, a student who is listed twice, a blank
   list, a line that's neither indented nor "Name: …", an ASCII control code below the space other
-  than a tab, and synonyms that are run together, such as "soy/soya" or "egg and milk".
-  "Half-and-half" is one name.
+  than a tab, and a synonym that's run together with another or with a linking word, such as
+  "soy/soya", "egg&milk", "and walnut" or "walnut etc". "Half-and-half" and "M&M's" are one name.

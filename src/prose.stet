@@ -100,6 +100,11 @@ pub fn Prose.quote(self, span: Span) -> Str {
   quoted
 }
 
+// Returns what's between the word at `index` and the next word, or the end of the text.
+pub fn Prose.text_after(self, index: Size) -> Str {
+  @text[@words[index].end..(@words.get(index + 1)?.start else @text.size)]
+}
+
 // Whether `mark` comes next after the word at `index`, apart from spaces.
 pub fn Prose.is_followed_by(self, index: Size, mark: Str) -> Bool {
   @text[@words[index].end..].trim_start().starts_with(mark)

@@ -90,7 +90,7 @@ fn read_allergen(line: Line) -> Allergen {
 
     if not is_one_name(synonym) {
       fail line.mistake(
-        "\"{synonym}\" isn't one name: put commas between names, and spaces or hyphens within one"
+        "\"{synonym}\" isn't one name: put only commas between names, and spaces or hyphens within one"
       )
     }
 
@@ -103,10 +103,23 @@ fn read_allergen(line: Line) -> Allergen {
 
 fn says_none(text: Str) -> Bool { Prose(text).words is [word] and word.key == "none" }
 
-// Two names that are run together, as in "soy/soya" or "milk and egg", would match neither.
+// A name would match nothing if it were run together with another, as in "soy/soya", or with a word
+// that links the list, as in "almond, and walnut".
 fn is_one_name(synonym: Str) -> Bool {
-  words = Prose(synonym.replace("&", "-")).words  // "M&M's" is one name.
-  not words.is_empty() and words[1..].all(word => {
-    word.gap_before is :joiner or (word.gap_before is :space and word.key is not "and" | "or")
-  })
+  name = Prose(synonym)
+  not name.words.is_empty() and every at in 1..name.words.size { continues_name(name, at) }
 }
+
+fn continues_name(name: Prose, at: Size) -> Bool {
+  pair = name.words[at - 1..at + 1]
+  match name.words[at].gap_before {
+    :joiner => true
+    :space => not pair.any(word => linking_words.has(word.key))
+    else => name.text_after(at - 1) == "&" and pair.any(word => word.key.size == 1)  // M&M's
+  }
+}
+
+const linking_words: List<Text> = [
+  "and", "or", "nor", "plus", "also", "as", "aka", "like", "including", "includes", "incl",
+  "especially", "eg", "ie", "etc",
+]
