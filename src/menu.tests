@@ -31,3 +31,11 @@ test "no word of a menu is lost" (lines: List<(Bool, Text)>) {
   expect dishes.flat_map(dish => dish.prose.words.map(word => word.key))
     == Prose(file).words.map(word => word.key)
 }
+
+test "a page break doesn't make the next dish part of the one above" {
+  expect summary("Apple: red\n\u{c}Satay: peanuts") fails Mistake { line: 2, .. }
+}
+
+test "a Unicode line separator isn't read as a space" {
+  expect summary("Satay: with peanuts\u{2028}Free drink") fails Mistake { line: 1, .. }
+}
