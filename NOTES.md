@@ -46,6 +46,7 @@ The last question is the exception.
 - Students' names are compared without regard to case. Those with a list who aren't on the roster
   are named at the end of the report, in case one is a misspelling.
 - These are refused, with no report: an empty roster or menu, a student who is listed twice, a blank
-  list, a line that's neither indented nor "Name: …", an ASCII control code below the space other
-  than a tab, and a synonym that's run together with another or with a linking word, such as
-  "soy/soya", "egg&milk", "and walnut" or "walnut etc". "Half-and-half" and "M&M's" are one name.
+  list, a line that's neither indented nor "Name: …", and an ASCII control code below the space
+  other than a tab. So is a page break or a Unicode line separator, unless it's at a line's end.
+- A synonym is refused if it's run together with another or with a linking word, as in "soy/soya",
+  "egg&milk", "and walnut" or "walnut etc". "Half-and-half" and "M&M's" are one name each.

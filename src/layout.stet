@@ -25,10 +25,20 @@ pub fn read_lines(file: Str) -> List<Line> {
       fail line.mistake("there's a control character here, so save the file as plain UTF-8 text")
     }
 
+    (indent_and_text, _) = unicode.split_suffix_where(raw, c => c.is_space())
+    if indent_and_text.chars.any(is_odd_break) {
+      fail line.mistake("there's a page break or an unusual line break here, so use a plain one")
+    }
+
     if not text.is_empty() { lines.push(line) }
   }
 
   lines
+}
+
+// These may show as a new line, but would be read as a space or an indent.
+fn is_odd_break(c: Char) -> Bool {
+  c is '\u{b}' | '\u{c}' | '\r' | '\u{85}' | '\u{2028}' | '\u{2029}'
 }
 
 // `noun` is what the entries are, such as "dish", for messages.
