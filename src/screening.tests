@@ -135,6 +135,17 @@ test "a free-of phrase that's a question counts only if the answer is yes" {
   expect cited("Peanut-free? Yes") == ""
 }
 
+test "a question mark or a percent sign counts past a quote or a no-break space" {
+  expect cited(each("\"Nut-free\"?", "Nut-free (?)", "Nut-free\u{a0}?")) == "Nut-free"
+  expect cited("99\u{a0}% nut-free") == "99\u{a0}% nut-free"
+}
+
+test "the answer no counts when more words follow it" {
+  expect cited("Nut-free: No Vegan: Yes") == "Nut-free: No"
+  expect cited("Nut-free: no it has some") == "Nut-free: no"
+  expect cited("Nut-free: not confirmed") == "Nut-free: not"
+}
+
 test "a doubt about something else leaves a free-of phrase alone" {
   text = each(
     "Not spicy. Peanut-free. Custard on request",
