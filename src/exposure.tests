@@ -92,6 +92,42 @@ test "only a space or a hyphen attaches a free-of phrase" {
   expect cited("Free {link}{between.text}walnuts").is_empty() == (between is :space)
 }
 
+table Padding | text: Str {
+  space       | " "
+  no_break    | "\u{a0}"
+  thin        | "\u{202f}"
+  new_line    | "\n"
+  quote       | "”"
+  opening     | "("
+  closing     | ")"
+  star        | "*"
+  exclamation | "!"
+}
+
+fn padded(mark: Str, before: [Padding], after: [Padding]) -> Text {
+  "{before.map(pad => pad.text).join("")}{mark}{after.map(pad => pad.text).join("")}"
+}
+
+test "nothing around a question mark or a percent sign makes a label a promise" (
+  before: List<Padding>,
+  after: List<Padding>,
+) {
+  label = each("groundnut-free", "groundnut free", "free of groundnuts")
+  expect cited("{label}{padded("?", before, after)}").contains(label)
+  expect cited("99{padded("%", before, after)}{label}").contains(label)
+}
+
+test "nothing after the answer no makes a label a promise" (
+  before: List<Padding>,
+  after: List<Padding>,
+  between: Between,
+  rest: List<(Token, Between)>,
+) {
+  label = each("groundnut-free", "groundnut free", "free of groundnuts")
+  answer = "{padded(each(":", "?"), before, after)}{each("no", "not", "N", "false")}"
+  expect cited("{label}{answer}{between.text}{jumble(rest)}").contains(label)
+}
+
 test "a verdict doesn't depend on who else is going" (tokens: List<(Token, Between)>) {
   dishes = [dish_of(jumble(tokens))]
   ada = student_with(["peanut"])
