@@ -40,7 +40,8 @@ The last question is the exception.
   From almond cake" aren't free-of phrases.
 - A negation or a hedge takes back the free-of phrases later in its sentence, a condition those
   anywhere in its sentence, and a disclaimer such as "cannot guarantee" those anywhere in the dish.
-  src/cues.stet has the wording. "99% nut-free" and "Nut-free?", with no yes, are flagged too.
+  src/cues.stet has the wording. "99% nut-free" and "Nut-free?", with no yes, are flagged too. So is
+  a label that's answered by a "no" on its own, or by a colon and then "no" or "not".
 - The report follows the roster, and then the menus. It calls an allergen by the first name on its
   line. A line break or a tab in a phrase prints as a space, and a control character as U+FFFD.
 - Students' names are compared without regard to case. Those with a list who aren't on the roster

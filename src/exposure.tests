@@ -211,6 +211,7 @@ fn Sample.is_taken_back(self, first: Int, last: Int) -> Bool {
   is_doubted
     or @word(first - 1) == "no"
     or (@word(last + 1) == "no" and @before(last + 2) is not :space)
+    or (@word(last + 1) is "no" | "not" and @pieces[last].after is :colon)
     or (@pieces[last].after is :question and @word(last + 1) != "yes")
 }
 

@@ -96,25 +96,28 @@ pub fn Labels.doubt_about(self, label: Span) -> Span? {
 // too common to count from further away.
 fn Labels.qualifier_before(self, label: Span) -> Span? {
   word = try @dish.words.get(label.first - 1)
-  is_partial = @dish.is_followed_by(label.first - 1, "%") and word.key != "100"
+  is_partial = @dish.text_after(label.first - 1).has('%') and word.key != "100"
   if is_partial or word.key is "no" | "non" { Span.of_word(label.first - 1) } else { none }
 }
 
-// Finds the answer in "Nut-free? No.", but not the start of "Nut-free. No dairy."
+// Finds the answer in "Nut-free? No." or "Nut-free: not yet", but not the start of "Nut-free. No
+// dairy."
 fn Labels.answer_no_after(self, label: Span) -> Span? {
   word = try @dish.words.get(label.last + 1)
   stands_alone = @dish.words.get(label.last + 2)?.gap_before != :space
-  if word.key is "no" | "n" | "false" and stands_alone {
-    Span.of_word(label.last + 1)
+  is_answer = if @dish.text_after(label.last).has(':') {
+    word.key is "no" | "n" | "false" | "not"
   } else {
-    none
+    word.key is "no" | "n" | "false" and stands_alone
   }
+
+  if is_answer { Span.of_word(label.last + 1) } else { none }
 }
 
 // "Nut-free?" promises nothing, unless the answer is yes.
 fn Labels.open_question(self, label: Span) -> Span? {
   if @dish.words.get(label.last + 1) is some(answer) and answer.key == "yes" { return none }
-  if @dish.is_followed_by(label.last, "?") { label } else { none }
+  if @dish.text_after(label.last).has('?') { label } else { none }
 }
 
 fn Labels.cue_before(self, spans: [Span], phrase: Span) -> Span? {

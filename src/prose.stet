@@ -105,11 +105,6 @@ pub fn Prose.text_after(self, index: Size) -> Str {
   @text[@words[index].end..(@words.get(index + 1)?.start else @text.size)]
 }
 
-// Whether `mark` comes next after the word at `index`, apart from spaces.
-pub fn Prose.is_followed_by(self, index: Size, mark: Str) -> Bool {
-  @text[@words[index].end..].trim_start().starts_with(mark)
-}
-
 // Returns the offset of the first wanted character at or after `from`, or else the text's size.
 fn find_char(text: Str, from: Size, is_wanted: fn(Char) -> Bool) -> Size {
   require from <= text.size
