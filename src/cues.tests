@@ -69,3 +69,8 @@ test "each shared-facility wording is cited" {
   links = ["as", "that handles", "that also processes", "which uses", "which also handles"]
   expect not_cited("made in a facility ", links, " nuts") == []
 }
+
+test "everyday denials take back a free-of phrase" {
+  expect not_cited("", ["hasn't been certified", "Unsuitable for"], " nut-free") == []
+  expect not_cited("nut-free. We ", ["cant", "won't", "never"], " guarantee") == []
+}
