@@ -1,5 +1,5 @@
 // The claims hold for whatever wording is listed, so only these notice a word that's lost from it.
-import ./helpers { dish_of, student_with }
+import ./helpers { cited, dish_of, student_with }
 import ./screening { screen }
 
 // Puts each wording between `start` and `end`, and returns those that aren't cited whole.
@@ -73,4 +73,38 @@ test "each shared-facility wording is cited" {
 test "everyday denials take back a free-of phrase" {
   expect not_cited("", ["hasn't been certified", "Unsuitable for"], " nut-free") == []
   expect not_cited("nut-free. We ", ["cant", "won't", "never"], " guarantee") == []
+}
+
+test "a contraction takes back whatever its long form does, however it's typed" {
+  (long, short) = each(
+    ("is not", "isn't"),
+    ("are not", "aren't"),
+    ("am not", "ain't"),
+    ("was not", "wasn't"),
+    ("were not", "weren't"),
+    ("do not", "don't"),
+    ("does not", "doesn't"),
+    ("did not", "didn't"),
+    ("has not", "hasn't"),
+    ("have not", "haven't"),
+    ("had not", "hadn't"),
+    ("cannot", "can't"),
+    ("could not", "couldn't"),
+    ("will not", "won't"),
+    ("would not", "wouldn't"),
+    ("shall not", "shan't"),
+    ("should not", "shouldn't"),
+    ("might not", "mightn't"),
+    ("must not", "mustn't"),
+    ("need not", "needn't"),
+  )
+  typed = ["'", "’", "´", ""].map(apostrophe => short.replace("'", apostrophe))
+  (start, end) = each(
+    ("It ", " be nut-free"),
+    ("Nut-free. We ", " guarantee it"),
+    ("It ", " be guaranteed. Nut-free"),
+    ("Nut-free, but we ", " be sure"),
+  )
+  is_flagged = not cited("{start}{long}{end}").is_empty()
+  expect typed.filter(word => is_flagged and cited("{start}{word}{end}").is_empty()) == []
 }
