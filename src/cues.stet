@@ -22,15 +22,25 @@ pub spec fn Cue.is_at(self, words: [Word], span: Span) -> Bool {
 fn Cue.phrases(self) -> List<Text> {
   match self {
     :warning => may_contain() + shared_facility()
-    :doubt_before => phrases_in(negations) + phrases_in(hedges) + phrases_in(conditions)
+    :doubt_before => negations() + phrases_in(hedges) + phrases_in(conditions)
     :doubt_after => phrases_in(afterthoughts) + phrases_in(conditions)
     :disclaimer => disclaimers()
   }
 }
 
-const negations = """
-  not, never, neither, nor, unable, no longer, far from, cannot, can't, cant, isn't, isnt,
-  aren't, wasn't, weren't, don't, doesn't, won't, couldn't
+fn negations() -> List<Text> {
+  denials() + phrases_in("neither, nor, unable, unsuitable, no longer, far from")
+}
+
+// The words that deny a verb. Each contraction is listed with and without its apostrophe.
+fn denials() -> List<Text> {
+  contractions = phrases_in(contraction_stems).flat_map(stem => ["{stem}n't", "{stem}nt"])
+  phrases_in("not, never, cannot") + contractions
+}
+
+const contraction_stems = """
+  is, are, ai, was, were, do, does, did, has, have, had, ca, could, wo, would, sha, should, might,
+  must, need
   """
 
 const hedges = """
@@ -41,14 +51,14 @@ const hedges = """
 const conditions = "if, unless, except, ask, request, requested, available, optional, optionally"
 
 const afterthoughts = """
-  cannot, can't, apart from, option, options, version, versions, alternative, alternatives
+  cannot, can't, cant, apart from, option, options, version, versions, alternative, alternatives
   """
 
 fn phrases_in(list: Str) -> List<Text> { list.split(',').map(phrase => "{phrase.trim()}") }
 
 fn disclaimers() -> List<Text> {
   combinations([
-    ["no", "not", "cannot", "can't", "don't", "isn't", "unable to", "not able to"],
+    denials() + ["no", "unable to", "not able to"],
     ["guarantee", "guarantees", "guaranteed", "be guaranteed", "promise"],
   ])
 }
