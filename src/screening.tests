@@ -105,6 +105,11 @@ test "a may-contain phrase counts, whatever else the label says" {
   expect cited("May contain milk, peanuts free delivery") == "May contain milk, peanuts"
 }
 
+test "a warning of traces that names nothing is about what the dish is free of" {
+  phrase = each("Nut-free recipe, but may contain traces", "Nut-free. May contain trace amounts")
+  expect cited("Cake: {phrase}.") == phrase
+}
+
 test "a free-of phrase in a later clause isn't part of a may-contain phrase" {
   rest = each(", peanut-free", " but free of peanuts", " and is peanut-free", "\nPeanut-free")
   expect cited("May contain sesame{rest}") == ""
