@@ -50,6 +50,29 @@ test "nothing else in a dish clears a may-contain phrase" (
   expect cited("{jumble(before)}may contain groundnut {jumble(after)}").contains("groundnut")
 }
 
+test "no free-of phrase clears a dish that may contain traces, and doesn't say of what" (
+  before: List<(Token, Between)>,
+  after: List<(Token, Between)>,
+  between: Between,
+) {
+  label = each("groundnut-free", "free of groundnuts")
+  warning = each(
+    "may contain traces",
+    "might still contain a trace",
+    "could contain trace amounts",
+    "can contain small traces of them",
+    "may contain traces due to shared equipment",
+  )
+  expect cited("{jumble(before)}{label}{between.text}{warning}. {jumble(after)}").contains(label)
+  expect cited("{jumble(before)}{warning}. {jumble(after)}{label}").contains(label)
+}
+
+test "traces of something else leave a free-of phrase alone" {
+  traces = each("traces", "a trace", "trace amounts", "small traces")
+  named = each(" of milk", "\nof milk", ": milk", " of: milk, soy")
+  expect cited("Groundnut-free. May contain {traces}{named}") == ""
+}
+
 type Separator = Between where not it.ends_sentence
 
 test "nothing else in a dish clears any item of a may-contain list" (
