@@ -42,6 +42,7 @@ The last question is the exception.
   anywhere in its sentence, and a disclaimer such as "cannot guarantee" those anywhere in the dish.
   src/cues.stet has the wording. "99% nut-free" and "Nut-free?", with no yes, are flagged too. So is
   a label that's answered by a "no" on its own, or by a colon and then "no" or "not".
+- "May contain traces" is a disclaimer, unless "of" or a colon goes on to say of what.
 - The report follows the roster, and then the menus. It calls an allergen by the first name on its
   line. A line break or a tab in a phrase prints as a space, and a control character as U+FFFD.
 - Students' names are compared without regard to case. Those with a list who aren't on the roster

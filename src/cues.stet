@@ -1,4 +1,4 @@
-// The wording that changes how an allergen is read. All but a disclaimer reach only their sentence.
+// The wording that changes how an allergen is read. A warning or a doubt reaches only its sentence.
 import ./glossary { Term }
 import ./phrase { Phrase }
 import ./prose { Span, Word }
@@ -10,6 +10,7 @@ pub type Cue =
   | doubt_before  // takes back a later free-of phrase, as in "not peanut-free"
   | doubt_after   // takes back an earlier one, as in "peanut-free on request"
   | disclaimer    // takes back any in the dish, as in "Peanut-free. We can't guarantee this."
+  | traces        // "may contain traces", which is a disclaimer unless it says of what
 
 pub const terms: List<Term<Cue>> =
   Cue.all.flat_map(cue => cue.phrases().map(text => Term { phrase: Phrase(text), meaning: cue }))
@@ -25,6 +26,7 @@ fn Cue.phrases(self) -> List<Text> {
     :doubt_before => negations() + phrases_in(hedges) + phrases_in(conditions)
     :doubt_after => phrases_in(afterthoughts) + phrases_in(conditions)
     :disclaimer => disclaimers()
+    :traces => combinations([may_contain(), ["traces", "a trace", "trace amounts", "small traces"]])
   }
 }
 

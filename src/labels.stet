@@ -18,7 +18,7 @@ pub type Labels {
   claim lists_every(@dish.words, :doubt_before, @doubts_before)
   claim lists_every(@dish.words, :doubt_after, @doubts_after)
   claim every span: Span {
-    not Cue.disclaimer.is_at(@dish.words, span) or @disclaimer is not none
+    not rules.is_disclaimer(@dish.words, span) or @disclaimer is not none
   }
   claim @sentence_starts.size == @dish.words.size and @clause_starts.size == @dish.words.size
   claim every at, start in @sentence_starts {
@@ -55,7 +55,7 @@ pub fn Labels.new(dish: Prose, hits: [Hit<Cue>]) -> Labels {
     warnings: spans_of(hits, :warning),
     doubts_before: spans_of(hits, :doubt_before),
     doubts_after: spans_of(hits, :doubt_after),
-    disclaimer: spans_of(hits, :disclaimer).first(),
+    disclaimer: first_disclaimer(dish, hits),
   }
 }
 
@@ -136,6 +136,27 @@ fn spans_of(hits: [Hit<Cue>], cue: Cue) -> List<Span> {
   claim are_in_order(result)
 
   hits.filter(hit => hit.meaning == cue).map(hit => hit.span).sorted_by(span => span.last)
+}
+
+fn first_disclaimer(dish: Prose, hits: [Hit<Cue>]) -> Span? {
+  claim every hit in hits {
+    if hit.meaning is :disclaimer
+        or (hit.meaning is :traces and rules.ends_sentence(dish.words, hit.span)) {
+      result is not none
+    }
+  }
+
+  spans_of(hits, :disclaimer).first()
+    else spans_of(hits, :traces).first_where(traces => not says_of_what(dish, traces))
+}
+
+// As in "traces of milk" or "traces: milk", but not "traces of them".
+fn says_of_what(dish: Prose, traces: Span) -> Bool {
+  next = dish.words.get(traces.last + 1) else return false
+  if next.gap_before is :stop { return false }
+  if next.key != "of" { return dish.text_after(traces.last).has(':') }
+  dish.words.get(traces.last + 2) is some(name)
+    and name.key is not "it" | "them" | "this" | "these" | "those"
 }
 
 fn starts_clause(word: Word) -> Bool {

@@ -90,6 +90,16 @@ pub spec fn is_taken_back(words: [Word], first: Int, last: Int) -> Bool {
   any cue: Span {
     (Cue.doubt_before.is_at(words, cue) and is_earlier_in_sentence(words, cue.last, first))
       or (Cue.doubt_after.is_at(words, cue) and is_earlier_in_sentence(words, last, cue.last))
-      or Cue.disclaimer.is_at(words, cue)
+      or is_disclaimer(words, cue)
   }
+}
+
+// As in "we can't guarantee", or a sentence that ends with "may contain traces".
+pub spec fn is_disclaimer(words: [Word], span: Span) -> Bool {
+  Cue.disclaimer.is_at(words, span)
+    or (Cue.traces.is_at(words, span) and ends_sentence(words, span))
+}
+
+pub spec fn ends_sentence(words: [Word], span: Span) -> Bool {
+  span.last + 1 >= words.size or words[span.last + 1].gap_before is :stop
 }
