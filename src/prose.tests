@@ -57,3 +57,8 @@ test "no letter of any alphabet is another word in its other case" {
   // The capitals of these two obsolete letters are written with an apostrophe, which ends a word.
   expect differing == "ŉẚ"
 }
+
+test "a ligature or a stroke that Unicode doesn't take apart doesn't change a word" {
+  expect keys("Œufs Cæsar nødder masło đậu") == "oeufs caesar nodder maslo dau"
+  expect keys("حَلِيب") == keys("حليب")
+}
