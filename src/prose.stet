@@ -1,5 +1,6 @@
 // Splits loose prose into words, so that everything else can match whole words in any case and
 // still quote the text as it was written.
+import text_search
 import unicode
 
 // What separates a word from the one before it.
@@ -143,11 +144,11 @@ fn key_of(word: Str) -> Text {
   if word.is_ascii() { return word.lower_ascii() }
   var key = ""
   for c in unicode.fold_full(unicode.nfkd(word)).chars {
-    if is_accent(c) or is_invisible(c) { continue }
-    key.push_char(if c == 'ı' { 'i' } else { c })  // Folding keeps them apart, but both become I.
+    if not (is_accent(c) or is_invisible(c)) { key.push_char(c) }
   }
 
-  key
+  // This has the letters that Unicode doesn't take apart, such as œ, ø and ı.
+  text_search.fold(key)
 }
 
 fn gap_of(between: Str) -> Gap {
