@@ -1,8 +1,30 @@
 # Notes
 
 ## Open questions
-Where the spec is silent, the checker prefers a needless call to the caterer to a missed allergen.
-The last question is the exception.
+For now, each of these can clear a dish that's unsafe, or report it under the wrong name:
+- **Should a bare "peanut free" count when another word follows?** For now it does, as in "peanut
+  free cookie", so the run-ons "contains peanuts free delivery" and "eggs free–range", with a dash,
+  are cleared. A may-contain phrase overrides that only within its sentence, so "May contain milk;
+  peanuts free delivery" is cleared too. Saying no would flag every "peanut free cookie".
+- **Should "free of" and "free from" count only when the allergen ends the sentence?** For now they
+  needn't, so "free of egg yolk", "free of fish bones", "Free From egg and cress sandwich" and "made
+  gluten free from almonds" are cleared. Saying yes would flag "free from egg and milk", and the
+  last would still be cleared, since it can't be told from "a cake free from almonds".
+- **Should the report list the dishes that only a free-of phrase cleared?** For now it doesn't, and
+  no list of wording is complete. These are cleared: "Nut-free: ✗", "99 percent nut-free",
+  "Nut-free; on request", "Not for e.g. nut-free diets", and "99% tree nut-free" if only `nut` is
+  listed. Such a list would let the nurse catch these, and the cases in the two questions above.
+- **Is an unindented "Allergens: …" or "Note: …" part of the dish above?** For now it's a dish of
+  its own. Its allergens are reported under that name, and its disclaimer takes back nothing. Dishes
+  that are indented under a heading such as "Mains:" are one dish, with the heading's name.
+- **Should the same word match when it's spaced or punctuated differently?** For now it doesn't.
+  `goat's cheese` misses "goats cheese", `peanut` misses "pea-" and "nuts" on two lines, and `milk`
+  misses the footnoted "milk1". Nothing can be listed for the whole of "Yellow No. 5", since the
+  stop ends a sentence. Chinese and Japanese, with no spaces between words, mostly won't match.
+- **Should a synonym that isn't a food be refused?** For now `TBC`, `walnut allergy` and `almond
+  walnut`, with no comma, are each searched for as written, so the report says "nothing found".
+
+For these, the checker prefers a needless call to the caterer to a missed allergen:
 - **Is "peanuts" a match for `peanut`?** Word boundaries alone would say no, and would clear the
   dish. For now, a synonym's regular plural and singular match too, as whole words.
 - **Does "free of peanuts and walnuts" name both?** For now it suppresses only peanuts, since a list
@@ -11,10 +33,6 @@ The last question is the exception.
 - **Are "no peanuts" and "without peanuts" free-of phrases?** For now they aren't, and are flagged.
 - **Does "peanut-free" clear the dish's own "arachis oil"?** For now it doesn't, since that's at
   another position. Likewise, "egg-free mayonnaise" is flagged if `mayonnaise` is on the list.
-- **Should a bare "peanut free" count when another word follows?** For now it does, as in "peanut
-  free cookie", so a run-on such as "contains peanuts free delivery" is cleared. A may-contain
-  phrase overrides that only within its sentence, which a semicolon ends. Likewise, "made gluten
-  free from almonds" can't be told from "a cake free from almonds", and is cleared.
 
 ## Rules that must always hold
 1. A dish that mentions one of a student's synonyms is flagged for that student, unless that very

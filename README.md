@@ -33,7 +33,7 @@ It exits with 0 if nothing was found, 1 if a dish is unsafe, 2 if the files coul
 All are plain UTF-8 text. The **roster** has one name on each line.
 
 The **synonym lists** have a line for each allergen, under the student's name. Everyone on the
-roster needs a list, even if it's `none`.
+roster needs a list, even if it's `none`. Put only commas between synonyms, with no "and" or "etc".
 
     Ben Carter: none
     Chloe Tan:
@@ -52,10 +52,12 @@ A **menu** gives each dish's name, a colon and its description, which may go on 
 - Any mention makes a dish unsafe, including one in a may-contain phrase.
 - "Peanut-free", "peanut free", "free of peanuts" and "free from peanuts" suppress that one mention
   and no other. They don't when they're taken back, as in "not peanut-free" or "peanut-free on
-  request". The checker knows the usual English ways of doing that, but not every way.
+  request". The checker knows the usual English ways of doing that, but not every way. NOTES.md
+  lists the wordings that are known to clear a dish wrongly.
 
 ## What's proved, and what's tested
-Proved, for any students and dishes that are checked (src/rules.stet defines the terms):
+Proved, for any students and dishes that are checked. src/rules.stet defines the terms. A sentence
+here also ends at a semicolon, or at the stop of an abbreviation.
 - Each student on the roster is given the list under their name, and gets a verdict. If anyone has
   no list, nobody is checked.
 - **No mention is missed.** Wherever a dish's words are one of a student's synonyms, or its regular
@@ -68,7 +70,8 @@ Proved, for any students and dishes that are checked (src/rules.stet defines the
   list. The one exception is a label of its own in a later clause, such as ", peanut-free" or "but
   free of peanuts".
 - Nor is it suppressed if the dish has a negation or a hedge earlier in that sentence, a condition
-  before or after it in that sentence, or a disclaimer anywhere.
+  before or after it in that sentence, or a disclaimer anywhere. A sentence that ends with "may
+  contain traces" is a disclaimer.
 - Every flagged dish cites at least one phrase. Each is quoted from that dish's text, and has in it,
   as whole words, a synonym of that student's allergen that it's listed under.
 - A dish's words are whole runs of letters and digits, and no letter or digit is left out of them.
@@ -80,8 +83,8 @@ The proofs stop at these, which are only tested:
   bracket or a dash parts a free-of phrase as a comma does.
 - Which wording starts a may-contain phrase or takes back a free-of one. The proofs cover what's
   listed in src/cues.stet, and wording that isn't there isn't recognized.
-- That "non", "99%", a question mark or the answer "no" takes back a free-of phrase, and that "free
-  range" and the like aren't free-of phrases.
+- That "non", "99%", a question mark, the answer "no" or "may contain traces" in mid-sentence takes
+  back a free-of phrase, and that "free range" and the like aren't free-of phrases.
 - That a free-of phrase does suppress its mention otherwise, and where a cited phrase starts and
   ends. The proofs would allow a needless flag on a real mention.
 - That a check finishes, without a crash and without being refused for too many synonyms.
