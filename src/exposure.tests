@@ -63,8 +63,13 @@ test "no free-of phrase clears a dish that may contain traces, and doesn't say o
     "can contain small traces of them",
     "may contain traces due to shared equipment",
   )
-  expect cited("{jumble(before)}{label}{between.text}{warning}. {jumble(after)}").contains(label)
-  expect cited("{jumble(before)}{warning}. {jumble(after)}{label}").contains(label)
+  label_first = "{jumble(before)}{label}{between.text}{warning}. {jumble(after)}"
+  expect cited(label_first).contains("groundnut")
+  expect cited("{jumble(before)}{warning}. {jumble(after)}{label}").contains("groundnut")
+
+  // The jumble can make it a plain mention, as in "option-free of groundnuts". Otherwise the label
+  // is cited whole, with the warning.
+  expect cited("{warning}. {label}") == "{warning}. {label}"
 }
 
 test "traces of something else leave a free-of phrase alone" {
