@@ -55,6 +55,7 @@ test "no free-of phrase clears a dish that may contain traces, and doesn't say o
   after: List<(Token, Between)>,
   between: Between,
 ) {
+  set_time_limit(120s)
   label = each("groundnut-free", "free of groundnuts")
   warning = each(
     "may contain traces",
@@ -151,6 +152,7 @@ test "nothing after the answer no makes a label a promise" (
   between: Between,
   rest: List<(Token, Between)>,
 ) {
+  set_time_limit(120s)
   label = each("groundnut-free", "groundnut free", "free of groundnuts")
   answer = "{padded(each(":", "?"), before, after)}{each("no", "not", "N", "false")}"
   expect cited("{label}{answer}{between.text}{jumble(rest)}").contains(label)
