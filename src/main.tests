@@ -82,6 +82,84 @@ test "a menu can't control the terminal" with scenarios {
   })
 }
 
+test "the report ends with the dishes that only a label cleared" with scenarios {
+  expected = """
+    Ada (nut, milk): nothing found
+
+    Ben (nut): nothing found
+
+    Cy (nut, sesame): 1 unsafe dish
+      Wrap (lunch, line 3)
+        sesame: "sesame"
+
+    Dev: no allergies
+
+    Cleared only by a free-of phrase, so read these yourself:
+      Bar (lunch, line 1)
+        "Bar: oats. Milk-free: yes. Nut-free: ✗"
+        for Ada (nut, milk)
+        for Ben (nut)
+        for Cy (nut)
+      Wrap (lunch, line 3)
+        "Wrap: nut-free, with sesame."
+        for Ada (nut)
+        for Ben (nut)
+      Cookie (tea, line 1)
+        "Cookie: a walnut free cookie. Baked today."
+        for Ada (nut)
+
+    Not on the roster, so not checked: Eve
+    Checked 4 dishes for 4 students: 1 at risk.
+
+    """
+  with_trip(() => {
+    write_file("roster", "Ada\nBen\nCy\nDev\n")
+    write_file(
+      "synonyms",
+      "Ben: nut\nAda:\n  nut, walnut\n  milk\nCy:\n  nut\n  sesame\nDev: none\nEve: milk\n",
+    )
+    write_file(
+      "lunch",
+      "Bar: oats. Milk-free: yes. Nut-free: ✗\nRice: plain.\nWrap: nut-free, with sesame.\n",
+    )
+    write_file("tea", "Cookie: a walnut free cookie.\n  Baked today.\n")
+    expect run_command("roster synonyms lunch tea")
+      == CommandResult { exit_code: 1, stdout: expected }
+  })
+}
+
+// Checks one menu for Ada, who is the only student.
+fn run_for_ada(list: Str, lunch: Str) -> CommandResult {
+  write_file("roster", "Ada\n")
+  write_file("synonyms", "Ada: {list}\n")
+  write_file("lunch", lunch)
+  run_command("roster synonyms lunch")
+}
+
+test "a dish that a label cleared changes neither the count nor the exit code" with scenarios {
+  text = each(
+    "contains peanuts free delivery",
+    "Peanut-free: ✗",
+    "Peanut-free; on request",
+    "peanut free cookie",
+  )
+  expected = """
+    Ada (peanut): nothing found
+
+    Cleared only by a free-of phrase, so read these yourself:
+      Bun (lunch, line 2)
+        "Bun: {text}"
+        for Ada (peanut)
+
+    Checked 2 dishes for 1 student: 0 at risk.
+
+    """
+  with_trip(() => {
+    expect run_for_ada("peanut", "Soup: leek.\nBun: {text}\n")
+      == CommandResult { exit_code: 0, stdout: expected }
+  })
+}
+
 // A model of a whole run, from the three kinds of file to the report and the exit code.
 
 table Food | name_on_list: Str | list: Str                | on_menu: Str {
