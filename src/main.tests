@@ -160,6 +160,31 @@ test "a dish that a label cleared changes neither the count nor the exit code" w
   })
 }
 
+table Wording | text: Str {
+  free        | " free"
+  hyphen_free | "-free"
+  free_of     | " free of"
+  free_from   | " free from"
+  nuts        | " nuts"
+  may_contain | " may contain"
+  negation    | " not"
+  stop        | "."
+  new_line    | "\n  with"
+  cross       | ": ✗"
+}
+
+test "whatever surrounds a synonym, its dish is in the report once" (
+  before: List<Wording>,
+  after: List<Wording>,
+) with scenarios {
+  (start, end) = (before.map(part => part.text).join(""), after.map(part => part.text).join(""))
+  with_trip(() => {
+    run = run_for_ada("nut", "Bar:{start} nut{end}")
+    expect run.stdout.count("  Bar (lunch, line 1)\n") == 1
+    expect run.stdout.contains("    for Ada (nut)\n") == (run.exit_code == 0)
+  })
+}
+
 // A model of a whole run, from the three kinds of file to the report and the exit code.
 
 table Food | name_on_list: Str | list: Str                | on_menu: Str {
@@ -215,6 +240,31 @@ fn unsafe_dishes(menu_name: Str, dishes: [ModelDish], allergies: [Food]) -> List
   entries
 }
 
+// Returns what the report says of each dish that only a label cleared.
+fn cleared_dishes(menu_name: Str, dishes: [ModelDish], going: [List<Food>]) -> Text {
+  var entries = "", line = 2
+  for at, dish in dishes {
+    var cleared_for = ""
+    for student, allergies in going {
+      labels = dish.sentences.filter(((_, food)) => allergies.has(food)).map(((label, _)) => label)
+      if labels.is_empty() or labels.any(label => label != :free_of) { continue }
+      mentioned = allergies.filter(food => dish.sentences.has((:free_of, food)))
+      names = mentioned.map(food => food.name_on_list).join(", ")
+      cleared_for.add("    for Student {student} ({names})\n")
+    }
+
+    if not cleared_for.is_empty() {
+      text = dish.sentences.map(((label, food)) => " {sentence(label, food)}.").join("")
+      entries.add("  Dish {at} ({menu_name}, line {line})\n")
+      entries.add("    \"Dish {at}: stew.{text}\"\n{cleared_for}")
+    }
+
+    line += 1 + dish.sentences.size
+  }
+
+  entries
+}
+
 test "a whole run prints what a model of it prints" (
   first: Few<Food>,
   others: Few<Few<Food>>,
@@ -222,9 +272,9 @@ test "a whole run prints what a model of it prints" (
 ) with scenarios {
   lunch = dishes.filter(dish => not dish.is_at_tea)
   tea = dishes.filter(dish => dish.is_at_tea)
+  everyone = ([first] + others).map(drawn => Food.all.filter(food => drawn.has(food)))
   var roster = "", lists = "", expected = "", at_risk = 0
-  for at, drawn in [first] + others {
-    allergies = Food.all.filter(food => drawn.has(food))
+  for at, allergies in everyone {
     roster.add("student {at}\n")
     list = if allergies.is_empty() {
       " none"
@@ -245,6 +295,11 @@ test "a whole run prints what a model of it prints" (
 
     expected.add("Student {at}{heading}\n{entries.join("")}\n")
     if not entries.is_empty() { at_risk += 1 }
+  }
+
+  cleared = cleared_dishes("lunch", lunch, everyone) + cleared_dishes("tea", tea, everyone)
+  if not cleared.is_empty() {
+    expected.add("Cleared only by a free-of phrase, so read these yourself:\n{cleared}\n")
   }
 
   going = (others.size + 1).with_noun("student")
