@@ -10,10 +10,6 @@ For now, each of these can clear a dish that's unsafe, or report it under the wr
   needn't, so "free of egg yolk", "free of fish bones", "Free From egg and cress sandwich" and "made
   gluten free from almonds" are cleared. Saying yes would flag "free from egg and milk", and the
   last would still be cleared, since it can't be told from "a cake free from almonds".
-- **Should the report list the dishes that only a free-of phrase cleared?** For now it doesn't, and
-  no list of wording is complete. These are cleared: "Nut-free: ✗", "99 percent nut-free",
-  "Nut-free; on request", "Not for e.g. nut-free diets", and "99% tree nut-free" if only `nut` is
-  listed. Such a list would let the nurse catch these, and the cases in the two questions above.
 - **Is an unindented "Allergens: …" or "Note: …" part of the dish above?** For now it's a dish of
   its own. Its allergens are reported under that name, and its disclaimer takes back nothing. Dishes
   that are indented under a heading such as "Mains:" are one dish, with the heading's name.
@@ -42,6 +38,8 @@ For these, the checker prefers a needless call to the caterer to a missed allerg
 4. Synonyms match in any case, and only as whole words.
 5. Every flagged dish cites a phrase that really occurs in its text.
 6. No student on the roster is skipped, and nobody is cleared because their list is missing.
+7. Every dish that mentions one of a student's synonyms is in the report for that student, either as
+   unsafe or as cleared by a label, and never as both.
 
 ## Other rules
 - A dish's name is checked along with its description. Its phrases apply to no other dish.
@@ -63,6 +61,9 @@ For these, the checker prefers a needless call to the caterer to a missed allerg
 - "May contain traces" is a disclaimer, unless "of" or a colon goes on to say of what.
 - The report follows the roster, and then the menus. It calls an allergen by the first name on its
   line. A line break or a tab in a phrase prints as a space, and a control character as U+FFFD.
+- The dishes that a label cleared come after the last student, in the menus' order, and each one's
+  text is printed as a phrase is. Its students follow the roster, and their allergens their list.
+  With no such dish there's no heading. They don't count towards "at risk".
 - Students' names are compared without regard to case. Those with a list who aren't on the roster
   are named at the end of the report, in case one is a misspelling.
 - These are refused, with no report: an empty roster or menu, a student who is listed twice, a blank

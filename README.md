@@ -1,7 +1,8 @@
 # allergen-check
 
 Checks a field trip's menus against the allergies of the students who are going. For each student,
-it prints every unsafe dish and the exact phrase that made it unsafe.
+it prints every unsafe dish and the exact phrase that made it unsafe. Then it prints the dishes that
+only a free-of phrase cleared, for the nurse to read.
 
 Build it with `stet build`, and run it with a roster, the synonym lists and one or more menus:
 
@@ -23,11 +24,22 @@ Chloe Tan (tree nut, sesame): 2 unsafe dishes
 
 Dev Patel (egg): nothing found
 
+Cleared only by a free-of phrase, so read these yourself:
+  Brownie (example/lunch.txt, line 2)
+    "Brownie: a peanut-free favourite, topped with walnuts. Produced in a facility with sesame."
+    for Ada Okafor (peanut)
+  Flapjack (example/lunch.txt, line 4)
+    "Flapjack: oats and syrup. Egg-free. May contain tree nuts."
+    for Dev Patel (egg)
+  Roast eggplant (example/lunch.txt, line 5)
+    "Roast eggplant: with nutmeg. Free of sesame."
+    for Chloe Tan (sesame)
+
 Checked 4 dishes for 4 students: 2 at risk.
 ```
 
 It exits with 0 if nothing was found, 1 if a dish is unsafe, 2 if the files couldn't be checked, and
-3 if the report couldn't be written.
+3 if the report couldn't be written. A dish that a label cleared doesn't change the exit code.
 
 ## The files
 All are plain UTF-8 text. The **roster** has one name on each line.
@@ -52,8 +64,11 @@ A **menu** gives each dish's name, a colon and its description, which may go on 
 - Any mention makes a dish unsafe, including one in a may-contain phrase.
 - "Peanut-free", "peanut free", "free of peanuts" and "free from peanuts" suppress that one mention
   and no other. They don't when they're taken back, as in "not peanut-free" or "peanut-free on
-  request". The checker knows the usual English ways of doing that, but not every way. NOTES.md
-  lists the wordings that are known to clear a dish wrongly.
+  request". The checker knows the usual English ways of doing that, but not every way.
+- So a dish that mentions one of a student's synonyms, and isn't unsafe for them, is **cleared by a
+  label**. The report lists each such dish once, with its whole text, and with each student that it
+  was cleared for and those of their allergens that it mentions. **Read these dishes**, since
+  "Nut-free: ✗" and "contains nuts free delivery" end up there too.
 
 ## What's proved, and what's tested
 Proved, for any students and dishes that are checked. src/rules.stet defines the terms. A sentence
@@ -63,6 +78,9 @@ here also ends at a semicolon, or at the stop of an abbreviation.
 - **No mention is missed.** Wherever a dish's words are one of a student's synonyms, or its regular
   plural or singular, that student's verdict has the dish and a phrase with those words in it,
   unless the mention is suppressed. So a dish with a synonym and no "free" is always flagged.
+- **No mention passes in silence.** A dish that mentions one of a student's synonyms is either
+  unsafe for them or cleared by a label, and never both. A cleared dish is given just those of the
+  student's allergens that it mentions.
 - A mention is suppressed only if it, or a longer name for the same allergen around it, has "free"
   right after it, or "free of" or "free from" right before it. There can't be a full stop, comma,
   colon, semicolon, question or exclamation mark, tab or line break in that phrase.
@@ -78,7 +96,7 @@ here also ends at a semicolon, or at the stop of an abbreviation.
 - A check exits with 0 only if no verdict has an unsafe dish.
 
 The proofs stop at these, which are only tested:
-- Reading the files into names, synonyms and dishes, and printing the report.
+- Reading the files into names, synonyms and dishes, and the report's order and printing.
 - Which characters are letters, that case and accents make no difference to a word, and that a
   bracket or a dash parts a free-of phrase as a comma does.
 - Which wording starts a may-contain phrase or takes back a free-of one. The proofs cover what's

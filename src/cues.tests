@@ -5,7 +5,8 @@ import ./screening { screen }
 // Puts each wording between `start` and `end`, and returns those that aren't cited whole.
 fn not_cited(start: Str, wordings: [Str], end: Str) -> List<Text> {
   texts = wordings.map(wording => "{start}{wording}{end}")
-  flagged = screen([student_with(["nut"])], texts.map(text => dish_of(text)))[0].unsafe_dishes
+  flagged =
+    screen([student_with(["nut"])], texts.map(text => dish_of(text))).verdicts[0].unsafe_dishes
   texts.filter(text => not flagged.any(dish => dish.exposures[0].phrase == text))
 }
 

@@ -162,7 +162,7 @@ test "a verdict doesn't depend on who else is going" (tokens: List<(Token, Betwe
   dishes = [dish_of(jumble(tokens))]
   ada = student_with(["peanut"])
   other = student_with(["peanut butter, peanut", "butter peanut", "free"])
-  expect screen([other, ada], dishes)[1] == screen([ada], dishes)[0]
+  expect screen([other, ada], dishes).verdicts[1] == screen([ada], dishes).verdicts[0]
 }
 
 // A model of the rules in NOTES.md. It reads the words that a dish was built from, and not its
@@ -287,7 +287,8 @@ test "a mention is suppressed just when a model of the labels says so" {
   var rng = random.new(each(1..=4))
   var samples = List<Sample>()
   for _ in 0..5000 { samples.push(draw_sample(edit rng)) }
-  verdict = screen([student_with(["groundnut"])], samples.map(sample => dish_of(sample.text())))[0]
+  dishes = samples.map(sample => dish_of(sample.text()))
+  verdict = screen([student_with(["groundnut"])], dishes).verdicts[0]
   flagged = Set.of(verdict.unsafe_dishes.map(dish => Int(dish.index)))
   for index, sample in samples {
     expect (sample.text(), flagged.has(index)) == (sample.text(), sample.is_unsafe())

@@ -26,5 +26,5 @@ fn phrases_in(verdict: Verdict) -> Text {
 // Returns the phrases that are cited for a student who is allergic to peanuts and tree nuts.
 pub fn cited(text: Str) -> Text {
   ada = student_with(["peanut, groundnut, arachis oil, peanut butter", "tree nut, nut, walnut"])
-  phrases_in(screen([ada], [dish_of(text)])[0])
+  phrases_in(screen([ada], [dish_of(text)]).verdicts[0])
 }

@@ -54,8 +54,8 @@ fn run(options: Options) -> Outcome {
   }
 
   claim if succeeds {
-    any screening.screen(_, _) returned verdicts {
-      if (every verdict in verdicts { verdict.unsafe_dishes.is_empty() }) {
+    any screening.screen(_, _) returned screened {
+      if (every verdict in screened.verdicts { verdict.unsafe_dishes.is_empty() }) {
         result is :nothing_found
       } else {
         result is :unsafe_dishes
@@ -71,15 +71,20 @@ fn run(options: Options) -> Outcome {
     fail bad_input("{options.synonyms.text()} has no list for: {missing.names.join("; ")}")
   }
 
-  verdicts = screening.screen(going, dishes) catch TooManyTerms(_) {
+  screened = screening.screen(going, dishes) catch TooManyTerms(_) {
     fail bad_input("{options.synonyms.text()} has too many synonyms to search for")
   }
 
-  io.write_stdout(report.write(verdicts, dishes, lists.names_not_on(roster))) catch e {
+  report.write(
+    screened,
+    dishes,
+    lists.names_not_on(roster),
+    part => io.write_stdout(part),
+  ) catch e {
     fail Failure { outcome: :output_lost, message: "the report is incomplete: {e.unquoted()}" }
   }
 
-  if verdicts.all(verdict => verdict.unsafe_dishes.is_empty()) {
+  if screened.verdicts.all(verdict => verdict.unsafe_dishes.is_empty()) {
     :nothing_found
   } else {
     :unsafe_dishes

@@ -68,7 +68,8 @@ test "bad input prints no report" with scenarios {
 
 test "a report that can't be written exits with 3" with scenarios {
   with_trip(() => {
-    process = start_command("roster synonyms fruit")
+    write_file("labeled", "Bun: egg-free\n")
+    process = start_command("roster synonyms {each("fruit", "labeled")}")
     process.close_output()
     expect process.wait_for_exit(1m) == 3
   })
@@ -79,6 +80,8 @@ test "a menu can't control the terminal" with scenarios {
     write_file("odd", "Egg\u{9b}2J\u{202e}:")
     expect run_command("roster synonyms odd").stdout
       .contains("  Egg\u{fffd}2J\u{fffd} (odd, line 1)")
+    write_file("odd", "Bun:\u{9b}2J\tegg-free")
+    expect run_command("roster synonyms odd").stdout.contains("    \"Bun:\u{fffd}2J egg-free\"\n")
   })
 }
 

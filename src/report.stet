@@ -1,13 +1,29 @@
 // Writes the verdicts for the nurse.
 import printf
 import ./menu { Dish }
-import ./screening { Verdict }
+import ./screening { Screening, Verdict }
+import ./search { Allergy }
 
 // `not_going` has the students with a synonym list who aren't on the roster.
-pub fn write(verdicts: [Verdict], dishes: [Dish], not_going: [Text]) -> Text {
+pub fn write<E>(screened: Screening, dishes: [Dish], not_going: [Text], print: fn(Str) fails E) {
+  verdicts = screened.verdicts
   var report = ""
   for verdict in verdicts {
     add_verdict(edit report, verdict, dishes)
+    add_line(edit report, "")
+  }
+
+  if screened.cleared.any(allergies => not allergies.is_empty()) {
+    add_line(edit report, "Cleared only by a free-of phrase, so read these yourself:")
+    for index, allergies in screened.cleared {
+      if allergies.is_empty() { continue }
+      add_cleared_dish(edit report, dishes[index], allergies, verdicts)
+
+      // Every dish may name every student, so this list isn't held whole.
+      print(report)
+      report.clear()
+    }
+
     add_line(edit report, "")
   }
 
@@ -22,18 +38,31 @@ pub fn write(verdicts: [Verdict], dishes: [Dish], not_going: [Text]) -> Text {
     edit report,
     "Checked {dish_count} for {student_count}: {at_risk.with_commas()} at risk.",
   )
-  report
+  print(report)
 }
 
 fn add_verdict(edit report: Text, verdict: Verdict, dishes: [Dish]) {
   add_line(edit report, heading(verdict))
   for unsafe_dish in verdict.unsafe_dishes {
-    dish = dishes[unsafe_dish.index]
-    add_line(edit report, "  {dish.name} ({dish.menu_name}, line {dish.line})")
+    add_dish_name(edit report, dishes[unsafe_dish.index])
     for exposure in unsafe_dish.exposures {
       add_line(edit report, "    {exposure.allergen}: \"{exposure.phrase}\"")
     }
   }
+}
+
+fn add_cleared_dish(edit report: Text, dish: Dish, allergies: [Allergy], verdicts: [Verdict]) {
+  add_dish_name(edit report, dish)
+  add_line(edit report, "    \"{dish.prose.text}\"")
+  for own in allergies.chunks_by(allergy => allergy.student) {
+    student = verdicts[own[0].student].student
+    allergens = own.map(allergy => student.allergens[allergy.allergen].name).join(", ")
+    add_line(edit report, "    for {student.name} ({allergens})")
+  }
+}
+
+fn add_dish_name(edit report: Text, dish: Dish) {
+  add_line(edit report, "  {dish.name} ({dish.menu_name}, line {dish.line})")
 }
 
 // Names the allergens, so that the nurse can see what a student was checked for.

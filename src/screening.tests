@@ -11,7 +11,7 @@ test "the longest synonym is the one that's cited" {
 
 test "each student is checked against their own list" {
   going = [student_with(["milk, butter"]), student_with([]), student_with(["nut, peanut butter"])]
-  verdicts = screen(going, [dish_of("apple"), dish_of("peanut butter"), dish_of("Milk")])
+  verdicts = screen(going, [dish_of("apple"), dish_of("peanut butter"), dish_of("Milk")]).verdicts
   expect verdicts[0].unsafe_dishes == [
     UnsafeDish { index: 1, exposures: [Exposure { allergen: "milk", phrase: "butter" }] },
     UnsafeDish { index: 2, exposures: [Exposure { allergen: "milk", phrase: "Milk" }] },
@@ -194,7 +194,7 @@ test "cites exactly what a model of the spec cites" (
     dish_of(texts.join(". "))
   })
 
-  verdicts = screen(going, dishes)
+  verdicts = screen(going, dishes).verdicts
   for student, allergy in allergies {
     allergen = allergy.list.cut(',').0
     var expected = List<UnsafeDish>()

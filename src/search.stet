@@ -41,20 +41,27 @@ pub fn Search.new(going: [Student]) -> Search {
   Search { going: proof_only(going), glossary }
 }
 
-pub fn Search.find(self, words: [Word]) -> Findings {
-  // Each allergy has all of its own mentions, and no others.
-  claim every allergy: Allergy {
+// Whether each allergy has all of its own mentions, and no others.
+pub spec fn Findings.has_mentions_of(self, going: [Student], words: [Word]) -> Bool {
+  (every _, spans in @mentions { spans.size > 0 }) and every allergy: Allergy {
     every span: Span {
-      (result.mentions.get(allergy) is some(spans) and spans.has(span))
-        == (allergy.among(@going) is some(allergen) and rules.is_mention(words, allergen, span))
+      (@mentions.get(allergy) is some(spans) and spans.has(span))
+        == (allergy.among(going) is some(allergen) and rules.is_mention(words, allergen, span))
     }
   }
+}
 
-  claim every meaning: Cue {
+pub spec fn Findings.has_every_cue(self, words: [Word]) -> Bool {
+  every meaning: Cue {
     every span: Span {
-      not meaning.is_at(words, span) or result.cues.has(Hit { span, meaning })
+      not meaning.is_at(words, span) or @cues.has(Hit { span, meaning })
     }
   }
+}
+
+pub fn Search.find(self, words: [Word]) -> Findings {
+  claim result.has_mentions_of(@going, words)
+  claim result.has_every_cue(words)
 
   hits = @glossary.find(words)
   prove every span: Span {
@@ -81,6 +88,7 @@ pub fn Search.find(self, words: [Word]) -> Findings {
 }
 
 fn sort_out(hits: [Hit<Meaning>]) -> Findings {
+  claim every _, spans in result.mentions { spans.size > 0 }
   claim every allergy: Allergy {
     every span: Span {
       (result.mentions.get(allergy) is some(spans) and spans.has(span))

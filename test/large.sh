@@ -2,16 +2,20 @@
 # Runs the built program on far more than a trip needs, which would show any quadratic step.
 set -eu
 
+# The lines that say who a dish was cleared for run to a gigabyte, so they're counted and not kept.
 expect_report() {
   last_line=$1
-  shift
-  code=0
-  "$PROGRAM" "$@" > report || code=$?
-  test "$code" = 1
+  cleared_count=$2
+  shift 2
+  { "$PROGRAM" "$@" && echo 0 > code || echo $? > code; } |
+    awk '/^    for / { n++; next } { print } END { print n + 0 > "cleared" }' > report
+  test "$(cat code)" = 1
+  test "$(cat cleared)" = "$cleared_count"
   test "$(tail -n 1 report)" = "$last_line"
 }
 
-# 2,000 students with 21 synonyms each, and 20,000 dishes that each expose one student.
+# 2,000 students with 21 synonyms each, and 20,000 dishes that each expose one student, and are
+# cleared by a label for all the others.
 awk 'BEGIN {
   for (s = 0; s < 2000; s++) {
     print "Student " s > "roster"
@@ -23,9 +27,10 @@ awk 'BEGIN {
     printf "Dish %d: peanut-free stew.\n  May contain food%d kind%d.\n", d, d % 2000, d % 20 > "menu"
   }
 }'
-expect_report "Checked 20,000 dishes for 2,000 students: 2,000 at risk." roster synonyms menu
+expect_report "Checked 20,000 dishes for 2,000 students: 2,000 at risk." 39980000 roster synonyms menu
 test "$(grep -c '^    peanut: "May contain food' report)" = 20000
 test "$(grep -c ': 10 unsafe dishes$' report)" = 2000
+test "$(grep -c '^    "Dish .*: peanut-free stew. May contain food' report)" = 20000
 
 # One sentence of 500,000 words.
 echo Ada > roster
@@ -34,4 +39,4 @@ awk 'BEGIN {
   printf "Stew: may contain"
   for (n = 0; n < 100000; n++) printf " peanut butter, not peanut-free,"
 }' > menu
-expect_report "Checked 1 dish for 1 student: 1 at risk." roster synonyms menu
+expect_report "Checked 1 dish for 1 student: 1 at risk." 0 roster synonyms menu
