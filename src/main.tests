@@ -163,6 +163,18 @@ test "a dish that a label cleared changes neither the count nor the exit code" w
   })
 }
 
+test "a synonym that's a remark and not a food is refused" with scenarios {
+  (list, line, synonym) = each(
+    ("\n  egg\n  groundnut, Peanut Allergy", 3, "Peanut Allergy"),
+    ("no peanuts", 1, "no peanuts"),
+    ("none\nBen: TBC", 2, "TBC"),
+  )
+  with_trip(() => {
+    expect run_for_ada(list, "Satay: peanuts.\n")
+      == refusal("synonyms, line {line}: \"{synonym}\" isn't a food, so list only foods")
+  })
+}
+
 table Wording | text: Str {
   free        | " free"
   hyphen_free | "-free"
