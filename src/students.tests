@@ -116,3 +116,42 @@ test "a name may have spaces, hyphens, apostrophes and an ampersand between init
   lists = read_synonym_lists("Ada: egg, {name}, etc.")
   expect lists.by_student["ada"].allergens[0].synonyms[1] == Phrase(name)
 }
+
+// Whether the name is refused, on its own line, wherever it is in a list.
+fn is_refused_as_no_food(name: Str) -> Bool {
+  ["{name}", "{name}, egg", "egg, {name}, milk", "egg, {name}\n  milk"].all(list => {
+    _ = read_synonym_lists("Ben: none\nAda: soy\n  {list}") catch mistake {
+      return mistake == Mistake { line: 3, message: "\"{name}\" isn't a food, so list only foods" }
+    }
+
+    false
+  })
+}
+
+test "a remark is refused in any case, wherever it is in a name or a list" {
+  remark = each(
+    "allergy",
+    "allergies",
+    "allergic",
+    "intolerance",
+    "intolerant",
+    "Tbc",
+    "Tba",
+    "Tbd",
+    "Unknown",
+    "Pending",
+  )
+  names = ["{remark}", "nut {remark}", "{remark} to nuts", "nut-{remark}", "nut ({remark}) and egg"]
+  typed = names.flat_map(name => [name, name.upper_ascii(), name.lower_ascii()])
+  expect typed.filter(name => not is_refused_as_no_food(name)) == []
+}
+
+test "a name that starts with the word no is refused" {
+  name = "{each("no", "No", "NO")}{each("", ".", " nuts", "-nuts", " nuts or eggs")}"
+  expect (name, is_refused_as_no_food(name)) == (name, true)
+}
+
+test "a food isn't taken for a remark that it resembles" {
+  name = each("nori", "noodles", "yellow no 5", "pinot noir", "allergen mix", "tbsp", "spending")
+  expect read_synonym_lists("Ada: {name}").by_student["ada"].allergens[0].name == name
+}
