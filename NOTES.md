@@ -17,8 +17,6 @@ For now, each of these can clear a dish that's unsafe, or report it under the wr
   `goat's cheese` misses "goats cheese", `peanut` misses "pea-" and "nuts" on two lines, and `milk`
   misses the footnoted "milk1". Nothing can be listed for the whole of "Yellow No. 5", since the
   stop ends a sentence. Chinese and Japanese, with no spaces between words, mostly won't match.
-- **Should a synonym that isn't a food be refused?** For now `TBC`, `walnut allergy` and `almond
-  walnut`, with no comma, are each searched for as written, so the report says "nothing found".
 
 For these, the checker prefers a needless call to the caterer to a missed allergen:
 - **Is "peanuts" a match for `peanut`?** Word boundaries alone would say no, and would clear the
@@ -71,3 +69,6 @@ For these, the checker prefers a needless call to the caterer to a missed allerg
   other than a tab. So is a page break or a Unicode line separator, unless it's at a line's end.
 - A synonym is refused if it's run together with another or with a linking word, as in "soy/soya",
   "egg&milk", "and walnut" or "walnut etc". "Half-and-half" and "M&M's" are one name each.
+- A synonym is refused if its first word is "no", or if it has the word allergy, allergies,
+  allergic, intolerance, intolerant, TBC, TBA, TBD, unknown or pending, in any case. The message
+  quotes it, and says to list only foods.

@@ -46,6 +46,7 @@ All are plain UTF-8 text. The **roster** has one name on each line.
 
 The **synonym lists** have a line for each allergen, under the student's name. Everyone on the
 roster needs a list, even if it's `none`. Put only commas between synonyms, with no "and" or "etc".
+List only foods: a remark such as `peanut allergy`, `no peanuts` or `TBC` is refused.
 
     Ben Carter: none
     Chloe Tan:

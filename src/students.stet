@@ -88,6 +88,10 @@ fn read_allergen(line: Line) -> Allergen {
       fail line.mistake("\"none\" has to be a student's whole list")
     }
 
+    if is_remark(synonym) {
+      fail line.mistake("\"{synonym}\" isn't a food, so list only foods")
+    }
+
     if not is_one_name(synonym) {
       fail line.mistake(
         "\"{synonym}\" isn't one name: put only commas between names, and spaces or hyphens within one"
@@ -102,6 +106,17 @@ fn read_allergen(line: Line) -> Allergen {
 }
 
 fn says_none(text: Str) -> Bool { Prose(text).words is [word] and word.key == "none" }
+
+// No menu would match "peanut allergy", "no peanuts" or "TBC", so every dish would look safe.
+fn is_remark(synonym: Str) -> Bool {
+  keys = Prose(synonym).words.map(word => word.key)
+  keys is ["no", ..] or keys.any(key => remark_words.has(key))
+}
+
+const remark_words: List<Text> = [
+  "allergy", "allergies", "allergic", "intolerance", "intolerant", "tbc", "tba", "tbd", "unknown",
+  "pending",
+]
 
 // A name would match nothing if it were run together with another, as in "soy/soya", or with a word
 // that links the list, as in "almond, and walnut".
