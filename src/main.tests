@@ -175,6 +175,16 @@ test "a synonym that's a remark and not a food is refused" with scenarios {
   })
 }
 
+test "an unindented note about a dish is refused" with scenarios {
+  (name, text) = each(("ALLERGENS", "peanuts, soy"), ("Note", "we cannot guarantee this"))
+  with_trip(() => {
+    expect run_for_ada("peanut", "Satay: chicken skewers.\n{name}: {text}\nRice: plain.\n")
+      == refusal(
+        "lunch, line 2: \"{name}\" isn't a dish, so indent this line under each dish that it's about"
+      )
+  })
+}
+
 table Wording | text: Str {
   free        | " free"
   hyphen_free | "-free"
