@@ -2,6 +2,11 @@ fn summary(file: Str) -> List<(Int, Text, Text)> {
   read_dishes("lunch", file).map(dish => (Int(dish.line), dish.name, dish.prose.text))
 }
 
+fn refused_line(file: Str) -> Int? {
+  _ = read_dishes("lunch", file) catch mistake { return mistake.line.map(line => Int(line)) }
+  none
+}
+
 test "a dish is its name, its description and the indented lines below" {
   expect summary("\u{feff}Satay : fried in arachis\r\n\r\n\toil. Note: hot \r\nApple:")
     == [(1, "Satay", "Satay : fried in arachis\noil. Note: hot"), (4, "Apple", "Apple:")]
@@ -38,4 +43,34 @@ test "a page break doesn't make the next dish part of the one above" {
 
 test "a Unicode line separator isn't read as a space" {
   expect summary("Satay: with peanuts\u{2028}Free drink") fails Mistake { line: 1, .. }
+}
+
+const note_names: List<Text> = [
+  "Allergen", "Allergens", "Allergy advice", "Ingredients", "Contains", "May contain", "Note",
+  "Notes", "Please note", "Warning",
+]
+
+test "a note is never a dish, however it's typed and wherever it is" {
+  name = each(note_names)
+  typed = each(
+    name,
+    name.upper_ascii(),
+    name.lower_ascii(),
+    "{name} ",
+    "*{name}*",
+    name.replace(" ", "\u{a0} "),
+  )
+  above = each("", "Satay: chicken\n", "Satay: chicken\n  skewers\n\n")
+  below = each("", " peanuts", "\n  peanuts\nRice: plain")
+  expect refused_line("{above}{typed}:{below}") == above.count("\n") + 1
+}
+
+test "a note that's indented is part of its dish" {
+  note = "{each(note_names)}: peanuts"
+  expect summary("Satay: chicken\n  {note}") == [(1, "Satay", "Satay: chicken\n{note}")]
+}
+
+test "a dish's name may have a note's name in it" {
+  name = each("{each(note_names)} of summer", "Top {each(note_names)}", "Notebook cake", "#")
+  expect summary("{name}: leek") == [(1, name, "{name}: leek")]
 }
