@@ -10,9 +10,6 @@ For now, each of these can clear a dish that's unsafe, or report it under the wr
   needn't, so "free of egg yolk", "free of fish bones", "Free From egg and cress sandwich" and "made
   gluten free from almonds" are cleared. Saying yes would flag "free from egg and milk", and the
   last would still be cleared, since it can't be told from "a cake free from almonds".
-- **Is an unindented "Allergens: …" or "Note: …" part of the dish above?** For now it's a dish of
-  its own. Its allergens are reported under that name, and its disclaimer takes back nothing. Dishes
-  that are indented under a heading such as "Mains:" are one dish, with the heading's name.
 - **Should the same word match when it's spaced or punctuated differently?** For now it doesn't.
   `goat's cheese` misses "goats cheese", `peanut` misses "pea-" and "nuts" on two lines, and `milk`
   misses the footnoted "milk1". Nothing can be listed for the whole of "Yellow No. 5", since the
@@ -72,3 +69,8 @@ For these, the checker prefers a needless call to the caterer to a missed allerg
 - A synonym is refused if its first word is "no", or if it has the word allergy, allergies,
   allergic, intolerance, intolerant, TBC, TBA, TBD, unknown or pending, in any case. The message
   quotes it, and says to list only foods.
+- A dish is refused if its whole name is Allergen, Allergens, Allergy advice, Ingredients, Contains,
+  May contain, Note, Notes, Please note or Warning. Only the name's words count, in any case, so
+  "*NOTE*" is refused too. The message says to indent the line under each dish that it's about.
+- Any other unindented "Name: …" is a dish of its own. Dishes that are indented under a heading such
+  as "Mains:" are one dish, with the heading's name.

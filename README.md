@@ -58,6 +58,8 @@ A **menu** gives each dish's name, a colon and its description, which may go on 
     Brownie: a peanut-free favourite, topped with walnuts.
       Produced in a facility with sesame.
 
+Indent a line such as "Allergens: …" or "Note: …" under each dish that it's about, or it's refused.
+
 ## How a dish is read
 - A synonym matches in any case, as whole words, and in its regular plural or singular.
 - **The checker knows only the words on a student's list.** `milk` doesn't match "buttermilk", and

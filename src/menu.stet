@@ -12,8 +12,24 @@ pub fn read_dishes(menu_name: Str, file: Str) -> List<Dish> {
   }
 
   entries.map(entry => {
+    if is_note(entry.name) {
+      fail entry.head.mistake(
+        "\"{entry.name}\" isn't a dish, so indent this line under each dish that it's about"
+      )
+    }
+
     var text = entry.head.text
     for line in entry.continued { text.add("\n{line.text}") }
     Dish { name: entry.name, menu_name, line: entry.head.number, prose: Prose(text) }
   })
 }
+
+// A note may be about the dish above it, the one below or the whole menu, so it isn't guessed at.
+fn is_note(name: Str) -> Bool {
+  note_headings.has(Prose(name).words.map(word => word.key).join(" "))
+}
+
+const note_headings: List<Text> = [
+  "allergen", "allergens", "allergy advice", "ingredients", "contains", "may contain", "note",
+  "notes", "please note", "warning",
+]
