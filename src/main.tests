@@ -185,6 +185,45 @@ test "an unindented note about a dish is refused" with scenarios {
   })
 }
 
+test "a synonym matches with or without its apostrophes" with scenarios {
+  expected = """
+    Ada (goat's cheese): 3 unsafe dishes
+      Tart (lunch, line 1)
+        goat's cheese: "goats cheese"
+      Salad (lunch, line 2)
+        goat's cheese: "Goat’s Cheese"
+      Notes of summer (lunch, line 3)
+        goat's cheese: "goats' cheeses"
+
+    Ben (goats cheese, sesame, yellow no 5): 3 unsafe dishes
+      Tart (lunch, line 1)
+        goats cheese: "goats cheese"
+      Salad (lunch, line 2)
+        goats cheese: "Goat’s Cheese"
+        sesame: "zaatar"
+      Notes of summer (lunch, line 3)
+        goats cheese: "goats' cheeses"
+
+    Checked 3 dishes for 2 students: 2 at risk.
+
+    """
+  lunch = """
+    Tart: goats cheese and leek.
+    Salad: Goat’s Cheese, zaatar.
+    Notes of summer: two -
+      Ingredients: goats' cheeses.
+    """
+  with_trip(() => {
+    write_file("roster", "Ada\nBen\n")
+    write_file(
+      "synonyms",
+      "Ada: goat's cheese\nBen:\n  goats cheese\n  sesame, za'atar\n  yellow no 5\n",
+    )
+    write_file("lunch", lunch)
+    expect run_command("roster synonyms lunch") == CommandResult { exit_code: 1, stdout: expected }
+  })
+}
+
 table Wording | text: Str {
   free        | " free"
   hyphen_free | "-free"
