@@ -1,0 +1,78 @@
+// Tries the rule for apostrophes, from a list as it's read to the phrase that's cited.
+import ./helpers { dish_of }
+import ./screening { screen }
+import ./students
+
+// Returns what's cited for each text, which is empty if the synonym isn't found there.
+fn cited_for(synonym: Str, texts: [Text]) -> List<Text> {
+  going = students.read_synonym_lists("Ada: {synonym}").students_on(["Ada"])
+  var cited = List.filled(texts.size, Text(""))
+  for dish in screen(going, texts.map(text => dish_of(text))).verdicts[0].unsafe_dishes {
+    cited[dish.index] = dish.exposures.map(found => found.phrase).join(" | ")
+  }
+
+  cited
+}
+
+table Sample | listed: Str {
+  goat       | "goat"
+  goats      | "goats"
+  possessive | "goat's"
+  curly      | "cow’s"
+  swiss      | "Swiss"
+  james      | "James's"
+  zaatar     | "za'atar"
+  both       | "o’hara's"
+}
+
+type Samples = List<Sample> where it.size <= 4
+
+// The ticket's rule: no apostrophes, and then perhaps one before the s that ends an earlier word.
+fn spellings(earlier: [Str], last: Str) -> List<Text> {
+  var texts: List<Text> = [last.replace("'", "").replace("’", "")]
+  for word in reverse earlier {
+    bare = word.replace("'", "").replace("’", "")
+    var ways: List<Text> = [bare]
+    if bare.strip_suffix("s") is some(stem) { ways.append(["{stem}'s", "{stem}’s"]) }
+    texts = ways.flat_map(way => texts.map(rest => "{way} {rest}"))
+  }
+
+  texts
+}
+
+test "a synonym matches every spelling of its apostrophes, and their plurals" (
+  earlier: Samples,
+  last: Sample,
+) {
+  words = earlier.map(word => word.listed)
+  synonym = (words + [last.listed]).join(" ")
+  texts = [synonym] + spellings(words, last.listed).flat_map(text => [text, "{text}s"])
+  expect cited_for(synonym, texts) == texts
+}
+
+test "an apostrophe doesn't make one word match another" {
+  (synonym, text) = each(
+    ("shell", "she'll"),
+    ("shell fish", "she'll fish"),
+    ("goat's cheese", "goat cheese"),
+    ("goats cheese", "goat cheese"),
+    ("goat cheese", "goats cheese"),
+    ("goat cheese", "goat's cheese"),
+    ("goats cheese", "scapegoat's cheese"),
+    ("goats cheese", "goat's, cheese"),
+    ("s cheese", "goats cheese"),
+    ("za'atar", "zaatari"),
+    ("mac-and-cheese", "macandcheese"),
+  )
+  expect cited_for(synonym, [text]) == [""]
+}
+
+test "an 's after a synonym isn't part of it, and so doesn't join it to a free" {
+  expect cited_for(each("peanut", "peanuts"), ["the peanut's free today"]) == ["peanut"]
+}
+
+// There are 2^60 ways to write this one.
+test "a synonym may have any number of words that end in s" {
+  text = "{"goat's nuts ".repeat(30)}pie"
+  expect cited_for("{"goats nut's ".repeat(30)}pie", [text]) == [text]
+}
