@@ -11,9 +11,9 @@ For now, each of these can clear a dish that's unsafe, or report it under the wr
   gluten free from almonds" are cleared. Saying yes would flag "free from egg and milk", and the
   last would still be cleared, since it can't be told from "a cake free from almonds".
 - **Should the same word match when it's spaced or punctuated differently?** For now it doesn't.
-  `goat's cheese` misses "goats cheese", `peanut` misses "pea-" and "nuts" on two lines, and `milk`
-  misses the footnoted "milk1". Nothing can be listed for the whole of "Yellow No. 5", since the
-  stop ends a sentence. Chinese and Japanese, with no spaces between words, mostly won't match.
+  `peanut` misses "pea-" and "nuts" on two lines, and `milk` misses the footnoted "milk1". Nothing
+  can be listed for the whole of "Yellow No. 5", since the stop ends a sentence. Chinese and
+  Japanese, with no spaces between words, mostly won't match.
 
 For these, the checker prefers a needless call to the caterer to a missed allergen:
 - **Is "peanuts" a match for `peanut`?** Word boundaries alone would say no, and would clear the
@@ -42,6 +42,9 @@ For these, the checker prefers a needless call to the caterer to a missed allerg
   marks aren't.
 - A synonym of several words matches across hyphens, brackets and line breaks, but not across a
   comma, a colon or the end of a sentence. Of two that nest, the longer is cited.
+- A synonym also matches with all its apostrophes left out. Each of its words before the last that
+  then ends in s also matches with an apostrophe before that s, or with anything else there that a
+  synonym matches across. Straight and curly apostrophes are alike, and plurals match as usual.
 - A sentence ends at a semicolon, a question or exclamation mark, or a full stop that isn't directly
   between two words.
 - A may-contain phrase reaches to the end of its sentence, and is cited from its start to the

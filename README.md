@@ -62,6 +62,8 @@ Indent a line such as "Allergens: …" or "Note: …" under each dish that it's 
 
 ## How a dish is read
 - A synonym matches in any case, as whole words, and in its regular plural or singular.
+- It also matches without its apostrophes, so `za'atar` matches "zaatar". `goat's cheese` and
+  `goats cheese` each match "goat's cheese", "goats cheese" and "goats' cheese".
 - **The checker knows only the words on a student's list.** `milk` doesn't match "buttermilk", and
   `walnut` doesn't match "may contain nuts", so list those words too.
 - Any mention makes a dish unsafe, including one in a may-contain phrase.
@@ -102,6 +104,7 @@ The proofs stop at these, which are only tested:
 - Reading the files into names, synonyms and dishes, and the report's order and printing.
 - Which characters are letters, that case and accents make no difference to a word, and that a
   bracket or a dash parts a free-of phrase as a comma does.
+- That a synonym is also searched for without its apostrophes.
 - Which wording starts a may-contain phrase or takes back a free-of one. The proofs cover what's
   listed in src/cues.stet, and wording that isn't there isn't recognized.
 - That "non", "99%", a question mark, the answer "no" or "may contain traces" in mid-sentence takes

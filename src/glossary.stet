@@ -1,6 +1,6 @@
 // Finds any number of phrases in a text in one pass, as whole words and in any case.
 import extra/multi_search { Searcher }
-import ./phrase { Phrase }
+import ./phrase { Phrase, spelled, spelled_word }
 import ./prose { Span, Word }
 
 // A phrase, and what it means to the caller. One phrase may be given many meanings.
@@ -13,18 +13,26 @@ pub type TooManyTerms {}
 // The searcher finds where phrases may be, and `meanings` settles which are there.
 pub type Glossary<T: Copy + Equal> {
   pub readonly terms: ProofOnly<List<Term<T>>>,
-  meanings: Map<List<Text>, List<T>>,
+  meanings: Map<List<u8>, Map<Text, List<T>>>,  // by a phrase's spelling, and then its last word
   searcher: Searcher,
 }
   claim every term in @terms {
-    @meanings.get(term.phrase.keys) is some(meanings) and meanings.has(term.meaning)
+    @meanings.get(spelled(term.phrase.keys)) is some(by_last_key)
+      and by_last_key.get(term.phrase.last_key()) is some(meanings)
+      and meanings.has(term.meaning)
   }
-  claim every keys, meanings in @meanings {
-    every meaning in meanings {
-      any term in @terms { term.phrase.keys == keys and term.meaning == meaning }
+  claim every spelling, by_last_key in @meanings {
+    every last_key, meanings in by_last_key {
+      every meaning in meanings {
+        any term in @terms {
+          spelled(term.phrase.keys) == spelling
+            and term.phrase.last_key() == last_key
+            and term.meaning == meaning
+        }
+      }
     }
   }
-  claim every keys, _ in @meanings { never_misses(@searcher, spelled(keys)) }
+  claim every spelling, _ in @meanings { never_misses(@searcher, spelling) }
 
 // Whether no search passes over the needle, or stops where it starts but short of its end.
 spec fn never_misses(searcher: Searcher, needle: [u8]) -> Bool {
@@ -43,13 +51,13 @@ spec fn never_misses(searcher: Searcher, needle: [u8]) -> Bool {
 pub fn Glossary.new(terms: [Term<T>]) -> Glossary<T> {
   claim if succeeds { result.terms == terms }
 
-  var meanings = Map<List<Text>, List<T>>()
+  var meanings = Map<List<u8>, Map<Text, List<T>>>()
   for term in terms {
-    meanings.get_or_insert(term.phrase.keys, []).push(term.meaning)
+    edit by_last_key = meanings.get_or_insert(spell(term.phrase.keys).bytes, Map())
+    by_last_key.get_or_insert(term.phrase.last_key(), []).push(term.meaning)
   }
 
-  needles = meanings.keys().map(keys => spell(keys).bytes)
-  searcher = compile(needles) else fail TooManyTerms {}
+  searcher = compile(meanings.keys()) else fail TooManyTerms {}
   Glossary { terms: proof_only(terms), meanings, searcher }
 }
 
@@ -82,7 +90,8 @@ pub fn Glossary.find(self, words: [Word]) -> List<Hit<T>> {
   prove every term in @terms {
     every span: Span {
       if term.phrase.is_at(words, span) {
-        keys[span.first..span.last + 1] == term.phrase.keys and candidates.has(span)
+        spelled(keys[span.first..span.last + 1]) == spelled(term.phrase.keys)
+          and candidates.has(span)
       }
     }
   }
@@ -95,7 +104,8 @@ pub fn Glossary.find(self, words: [Word]) -> List<Hit<T>> {
     }
 
     if is_punctuated(words, span) { continue }
-    meanings = @meanings.get(keys[span.first..span.last + 1]) else continue
+    by_last_key = @meanings.get(spell(keys[span.first..span.last + 1]).bytes) else continue
+    meanings = by_last_key.get(keys[span.last]) else continue
     spec before = hits
     for count, meaning in meanings {
       invariant every hit in before { hits.has(hit) }
@@ -115,7 +125,9 @@ fn is_punctuated(words: [Word], span: Span) -> Bool {
 // Returns the start of each longest match, up to each of its words.
 fn Glossary.candidates(self, keys: [Text]) -> List<Span> {
   claim every span: Span {
-    if span.last < keys.size and @meanings.has(keys[span.first..span.last + 1]) { result.has(span) }
+    if span.last < keys.size and @meanings.has(spelled(keys[span.first..span.last + 1])) {
+      result.has(span)
+    }
   }
 
   spelling = spell(keys)
@@ -126,7 +138,7 @@ fn Glossary.candidates(self, keys: [Text]) -> List<Span> {
     invariant every span: Span {
       if span.first < first
           and span.last < keys.size
-          and @meanings.has(keys[span.first..span.last + 1]) {
+          and @meanings.has(spelled(keys[span.first..span.last + 1])) {
         spans.has(span)
       }
     }
@@ -139,7 +151,7 @@ fn Glossary.candidates(self, keys: [Text]) -> List<Span> {
 
     // A phrase that starts at this word is spelled here, so the match is here and is no shorter.
     prove every last in first..keys.size {
-      if @meanings.has(keys[first..last + 1]) {
+      if @meanings.has(spelled(keys[first..last + 1])) {
         next is some(longest) and longest.start == start and spelling.spaces[last + 1] < longest.end
       }
     } by {
@@ -158,7 +170,7 @@ fn Glossary.candidates(self, keys: [Text]) -> List<Span> {
     }
 
     prove every last in first..keys.size {
-      if @meanings.has(keys[first..last + 1]) { spans.has(Span { first, last }) }
+      if @meanings.has(spelled(keys[first..last + 1])) { spans.has(Span { first, last }) }
     }
   }
 
@@ -168,9 +180,6 @@ fn Glossary.candidates(self, keys: [Text]) -> List<Span> {
 // `spaces` has the offset of the space before each word, and then of the one after the last.
 type Spelling { bytes: List<u8>, spaces: List<Size> }
 
-// Words with a space on both sides of each, as in " soy milk ", so that they only match whole.
-spec fn spelled(keys: [Text]) -> [u8] { [' '] + keys.flat_map(key => key.bytes + [' ']) }
-
 fn spell(keys: [Text]) -> Spelling {
   claim result.bytes == spelled(keys)
   claim result.spaces.size == keys.size + 1
@@ -178,15 +187,28 @@ fn spell(keys: [Text]) -> Spelling {
   claim result.spaces.is_sorted()
 
   var bytes: List<u8> = [' '], spaces: List<Size> = [0]
-  bytes.reserve(keys.sum(key => key.size + 1))
+  bytes.reserve(keys.sum(key => key.size + 2))
   spaces.reserve(keys.size)
   for key in keys {
-    bytes.extend(key)
+    spell_word(edit bytes, key)
     spaces.push(bytes.size)
     bytes.push(' ')
   }
 
   Spelling { bytes, spaces }
+}
+
+fn spell_word(edit bytes: List<u8>, key: [u8]) {
+  claim bytes == old bytes + spelled_word(key)
+
+  var stem = key.size
+  while stem > 1 and key[stem - 1] == 's' { stem -= 1 }
+  bytes.extend(key[..stem])
+  for at in stem..key.size {
+    invariant bytes == old bytes + spelled_word(key[..at])
+
+    bytes.extend(" s")
+  }
 }
 
 proof fn spelled_part(keys: [Text], from: Int, to: Int) {

@@ -71,6 +71,10 @@ test "an 's after a synonym isn't part of it, and so doesn't join it to a free" 
   expect cited_for(each("peanut", "peanuts"), ["the peanut's free today"]) == ["peanut"]
 }
 
+test "every kind of apostrophe is left out" {
+  expect cited_for("za{each("'", "’", "\u{2bc}")}atar", ["zaatar"]) == ["zaatar"]
+}
+
 // There are 2^60 ways to write this one.
 test "a synonym may have any number of words that end in s" {
   text = "{"goat's nuts ".repeat(30)}pie"

@@ -137,6 +137,10 @@ fn ends_word(c: Char) -> Bool {
 // A soft hyphen, for example, mustn't hide a word. A zero-width space does separate two.
 fn is_invisible(c: Char) -> Bool { c != '\u{200b}' and unicode.is_default_ignorable(c) }
 
+pub fn without_apostrophes(text: Str) -> Text {
+  text.replace("'", "").replace("\u{2019}", "").replace("\u{2bc}", "")
+}
+
 fn is_accent(c: Char) -> Bool { c is '\u{300}'..='\u{36f}' }
 
 // Drops case, accents, ligatures and invisible characters.

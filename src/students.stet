@@ -4,7 +4,7 @@ import ./layout { Entry, Line, Mistake }
 import ./phrase { Phrase }
 import ./prose { Prose }
 
-// `synonyms` includes the name.
+// `synonyms` includes the name, and each synonym without its apostrophes.
 pub data Allergen { name: Text, synonyms: List<Phrase> }
 
 pub data Student { name: Text, allergens: List<Allergen> }
@@ -102,7 +102,12 @@ fn read_allergen(line: Line) -> Allergen {
   }
 
   name = synonyms.first() else fail line.mistake("this line names no allergen")
-  Allergen { name, synonyms: synonyms.map(synonym => Phrase(synonym)) }
+  Allergen { name, synonyms: synonyms.flat_map(synonym => spellings_of(synonym)) }
+}
+
+fn spellings_of(synonym: Str) -> List<Phrase> {
+  bare = prose.without_apostrophes(synonym)
+  if bare == synonym { [Phrase(synonym)] } else { [Phrase(synonym), Phrase(bare)] }
 }
 
 fn says_none(text: Str) -> Bool { Prose(text).words is [word] and word.key == "none" }
