@@ -121,6 +121,16 @@ test "only a space or a hyphen attaches a free-of phrase" {
   expect cited("Free {link}{between.text}walnuts").is_empty() == (between is :space)
 }
 
+test "free of counts just where free from does" (
+  before: List<(Token, Between)>,
+  between: Between,
+  after: List<(Token, Between)>,
+) {
+  (start, end) = ("{jumble(before)}free", "groundnut{between.text}{jumble(after)}")
+  expect cited("{start} of {end}").replace("from", "of")
+    == cited("{start} from {end}").replace("from", "of")
+}
+
 table Padding | text: Str {
   space       | " "
   no_break    | "\u{a0}"
@@ -206,15 +216,14 @@ fn Sample.free_of(self) -> (Int, Int)? {
     }
   }
 
-  is_brand = @word(@at - 1) == "from"
-    and @before(@at + 1) is :space | :hyphen | :line_break
-    and @word(@at + 1) is not "and" | "but"
+  name_goes_on =
+    @before(@at + 1) is :space | :hyphen | :line_break and @word(@at + 1) is not "and" | "but"
   is_leading = @word(@at - 2) == "free"
     and @word(@at - 1) is "of" | "from"
     and @before(@at - 2) is not :hyphen
     and @before(@at - 1) is :space
     and @before(@at) is :space
-  if is_leading and not is_brand { (@at - 2, @at) } else { none }
+  if is_leading and not name_goes_on { (@at - 2, @at) } else { none }
 }
 
 fn Sample.is_in_may_contain(self, is_bare: Bool) -> Bool {

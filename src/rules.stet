@@ -76,13 +76,19 @@ pub spec fn is_before_free(words: [Word], mention: Span) -> Bool {
     and next.gap_before is :space | :joiner
 }
 
-// As in "free of peanuts" or "free from peanuts".
+// As in "free of peanuts" or "free from peanuts", where the mention is all that the phrase names.
 pub spec fn is_after_free_of(words: [Word], mention: Span) -> Bool {
   2 <= mention.first < words.size
     and words[mention.first - 2].key == "free"
     and words[mention.first - 1].key is "of" | "from"
     and words[mention.first - 1].gap_before is :space
     and words[mention.first].gap_before is :space
+    and not (words.get(mention.last + 1) is some(next) and may_continue_name(next))
+}
+
+// As "yolk" does after "egg".
+spec fn may_continue_name(word: Word) -> Bool {
+  word.gap_before is :space | :joiner | :line_break and word.key is not "and" | "or" | "but"
 }
 
 // Whether a cue takes back the free-of phrase that runs from the word `first` to the word `last`.
