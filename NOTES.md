@@ -6,10 +6,6 @@ For now, each of these can clear a dish that's unsafe, or report it under the wr
   free cookie", so the run-ons "contains peanuts free delivery" and "eggs free–range", with a dash,
   are cleared. A may-contain phrase overrides that only within its sentence, so "May contain milk;
   peanuts free delivery" is cleared too. Saying no would flag every "peanut free cookie".
-- **Should "free of" and "free from" count only when the allergen ends the sentence?** For now they
-  needn't, so "free of egg yolk", "free of fish bones", "Free From egg and cress sandwich" and "made
-  gluten free from almonds" are cleared. Saying yes would flag "free from egg and milk", and the
-  last would still be cleared, since it can't be told from "a cake free from almonds".
 - **Should the same word match when it's spaced or punctuated differently?** For now it doesn't.
   `peanut` misses "pea-" and "nuts" on two lines, and `milk` misses the footnoted "milk1". Nothing
   can be listed for the whole of "Yellow No. 5", since the stop ends a sentence. Chinese and
@@ -50,8 +46,12 @@ For these, the checker prefers a needless call to the caterer to a missed allerg
 - A may-contain phrase reaches to the end of its sentence, and is cited from its start to the
   allergen. A free-of phrase in a later clause is separate, as in "may contain sesame, peanut-free",
   unless it's the bare "peanut free".
-- A free-of phrase has to be on one line. "Egg free range", "milk free with every meal" and "Free
-  From almond cake" aren't free-of phrases.
+- A free-of phrase has to be on one line. "Egg free range" and "milk free with every meal" aren't
+  free-of phrases.
+- "Free of" and "free from" count only if the allergen is followed by the end of the dish, by "and",
+  "or" or "but", or by a tab or any punctuation but a joining hyphen or apostrophe. So "free of egg
+  yolk" and "Free From almond cake" are unsafe. "Free From egg and cress sandwich" and "made gluten
+  free from almonds" are cleared by a label.
 - A negation or a hedge takes back the free-of phrases later in its sentence, a condition those
   anywhere in its sentence, and a disclaimer such as "cannot guarantee" those anywhere in the dish.
   src/cues.stet has the wording. "99% nut-free" and "Nut-free?", with no yes, are flagged too. So is

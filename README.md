@@ -70,6 +70,7 @@ Indent a line such as "Allergens: …" or "Note: …" under each dish that it's 
 - "Peanut-free", "peanut free", "free of peanuts" and "free from peanuts" suppress that one mention
   and no other. They don't when they're taken back, as in "not peanut-free" or "peanut-free on
   request". The checker knows the usual English ways of doing that, but not every way.
+  "Free of" and "free from" don't count when the name goes on, as in "free of egg yolk".
 - So a dish that mentions one of a student's synonyms, and isn't unsafe for them, is **cleared by a
   label**. The report lists each such dish once, with its whole text, and with each student that it
   was cleared for and those of their allergens that it mentions. **Read these dishes**, since
@@ -88,7 +89,8 @@ here also ends at a semicolon, or at the stop of an abbreviation.
   student's allergens that it mentions.
 - A mention is suppressed only if it, or a longer name for the same allergen around it, has "free"
   right after it, or "free of" or "free from" right before it. There can't be a full stop, comma,
-  colon, semicolon, question or exclamation mark, tab or line break in that phrase.
+  colon, semicolon, question or exclamation mark, tab or line break in that phrase. After "free of"
+  or "free from", the name can't run on to another word, other than "and", "or" or "but".
 - Even then it isn't suppressed after may-contain wording in the same sentence, however long the
   list. The one exception is a label of its own in a later clause, such as ", peanut-free" or "but
   free of peanuts".

@@ -43,8 +43,8 @@ fn leading(words: [Word], mention: Span) -> FreeOf? {
   if free.key != "free" or free.gap_before is :joiner { return none }  // gluten-free from almonds
   if link.gap_before is not :space or words[mention.first].gap_before is not :space { return none }
 
-  // "Free From" is also a range of products, and a Free From almond cake has almonds in it.
-  if link.key == "of" or (link.key == "from" and ends_name(words.get(mention.last + 1))) {
+  // A dish that's free of egg yolk may have egg in it, and a Free From almond cake has almonds.
+  if link.key is "of" | "from" and ends_name(words.get(mention.last + 1)) {
     FreeOf { form: :leading, span: Span { ..mention, first: mention.first - 2 } }
   } else {
     none
