@@ -261,6 +261,14 @@ test "a dish that's free of only part of a food is unsafe" with scenarios {
   })
 }
 
+test "a word that's broken over two lines is refused" with scenarios {
+  lunch = "Noodles: topped with crushed pea-\n{each("  ", "")}nuts and lime.\n"
+  with_trip(() => {
+    expect run_for_ada("peanut", lunch)
+      == refusal("lunch, line 1: this line ends with a hyphen, so join the word up")
+  })
+}
+
 table Wording | text: Str {
   free        | " free"
   hyphen_free | "-free"
