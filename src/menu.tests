@@ -74,3 +74,36 @@ test "a dish's name may have a note's name in it" {
   name = each("{each(note_names)} of summer", "Top {each(note_names)}", "Notebook cake", "#")
   expect summary("{name}: leek") == [(1, name, "{name}: leek")]
 }
+
+table Hyphen  | text: Str {
+  plain       | "-"
+  unicode     | "\u{2010}"
+  no_break    | "\u{2011}"
+  soft        | "\u{ad}"
+  soft_before | "\u{ad}-"
+  soft_after  | "-\u{ad}"
+}
+
+test "a word is refused wherever it's broken, in any alphabet and by any hyphen" {
+  letters = each("peanuts", "SÉSAME", "se\u{301}same", "арахис", "मूंगफली").char_list()
+  line_end = each("\n", " \r\n", "\u{a0}\n\n", "\u{200b}\n")
+  above = each("Stew: ", "Soup: leek\nStew:\n  ")
+  for hyphen in Hyphen.all {
+    for at in 1..letters.size {
+      (start, end) =
+        (letters[..at].map(c => "{c}").join(""), letters[at..].map(c => "{c}").join(""))
+      file = "{above}{start}{hyphen.text}{line_end}  {end}"
+      expect (file, refused_line(file)) == (file, some(above.count("\n") + 1))
+    }
+  }
+}
+
+test "a broken word is refused at the end of a dish or a menu too" {
+  expect refused_line("Stew: pea-{each("", "\n", "\nNuts: salted")}") == 1
+}
+
+test "a line may end with a dash, or with a hyphen that isn't after a letter" {
+  ending =
+    each("two -", "two--", "two—", "two–", "serves 2-", "(hot)-", "-", "pea\u{ad}nut", "café")
+  expect refused_line("Stew: {ending}\n  {ending}\n  nuts") == none
+}
