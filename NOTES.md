@@ -7,9 +7,8 @@ For now, each of these can clear a dish that's unsafe, or report it under the wr
   are cleared. A may-contain phrase overrides that only within its sentence, so "May contain milk;
   peanuts free delivery" is cleared too. Saying no would flag every "peanut free cookie".
 - **Should the same word match when it's spaced or punctuated differently?** For now it doesn't.
-  `peanut` misses "pea-" and "nuts" on two lines, and `milk` misses the footnoted "milk1". Nothing
-  can be listed for the whole of "Yellow No. 5", since the stop ends a sentence. Chinese and
-  Japanese, with no spaces between words, mostly won't match.
+  `milk` misses the footnoted "milk1". Nothing can be listed for the whole of "Yellow No. 5", since
+  the stop ends a sentence. Chinese and Japanese, with no spaces between words, mostly won't match.
 
 For these, the checker prefers a needless call to the caterer to a missed allergen:
 - **Is "peanuts" a match for `peanut`?** Word boundaries alone would say no, and would clear the
@@ -77,3 +76,5 @@ For these, the checker prefers a needless call to the caterer to a missed allerg
   "*NOTE*" is refused too. The message says to indent the line under each dish that it's about.
 - Any other unindented "Name: …" is a dish of its own. Dishes that are indented under a heading such
   as "Mains:" are one dish, with the heading's name.
+- A menu line is refused if it ends with a letter and then a hyphen, soft or not, even if it's the
+  last line. The message says to join the word up. A dash, such as " -" or "--", may end a line.

@@ -59,6 +59,7 @@ A **menu** gives each dish's name, a colon and its description, which may go on 
       Produced in a facility with sesame.
 
 Indent a line such as "Allergens: …" or "Note: …" under each dish that it's about, or it's refused.
+So is a line that ends in the middle of a word, as "pea-" does, so join the word up.
 
 ## How a dish is read
 - A synonym matches in any case, as whole words, and in its regular plural or singular.

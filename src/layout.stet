@@ -42,9 +42,9 @@ fn is_odd_break(c: Char) -> Bool {
 }
 
 // `noun` is what the entries are, such as "dish", for messages.
-pub fn read_entries(file: Str, noun: Str) -> List<Entry> {
+pub fn read_entries(lines: [Line], noun: Str) -> List<Entry> {
   var entries = List<Entry>()
-  for line in read_lines(file) {
+  for line in lines {
     if line.is_indented {
       edit entry = entries.last() else fail line.mistake("the first {noun} can't be indented")
       entry.continued.push(line)

@@ -6,7 +6,14 @@ import ./prose { Prose }
 pub data Dish { name: Text, menu_name: Text, line: Size, prose: Prose }
 
 pub fn read_dishes(menu_name: Str, file: Str) -> List<Dish> {
-  entries = layout.read_entries(file, "dish")
+  lines = layout.read_lines(file)
+
+  // Only the nurse can tell "pea-" and "nuts", which are one word, from "sesame-" and "coated".
+  if lines.first_where(line => prose.ends_in_broken_word(line.text)) is some(broken) {
+    fail broken.mistake("this line ends with a hyphen, so join the word up")
+  }
+
+  entries = layout.read_entries(lines, "dish")
   if entries.is_empty() {
     fail Mistake { line: none, message: "the menu has no dishes" }
   }

@@ -106,6 +106,22 @@ pub fn Prose.text_after(self, index: Size) -> Str {
   @text[@words[index].end..(@words.get(index + 1)?.start else @text.size)]
 }
 
+// Whether the text ends with a letter and then a hyphen, soft or not, but not with a dash like
+// "--".
+pub fn ends_in_broken_word(text: Str) -> Bool {
+  (start, tail) = unicode.split_suffix_where(
+    text,
+    c => is_hyphen(c) or is_mark(c) or unicode.is_default_ignorable(c),
+  )
+  hyphens = tail.char_list().count(is_hyphen)
+  is_broken = hyphens == 1 or (hyphens == 0 and tail.contains("\u{ad}"))
+  is_broken and start.chars.last() is some(c) and unicode.is_letter(c)
+}
+
+pub fn without_apostrophes(text: Str) -> Text {
+  text.replace("'", "").replace("\u{2019}", "").replace("\u{2bc}", "")
+}
+
 // Returns the offset of the first wanted character at or after `from`, or else the text's size.
 fn find_char(text: Str, from: Size, is_wanted: fn(Char) -> Bool) -> Size {
   require from <= text.size
@@ -131,15 +147,15 @@ fn starts_word(c: Char) -> Bool {
 
 fn ends_word(c: Char) -> Bool {
   if c < '\u{80}' { return not starts_word(c) }
-  not (starts_word(c) or unicode.category(c) is :nonspacing_mark | :spacing_mark or is_invisible(c))
+  not (starts_word(c) or is_mark(c) or is_invisible(c))
 }
 
 // A soft hyphen, for example, mustn't hide a word. A zero-width space does separate two.
 fn is_invisible(c: Char) -> Bool { c != '\u{200b}' and unicode.is_default_ignorable(c) }
 
-pub fn without_apostrophes(text: Str) -> Text {
-  text.replace("'", "").replace("\u{2019}", "").replace("\u{2bc}", "")
-}
+fn is_hyphen(c: Char) -> Bool { c is '-' | '\u{2010}' | '\u{2011}' }
+
+fn is_mark(c: Char) -> Bool { unicode.category(c) is :nonspacing_mark | :spacing_mark }
 
 fn is_accent(c: Char) -> Bool { c is '\u{300}'..='\u{36f}' }
 
