@@ -30,6 +30,7 @@ For these, the checker prefers a needless call to the caterer to a missed allerg
 6. No student on the roster is skipped, and nobody is cleared because their list is missing.
 7. Every dish that mentions one of a student's synonyms is in the report for that student, either as
    unsafe or as cleared by a label, and never as both.
+8. A refused line gives exit code 2, a message with its file and line number, and no report.
 
 ## Other rules
 - A dish's name is checked along with its description. Its phrases apply to no other dish.

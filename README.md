@@ -102,9 +102,11 @@ here also ends at a semicolon, or at the stop of an abbreviation.
   as whole words, a synonym of that student's allergen that it's listed under.
 - A dish's words are whole runs of letters and digits, and no letter or digit is left out of them.
 - A check exits with 0 only if no verdict has an unsafe dish.
+- If any line is refused, it exits with 2 and prints no report.
 
 The proofs stop at these, which are only tested:
-- Reading the files into names, synonyms and dishes, and the report's order and printing.
+- Reading the files into names, synonyms and dishes, which lines are refused and with what message,
+  and the report's order and printing.
 - Which characters are letters, that case and accents make no difference to a word, and that a
   bracket or a dash parts a free-of phrase as a comma does.
 - That a synonym is also searched for without its apostrophes.

@@ -95,6 +95,13 @@ fn main() -> u8 {
   // Once it has started to check, it exits with 0 only if nothing was found.
   claim if result == 0 and run called { run returned :nothing_found }
 
+  // If any line is refused, it exits with 2 and prints no report.
+  claim if students.read_roster failed _
+      or students.read_synonym_lists failed _
+      or menu.read_dishes failed _ {
+    result == 2 and io.write_stdout never called
+  }
+
   options = cli.read<Options>(program) catch e { return cli.report(e) }
   outcome = run(options) catch failure {
     message = system.unquoted_line("{program}: {failure.message}")
