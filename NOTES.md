@@ -1,24 +1,8 @@
 # Notes
 
 ## Open questions
-For now, each of these can clear a dish that's unsafe, or report it under the wrong name:
-- **Should a bare "peanut free" count when another word follows?** For now it does, as in "peanut
-  free cookie", so the run-ons "contains peanuts free delivery" and "eggs free–range", with a dash,
-  are cleared. A may-contain phrase overrides that only within its sentence, so "May contain milk;
-  peanuts free delivery" is cleared too. Saying no would flag every "peanut free cookie".
-- **Should the same word match when it's spaced or punctuated differently?** For now it doesn't.
-  `milk` misses the footnoted "milk1". Nothing can be listed for the whole of "Yellow No. 5", since
-  the stop ends a sentence. Chinese and Japanese, with no spaces between words, mostly won't match.
-
-For these, the checker prefers a needless call to the caterer to a missed allergen:
-- **Is "peanuts" a match for `peanut`?** Word boundaries alone would say no, and would clear the
-  dish. For now, a synonym's regular plural and singular match too, as whole words.
-- **Does "free of peanuts and walnuts" name both?** For now it suppresses only peanuts, since a list
-  can't be told from "free of peanuts, walnuts on top". "Peanut- and walnut-free" suppresses only
-  walnuts.
-- **Are "no peanuts" and "without peanuts" free-of phrases?** For now they aren't, and are flagged.
-- **Does "peanut-free" clear the dish's own "arachis oil"?** For now it doesn't, since that's at
-  another position. Likewise, "egg-free mayonnaise" is flagged if `mayonnaise` is on the list.
+- **Should `goats' cheese` be allowed on a list?** For now it's refused, as any name is that has a
+  mark and then a space in it, since it may be two names. `goats cheese` matches it on a menu.
 
 ## Rules that must always hold
 1. A dish that mentions one of a student's synonyms is flagged for that student, unless that very
@@ -35,12 +19,15 @@ For these, the checker prefers a needless call to the caterer to a missed allerg
 ## Other rules
 - A dish's name is checked along with its description. Its phrases apply to no other dish.
 - Accents, ligatures and soft hyphens don't affect a match. Digits are part of a word, but footnote
-  marks aren't.
+  marks aren't. So `milk` doesn't match "milk1".
+- A synonym's regular plural and singular match too, as whole words.
 - A synonym of several words matches across hyphens, brackets and line breaks, but not across a
   comma, a colon or the end of a sentence. Of two that nest, the longer is cited.
 - A synonym also matches with all its apostrophes left out. Each of its words before the last that
   then ends in s also matches with an apostrophe before that s, or with anything else there that a
   synonym matches across. Straight and curly apostrophes are alike, and plurals match as usual.
+- No other change of spacing or punctuation matches. A synonym that isn't refused is searched for as
+  written, food or not.
 - A sentence ends at a semicolon, a question or exclamation mark, or a full stop that isn't directly
   between two words.
 - A may-contain phrase reaches to the end of its sentence, and is cited from its start to the
@@ -48,14 +35,24 @@ For these, the checker prefers a needless call to the caterer to a missed allerg
   unless it's the bare "peanut free".
 - A free-of phrase has to be on one line. "Egg free range" and "milk free with every meal" aren't
   free-of phrases.
+- A bare "peanut free" otherwise counts even if another word follows. So "peanut free cookie" isn't
+  unsafe, and is listed as cleared by a label. So are "contains peanuts free delivery", "eggs
+  free–range" with a dash, and "May contain milk; peanuts free delivery".
 - "Free of" and "free from" count only if the allergen is followed by the end of the dish, by "and",
   "or" or "but", or by a tab or any punctuation but a joining hyphen or apostrophe. So "free of egg
   yolk" and "Free From almond cake" are unsafe. "Free From egg and cress sandwich" and "made gluten
   free from almonds" are cleared by a label.
+- "Free of peanuts and walnuts" suppresses only peanuts, and "peanut- and walnut-free" only walnuts.
+- "No peanuts" and "without peanuts" aren't free-of phrases, and are flagged.
+- "Peanut-free" doesn't clear the dish's own "arachis oil", which is at another position. Likewise,
+  "egg-free mayonnaise" is flagged if `mayonnaise` is on the list.
 - A negation or a hedge takes back the free-of phrases later in its sentence, a condition those
   anywhere in its sentence, and a disclaimer such as "cannot guarantee" those anywhere in the dish.
   src/cues.stet has the wording. "99% nut-free" and "Nut-free?", with no yes, are flagged too. So is
   a label that's answered by a "no" on its own, or by a colon and then "no" or "not".
+- Other wording takes nothing back, so these are cleared by a label: "Nut-free: ✗", "99 percent
+  nut-free", "Nut-free; on request", "Not for e.g. nut-free diets", and "99% tree nut-free" if only
+  `nut` is listed.
 - "May contain traces" is a disclaimer, unless "of" or a colon goes on to say of what.
 - The report follows the roster, and then the menus. It calls an allergen by the first name on its
   line. A line break or a tab in a phrase prints as a space, and a control character as U+FFFD.

@@ -59,14 +59,12 @@ A **menu** gives each dish's name, a colon and its description, which may go on 
       Produced in a facility with sesame.
 
 Indent a line such as "Allergens: …" or "Note: …" under each dish that it's about, or it's refused.
-So is a line that ends in the middle of a word, as "pea-" does, so join the word up.
+A line that ends with a letter and a hyphen, such as "pea-", is refused too, so join the word up.
 
 ## How a dish is read
 - A synonym matches in any case, as whole words, and in its regular plural or singular.
 - It also matches without its apostrophes, so `za'atar` matches "zaatar". `goat's cheese` and
   `goats cheese` each match "goat's cheese", "goats cheese" and "goats' cheese".
-- **The checker knows only the words on a student's list.** `milk` doesn't match "buttermilk", and
-  `walnut` doesn't match "may contain nuts", so list those words too.
 - Any mention makes a dish unsafe, including one in a may-contain phrase.
 - "Peanut-free", "peanut free", "free of peanuts" and "free from peanuts" suppress that one mention
   and no other. They don't when they're taken back, as in "not peanut-free" or "peanut-free on
@@ -76,6 +74,20 @@ So is a line that ends in the middle of a word, as "pea-" does, so join the word
   label**. The report lists each such dish once, with its whole text, and with each student that it
   was cleared for and those of their allergens that it mentions. **Read these dishes**, since
   "Nut-free: ✗" and "contains nuts free delivery" end up there too.
+
+## Limits
+In these cases a dish can be unsafe, and the report won't name it:
+- **The checker knows only the words on a student's list.** `milk` doesn't match "buttermilk", and
+  `walnut` doesn't match "may contain nuts", so list those words too.
+- Only the usual remarks are refused. Any other synonym is searched for as written, food or not, so
+  `avoid nuts`, `see nurse` and `almond walnut`, with no comma, find nothing.
+- A word that's spaced or punctuated in another way is missed. `peanut` misses "pea nuts" and
+  "pea-nuts", `milk` misses the footnoted "milk1", and `zaatar` misses "za'atar", so list a name with
+  its apostrophe. Nothing can be listed for the whole of "Yellow No. 5", since the stop ends a
+  sentence. Chinese and Japanese, with no spaces between words, mostly won't match.
+- Only the usual names of notes are refused. An unindented "Allergen info: peanuts" or "NB: …" is a
+  dish of its own, and says nothing of the dish above. Dishes that are indented under a heading such
+  as "Mains:" are one dish, with the heading's name.
 
 ## What's proved, and what's tested
 Proved, for any students and dishes that are checked. src/rules.stet defines the terms. A sentence
@@ -91,7 +103,7 @@ here also ends at a semicolon, or at the stop of an abbreviation.
 - A mention is suppressed only if it, or a longer name for the same allergen around it, has "free"
   right after it, or "free of" or "free from" right before it. There can't be a full stop, comma,
   colon, semicolon, question or exclamation mark, tab or line break in that phrase. After "free of"
-  or "free from", the name can't run on to another word, other than "and", "or" or "but".
+  or "free from" and the name, the next word is "and", "or" or "but", or is set off by punctuation.
 - Even then it isn't suppressed after may-contain wording in the same sentence, however long the
   list. The one exception is a label of its own in a later clause, such as ", peanut-free" or "but
   free of peanuts".
@@ -108,7 +120,7 @@ The proofs stop at these, which are only tested:
 - Reading the files into names, synonyms and dishes, which lines are refused and with what message,
   and the report's order and printing.
 - Which characters are letters, that case and accents make no difference to a word, and that a
-  bracket or a dash parts a free-of phrase as a comma does.
+  bracket or a dash parts a free-of phrase as a comma does, but a space doesn't.
 - That a synonym is also searched for without its apostrophes.
 - Which wording starts a may-contain phrase or takes back a free-of one. The proofs cover what's
   listed in src/cues.stet, and wording that isn't there isn't recognized.
