@@ -80,6 +80,13 @@ pub fn Search.find(self, words: [Word]) -> Findings {
     }
   }
 
+  prove every allergy: Allergy {
+    every span: Span {
+      hits.has(Hit { span, meaning: :synonym(allergy) })
+        == (allergy.among(@going) is some(allergen) and rules.is_mention(words, allergen, span))
+    }
+  }
+
   prove every cue in cues.terms {
     @glossary.terms.has(Term { phrase: cue.phrase, meaning: :cue(cue.meaning) })
   }
