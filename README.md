@@ -82,8 +82,8 @@ In these cases a dish can be unsafe, and the report won't name it:
 - Only the usual remarks are refused. Any other synonym is searched for as written, food or not, so
   `avoid nuts`, `see nurse` and `almond walnut`, with no comma, find nothing.
 - A word that's spaced or punctuated in another way is missed. `peanut` misses "pea nuts" and
-  "pea-nuts", `milk` misses the footnoted "milk1", and `zaatar` misses "za'atar", so list a name with
-  its apostrophe. Nothing can be listed for the whole of "Yellow No. 5", since the stop ends a
+  "pea-nuts", `milk` misses the footnoted "milk1", and `zaatar` misses "za'atar", so list a name
+  with its apostrophe. Nothing can be listed for the whole of "Yellow No. 5", since the stop ends a
   sentence. Chinese and Japanese, with no spaces between words, mostly won't match.
 - Only the usual names of notes are refused. An unindented "Allergen info: peanuts" or "NB: …" is a
   dish of its own, and says nothing of the dish above. Dishes that are indented under a heading such
@@ -120,8 +120,9 @@ The proofs stop at these, which are only tested:
 - Reading the files into names, synonyms and dishes, which lines are refused and with what message,
   and the report's order and printing.
 - Which characters are letters, that case and accents make no difference to a word, and that a
-  bracket or a dash parts a free-of phrase as a comma does, but a space doesn't.
+  bracket or a dash parts a free-of phrase as a comma does.
 - That a synonym is also searched for without its apostrophes.
+- That a space, a hyphen or a line break after "free of egg" is never taken for punctuation.
 - Which wording starts a may-contain phrase or takes back a free-of one. The proofs cover what's
   listed in src/cues.stet, and wording that isn't there isn't recognized.
 - That "non", "99%", a question mark, the answer "no" or "may contain traces" in mid-sentence takes
