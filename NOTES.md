@@ -1,8 +1,7 @@
 # Notes
 
 ## Open questions
-- **Should `goats' cheese` be allowed on a list?** For now it's refused, as any name is that has a
-  mark and then a space in it, since it may be two names. `goats cheese` matches it on a menu.
+None.
 
 ## Rules that must always hold
 1. A dish that mentions one of a student's synonyms is flagged for that student, unless that very
@@ -15,6 +14,10 @@
 7. Every dish that mentions one of a student's synonyms is in the report for that student, either as
    unsafe or as cleared by a label, and never as both.
 8. A refused line gives exit code 2, a message with its file and line number, and no report.
+9. A student is checked for their own synonyms, for all that the families bring in for them, and for
+   nothing else, whoever else is going. What's brought in counts as a synonym in the rules above.
+10. What `--lists` prints, used as the synonym lists with no families, gives every student the same
+    unsafe and cleared dishes, and the same phrases.
 
 ## Other rules
 - A dish's name is checked along with its description. Its phrases apply to no other dish.
@@ -66,6 +69,7 @@
   other than a tab. So is a page break or a Unicode line separator, unless it's at a line's end.
 - A synonym is refused if it's run together with another or with a linking word, as in "soy/soya",
   "egg&milk", "and walnut" or "walnut etc". "Half-and-half" and "M&M's" are one name each.
+  `goats' cheese` is refused too, since `goats cheese` matches it.
 - A synonym is refused if its first word is "no", or if it has the word allergy, allergies,
   allergic, intolerance, intolerant, TBC, TBA, TBD, unknown or pending, in any case. The message
   quotes it, and says to list only foods.
@@ -76,3 +80,20 @@
   as "Mains:" are one dish, with the heading's name.
 - A menu line is refused if it ends with a letter and then a hyphen, soft or not, even if it's the
   last line. The message says to join the word up. A dash, such as " -" or "--", may end a line.
+- Names, members and synonyms are the same if either, as a synonym, would match the whole of the
+  other. That doesn't chain: `za'atar` is both `zaatar` and `za atar`, which aren't each other. So a
+  synonym or a member may be the name of two families, and then it brings in both.
+- Any synonym that's a family's name brings in all its names and members. A member that's a family's
+  name brings in that family too, to any depth. Circles are allowed.
+- The first synonym on a line also brings in the names, and nothing more, of each family that would
+  bring it in. Later synonyms don't.
+- What's brought in counts as if it were typed at the end of the line, but brings in nothing more.
+- With `--families`, the allergens for which no family was found are reported, after the cleared
+  dishes and before those who aren't on the roster. A later synonym that's only a member finds no
+  family. Students follow the roster, and allergens their list. The count and exit code ignore them.
+- `--lists` prints just the lists of those on the roster, in its order, and exits with 0. A line has
+  the student's own synonyms, and then what was brought in, in the families file's order. One that
+  repeats an earlier one on the line, ignoring case, is left out. A menu with `--lists` is refused.
+- The families file is refused for bad layout, for a name or member that's "none" or would be refused
+  as a synonym, for a family with no name or no members, for a name that an earlier family has, or
+  for having no families, even if nobody uses the family. A family may repeat a name of its own.
