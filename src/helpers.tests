@@ -1,15 +1,15 @@
 // What the tests of screening share.
 import ./menu { Dish }
-import ./phrase { Phrase }
 import ./prose { Prose }
 import ./screening { Verdict, screen }
 import ./students { Allergen, Student }
+import ./synonym { Synonym }
 
 // Each list is an allergen's synonyms, with commas between them.
 pub fn student_with(lists: [Str]) -> Student {
   allergens = lists.map(list => {
     names = list.split_text(", ")
-    Allergen { name: names[0], synonyms: names.map(name => Phrase(name)) }
+    Allergen { name: names[0], synonyms: names.map(name => Synonym(name)) }
   })
 
   Student { name: "Ada", allergens }

@@ -1,16 +1,13 @@
 // The rules of NOTES.md, as terms for claims. None of this is built into the program.
 import ./cues { Cue }
 import ./phrase { Phrase }
-import ./plurals
 import ./prose { Span, Word }
 import ./students { Allergen }
 
 // Rules 1 and 4: whether the span is one of the allergen's synonyms, as whole words.
 pub spec fn is_mention(words: [Word], allergen: Allergen, span: Span) -> Bool {
   any synonym in allergen.synonyms {
-    any form: Phrase {
-      plurals.is_form_of(form, synonym) and form.is_at(words, span)
-    }
+    any form: Phrase { synonym.has_form(form) and form.is_at(words, span) }
   }
 }
 

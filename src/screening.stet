@@ -158,7 +158,9 @@ fn add_dish(edit verdicts: [Verdict], index: Size, by_student: Map<Size, List<Ex
 spec fn plainly_exposes(dish: Prose, student: Student) -> Bool {
   (every word in dish.words { word.key != "free" }) and any allergen in student.allergens {
     any synonym in allergen.synonyms {
-      any span: Span { synonym.is_at(dish.words, span) }
+      any spelling in synonym.spellings {
+        any span: Span { spelling.is_at(dish.words, span) }
+      }
     }
   }
 }

@@ -2,7 +2,6 @@
 import ./cues { Cue }
 import ./glossary { Glossary, Hit, Term }
 import ./phrase { Phrase }
-import ./plurals
 import ./prose { Span, Word }
 import ./rules
 import ./students { Allergen, Student }
@@ -27,7 +26,7 @@ spec fn is_wanted(going: [Student], term: Term<Meaning>) -> Bool {
 }
 
 spec fn is_name_for(form: Phrase, allergen: Allergen) -> Bool {
-  any synonym in allergen.synonyms { plurals.is_form_of(form, synonym) }
+  any synonym in allergen.synonyms { synonym.has_form(form) }
 }
 
 pub spec fn Allergy.among(self, going: [Student]) -> Allergen? {
@@ -157,7 +156,7 @@ fn terms_for(allergy: Allergy, allergen: Allergen) -> List<Term<Meaning>> {
 fn names_for(allergen: Allergen) -> List<Phrase> {
   claim every form: Phrase { result.has(form) == is_name_for(form, allergen) }
 
-  allergen.synonyms.flat_map(synonym => plurals.forms_of(synonym))
+  allergen.synonyms.flat_map(synonym => synonym.forms())
 }
 
 fn cue_terms() -> List<Term<Meaning>> {

@@ -1,11 +1,10 @@
 // Reads the roster and the synonym lists, and gives each student who is going their own list.
 import unicode
 import ./layout { Entry, Line, Mistake }
-import ./phrase { Phrase }
-import ./prose { Prose }
+import ./synonym { Synonym }
 
-// `synonyms` includes the name, and each synonym without its apostrophes.
-pub data Allergen { name: Text, synonyms: List<Phrase> }
+// The first synonym is the name.
+pub data Allergen { name: Text, synonyms: List<Synonym> } where synonyms.size > 0
 
 pub data Student { name: Text, allergens: List<Allergen> }
 
@@ -75,71 +74,12 @@ fn read_allergens(entry: Entry) -> List<Allergen> {
     fail entry.head.mistake("list the allergens of {entry.name}, or write \"none\"")
   }
 
-  if lines is [only] and says_none(only.text) { return [] }
+  if lines is [only] and synonym.says_none(only.text) { return [] }
   lines.map(line => read_allergen(line))
 }
 
 fn read_allergen(line: Line) -> Allergen {
-  var synonyms = List<Text>()
-  for part in line.text.split(',') {
-    synonym = unicode.trim(part)
-    if synonym.is_empty() { continue }
-    if says_none(synonym) {
-      fail line.mistake("\"none\" has to be a student's whole list")
-    }
-
-    if is_remark(synonym) {
-      fail line.mistake("\"{synonym}\" isn't a food, so list only foods")
-    }
-
-    if not is_one_name(synonym) {
-      fail line.mistake(
-        "\"{synonym}\" isn't one name: put only commas between names, and spaces or hyphens within one"
-      )
-    }
-
-    synonyms.push(synonym)
-  }
-
-  name = synonyms.first() else fail line.mistake("this line names no allergen")
-  Allergen { name, synonyms: synonyms.flat_map(synonym => spellings_of(synonym)) }
+  synonyms = synonym.read_all(line)
+  first = synonyms.first() else fail line.mistake("this line names no allergen")
+  Allergen { name: first.text, synonyms }
 }
-
-fn spellings_of(synonym: Str) -> List<Phrase> {
-  bare = prose.without_apostrophes(synonym)
-  if bare == synonym { [Phrase(synonym)] } else { [Phrase(synonym), Phrase(bare)] }
-}
-
-fn says_none(text: Str) -> Bool { Prose(text).words is [word] and word.key == "none" }
-
-// No menu would match "peanut allergy", "no peanuts" or "TBC", so every dish would look safe.
-fn is_remark(synonym: Str) -> Bool {
-  keys = Prose(synonym).words.map(word => word.key)
-  keys is ["no", ..] or keys.any(key => remark_words.has(key))
-}
-
-const remark_words: List<Text> = [
-  "allergy", "allergies", "allergic", "intolerance", "intolerant", "tbc", "tba", "tbd", "unknown",
-  "pending",
-]
-
-// A name would match nothing if it were run together with another, as in "soy/soya", or with a word
-// that links the list, as in "almond, and walnut".
-fn is_one_name(synonym: Str) -> Bool {
-  name = Prose(synonym)
-  not name.words.is_empty() and every at in 1..name.words.size { continues_name(name, at) }
-}
-
-fn continues_name(name: Prose, at: Size) -> Bool {
-  pair = name.words[at - 1..at + 1]
-  match name.words[at].gap_before {
-    :joiner => true
-    :space => not pair.any(word => linking_words.has(word.key))
-    else => name.text_after(at - 1) == "&" and pair.any(word => word.key.size == 1)  // M&M's
-  }
-}
-
-const linking_words: List<Text> = [
-  "and", "or", "nor", "plus", "also", "as", "aka", "like", "including", "includes", "incl",
-  "especially", "eg", "ie", "etc",
-]

@@ -14,9 +14,9 @@ test "each line of a list is one allergen, which goes by its first name" {
       allergens: [
         Allergen {
           name: "peanut",
-          synonyms: [Phrase("peanut"), Phrase("groundnut"), Phrase("arachis oil")],
+          synonyms: [Synonym("peanut"), Synonym("groundnut"), Synonym("arachis oil")],
         },
-        Allergen { name: "tree nut", synonyms: [Phrase("tree nut"), Phrase("walnut")] },
+        Allergen { name: "tree nut", synonyms: [Synonym("tree nut"), Synonym("walnut")] },
       ],
     },
   ]
@@ -65,7 +65,7 @@ test "the word that links a list isn't taken for part of a name" {
 fn loses_no_name(list: Str, names: [Str]) -> Bool {
   lists = read_synonym_lists("Ada: {list}") catch _ { return true }
   synonyms = lists.by_student["ada"].allergens.flat_map(allergen => allergen.synonyms)
-  names.all(name => synonyms.has(Phrase(name)))
+  names.all(name => synonyms.has(Synonym(name)))
 }
 
 test "no name is lost to the words that link a list, wherever they are" {
@@ -114,7 +114,7 @@ test "no name is lost to punctuation, other than a hyphen or an apostrophe withi
 test "a name may have spaces, hyphens, apostrophes and an ampersand between initials" {
   name = each("sea bass", "mac-and-cheese", "aka-miso", "M&Ms", "FD&C red 40", "ras el hanout")
   lists = read_synonym_lists("Ada: egg, {name}, etc.")
-  expect lists.by_student["ada"].allergens[0].synonyms[1] == Phrase(name)
+  expect lists.by_student["ada"].allergens[0].synonyms[1] == Synonym(name)
 }
 
 // Whether the name is refused, on its own line, wherever it is in a list.
