@@ -97,3 +97,5 @@ None.
 - The families file is refused for bad layout, for a name or member that's "none" or would be refused
   as a synonym, for a family with no name or no members, for a name that an earlier family has, or
   for having no families, even if nobody uses the family. A family may repeat a name of its own.
+- `--lists` prints tabs and direction marks as written, since it has to read back. For the same reason
+  it keeps the rare repeat whose other case would match other words, such as "ŉ" beside "ʼn".

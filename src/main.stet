@@ -1,30 +1,34 @@
 // allergen-check ROSTER SYNONYMS MENU...
+// allergen-check --lists ROSTER SYNONYMS
 import cli
 import io
 import system
+import ./full_lists
 import ./glossary { TooManyTerms }
 import ./layout { Mistake }
 import ./menu
 import ./report
 import ./screening
-import ./students { MissingLists }
+import ./students { MissingLists, Student, SynonymLists }
 
 const program = "allergen-check"
 
 // Lists the dishes that are unsafe for each student on a trip, and the phrases that make them so.
 // Exits with 0 if there are none, 1 if there are any, and 2 if the files couldn't be checked.
 data Options {
-  roster: cli.File,    // the students who are going, one name to a line
+  roster: cli.File,  // the students who are going, one name to a line
   synonyms: cli.File,  // "Student:", then a line like "  peanut, groundnut" per allergen, or "none"
-  menus: Menus,        // "Dish: description", which may continue on indented lines
+  menus: List<cli.File>,  // "Dish: description", which may continue on indented lines
+  lists: Bool,  // print what each student would be checked for, and check no menu
 }
-
-type Menus = List<cli.File> where it.size > 0, "name at least one menu"
+  where lists or menus.size > 0, "MENU: name at least one menu",
+    not lists or menus.is_empty(), "--lists checks no menu, so leave out one or the other"
 
 Options is cli.Cli { roster as "ROSTER", synonyms as "SYNONYMS", menus as "MENU" }
 
 table Outcome   | exit_code: u8 {
   nothing_found | 0
+  lists_printed | 0
   unsafe_dishes | 1
   bad_input     | 2
   output_lost   | 3
@@ -39,6 +43,12 @@ fn read_file<T: Owned>(file: cli.File, parse: fn(Str) -> T fails Mistake) -> T {
   parse(text) catch mistake {
     place = if mistake.line is some(line) { "{file.text()}, line {line}" } else { "{file.text()}" }
     fail bad_input("{place}: {mistake.message}")
+  }
+}
+
+fn students_going(roster: [Text], lists: SynonymLists, lists_file: cli.File) -> List<Student> {
+  lists.students_on(roster) catch MissingLists(missing) {
+    fail bad_input("{lists_file.text()} has no list for: {missing.names.join("; ")}")
   }
 }
 
@@ -67,10 +77,7 @@ fn run(options: Options) -> Outcome {
   lists = read_file(options.synonyms, text => students.read_synonym_lists(text))
   dishes =
     options.menus.flat_map(file => read_file(file, text => menu.read_dishes(file.text(), text)))
-  going = lists.students_on(roster) catch MissingLists(missing) {
-    fail bad_input("{options.synonyms.text()} has no list for: {missing.names.join("; ")}")
-  }
-
+  going = students_going(roster, lists, options.synonyms)
   screened = screening.screen(going, dishes) catch TooManyTerms(_) {
     fail bad_input("{options.synonyms.text()} has too many synonyms to search for")
   }
@@ -91,6 +98,17 @@ fn run(options: Options) -> Outcome {
   }
 }
 
+fn print_lists(options: Options) -> Outcome {
+  roster = read_file(options.roster, text => students.read_roster(text))
+  lists = read_file(options.synonyms, text => students.read_synonym_lists(text))
+  going = students_going(roster, lists, options.synonyms)
+  io.write_stdout(full_lists.text_of(going)) catch e {
+    fail Failure { outcome: :output_lost, message: "the lists are incomplete: {e.unquoted()}" }
+  }
+
+  :lists_printed
+}
+
 fn main() -> u8 {
   // Once it has started to check, it exits with 0 only if nothing was found.
   claim if result == 0 and run called { run returned :nothing_found }
@@ -103,7 +121,7 @@ fn main() -> u8 {
   }
 
   options = cli.read<Options>(program) catch e { return cli.report(e) }
-  outcome = run(options) catch failure {
+  outcome = (if options.lists { print_lists(options) } else { run(options) }) catch failure {
     message = system.unquoted_line("{program}: {failure.message}")
     return io.report(failure.outcome.exit_code, message)
   }

@@ -269,6 +269,34 @@ test "a word that's broken over two lines is refused" with scenarios {
   })
 }
 
+test "--lists prints just the lists of those on the roster, in its order" with scenarios {
+  with_trip(() => {
+    write_file("roster", "cy\nBen\nAda\n")
+    expect run_command("--lists roster synonyms") == CommandResult {
+      exit_code: 0,
+      stdout: "Cy:\n  sesame\nBen: none\nAda:\n  peanut, arachis oil\n  egg\n",
+    }
+  })
+}
+
+test "--lists refuses a menu or a missing list, and a check still needs a menu" with scenarios {
+  with_trip(() => {
+    expect run_command("--lists roster synonyms lunch")
+      == refusal("--lists checks no menu, so leave out one or the other (see --help)")
+    write_file("longer", "Ada\nEve\n")
+    expect run_command("--lists longer synonyms") == refusal("synonyms has no list for: Eve")
+    expect run_command("roster synonyms") == refusal("MENU: name at least one menu (see --help)")
+  })
+}
+
+test "lists that can't be written exit with 3" with scenarios {
+  with_trip(() => {
+    process = start_command("--lists roster synonyms")
+    process.close_output()
+    expect process.wait_for_exit(1m) == 3
+  })
+}
+
 table Wording | text: Str {
   free        | " free"
   hyphen_free | "-free"
