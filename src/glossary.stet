@@ -1,6 +1,6 @@
 // Finds any number of phrases in a text in one pass, as whole words and in any case.
 import extra/multi_search { Searcher }
-import ./phrase { Phrase, spelled, spelled_word }
+import ./phrase { Phrase, spell, spelled }
 import ./prose { Span, Word }
 
 // A phrase, and what it means to the caller. One phrase may be given many meanings.
@@ -175,40 +175,6 @@ fn Glossary.candidates(self, keys: [Text]) -> List<Span> {
   }
 
   spans
-}
-
-// `spaces` has the offset of the space before each word, and then of the one after the last.
-type Spelling { bytes: List<u8>, spaces: List<Size> }
-
-fn spell(keys: [Text]) -> Spelling {
-  claim result.bytes == spelled(keys)
-  claim result.spaces.size == keys.size + 1
-  claim every at, space in result.spaces { space == spelled(keys[..at]).size - 1 }
-  claim result.spaces.is_sorted()
-
-  var bytes: List<u8> = [' '], spaces: List<Size> = [0]
-  bytes.reserve(keys.sum(key => key.size + 2))
-  spaces.reserve(keys.size)
-  for key in keys {
-    spell_word(edit bytes, key)
-    spaces.push(bytes.size)
-    bytes.push(' ')
-  }
-
-  Spelling { bytes, spaces }
-}
-
-fn spell_word(edit bytes: List<u8>, key: [u8]) {
-  claim bytes == old bytes + spelled_word(key)
-
-  var stem = key.size
-  while stem > 1 and key[stem - 1] == 's' { stem -= 1 }
-  bytes.extend(key[..stem])
-  for at in stem..key.size {
-    invariant bytes == old bytes + spelled_word(key[..at])
-
-    bytes.extend(" s")
-  }
 }
 
 proof fn spelled_part(keys: [Text], from: Int, to: Int) {

@@ -28,3 +28,18 @@ pub fn cited(text: Str) -> Text {
   ada = student_with(["peanut, groundnut, arachis oil, peanut butter", "tree nut, nut, walnut"])
   phrases_in(screen([ada], [dish_of(text)]).verdicts[0])
 }
+
+// Returns the pairs of names of which the search of a menu finds either to be the whole of the
+// other.
+pub fn same_pairs(names: [Text]) -> Set<(Text, Text)> {
+  var pairs = Set<(Text, Text)>()
+  going = names.map(name => student_with([name]))
+  for at, verdict in screen(going, names.map(name => dish_of(name))).verdicts {
+    for dish in verdict.unsafe_dishes {
+      (listed, text) = (names[at], names[dish.index])
+      if dish.exposures[0].phrase == text { pairs.extend([(listed, text), (text, listed)]) }
+    }
+  }
+
+  pairs
+}

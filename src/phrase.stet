@@ -24,7 +24,41 @@ pub spec fn spelled(keys: [Text]) -> [u8] {
 }
 
 // Sets apart each s at the end, so that "goats" is "goat s", as the two words of "goat's" are.
-pub spec fn spelled_word(key: [u8]) -> [u8] {
+spec fn spelled_word(key: [u8]) -> [u8] {
   last = key.size - 1
   if last > 0 and key[last] == 's' { spelled_word(key[..last]) + " s" } else { key }
+}
+
+// `spaces` has the offset of the space before each word, and then of the one after the last.
+pub data Spelling { bytes: List<u8>, spaces: List<Size> }
+
+pub fn spell(keys: [Text]) -> Spelling {
+  claim result.bytes == spelled(keys)
+  claim result.spaces.size == keys.size + 1
+  claim every at, space in result.spaces { space == spelled(keys[..at]).size - 1 }
+  claim result.spaces.is_sorted()
+
+  var bytes: List<u8> = [' '], spaces: List<Size> = [0]
+  bytes.reserve(keys.sum(key => key.size + 2))
+  spaces.reserve(keys.size)
+  for key in keys {
+    spell_word(edit bytes, key)
+    spaces.push(bytes.size)
+    bytes.push(' ')
+  }
+
+  Spelling { bytes, spaces }
+}
+
+fn spell_word(edit bytes: List<u8>, key: [u8]) {
+  claim bytes == old bytes + spelled_word(key)
+
+  var stem = key.size
+  while stem > 1 and key[stem - 1] == 's' { stem -= 1 }
+  bytes.extend(key[..stem])
+  for at in stem..key.size {
+    invariant bytes == old bytes + spelled_word(key[..at])
+
+    bytes.extend(" s")
+  }
 }
