@@ -1,6 +1,6 @@
-// The layout that menus and synonym lists share: "Name: text", continued on indented lines.
-// Anything else is refused, since text that's skipped or given to the wrong name could hide an
-// allergen.
+// The layout that menus, synonym lists and families share: "Name: text", continued on indented
+// lines. Anything else is refused, since text that's skipped or given to the wrong name could hide
+// an allergen.
 import unicode
 
 // Something wrong with an input file, in words for the nurse. `line` is none for the whole file.

@@ -79,7 +79,7 @@ fn read_allergens(entry: Entry) -> List<Allergen> {
 }
 
 fn read_allergen(line: Line) -> Allergen {
-  synonyms = synonym.read_all(line)
+  synonyms = synonym.read_all(line, if_none: "\"none\" has to be a student's whole list")
   first = synonyms.first() else fail line.mistake("this line names no allergen")
   Allergen { name: first.text, synonyms }
 }

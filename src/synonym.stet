@@ -28,15 +28,14 @@ pub fn Synonym.forms(self) -> List<Phrase> {
   @spellings.flat_map(spelling => plurals.forms_of(spelling))
 }
 
-// Reads the names between a line's commas, of which there may be none.
-pub fn read_all(line: Line) -> List<Synonym> {
+// Reads the names between a line's commas, of which there needn't be any. `if_none` is the message
+// for the word "none".
+pub fn read_all(line: Line, if_none: Str) -> List<Synonym> {
   var synonyms = List<Synonym>()
   for part in line.text.split(',') {
     synonym = unicode.trim(part)
     if synonym.is_empty() { continue }
-    if says_none(synonym) {
-      fail line.mistake("\"none\" has to be a student's whole list")
-    }
+    if says_none(synonym) { fail line.mistake(if_none) }
 
     if is_remark(synonym) {
       fail line.mistake("\"{synonym}\" isn't a food, so list only foods")

@@ -1,0 +1,47 @@
+// Reads the nurse's families of allergens.
+import ./layout { Entry, Line, Mistake }
+import ./name_index { NameIndex }
+import ./synonym { Synonym }
+
+pub data Family { names: List<Synonym>, members: List<Synonym> }
+
+// A family is known by its place in `all`, which is in the file's order.
+pub type Families { pub readonly all: List<Family>, by_name: NameIndex }
+
+fn Families.new(take all: List<Family>) -> Families {
+  by_name = NameIndex(all.map(family => family.names))
+  Families { all, by_name }
+}
+
+pub fn read_families(file: Str) -> Families {
+  entries = layout.read_entries(layout.read_lines(file), "family")
+  if entries.is_empty() {
+    fail Mistake { line: none, message: "the file has no families" }
+  }
+
+  families = Families(entries.map(entry => read_family(entry)))
+  for at, family in families.all {
+    for name in family.names {
+      if families.by_name.find(name).min() is some(first) and first < at {
+        fail entries[at].head.mistake(
+          "\"{name.text}\" already names the family on line {entries[first].head.number}, so join the two"
+        )
+      }
+    }
+  }
+
+  families
+}
+
+fn read_family(entry: Entry) -> Family {
+  names = read_names(Line { ..entry.head, text: entry.name })
+  if names.is_empty() { fail entry.head.mistake("name this family before its colon") }
+  lines = [Line { ..entry.head, text: entry.after_colon }] + entry.continued
+  members = lines.flat_map(line => read_names(line))
+  if members.is_empty() { fail entry.head.mistake("list the members of {entry.name}") }
+  Family { names, members }
+}
+
+fn read_names(line: Line) -> List<Synonym> {
+  synonym.read_all(line, if_none: "\"none\" can't be a family's name or member")
+}

@@ -1,0 +1,52 @@
+fn texts(names: [Synonym]) -> Text { names.map(name => name.text).join("|") }
+
+test "a family's names are before its colon, and its members after it and on indented lines" {
+  file = "nut: peanut, Tree Nut,\n  pecan\n\npeanut , groundnut:\n  arachis oil\n  ,\n\tsatay"
+  expect read_families(file).all.map(family => "{texts(family.names)}: {texts(family.members)}")
+    == ["nut: peanut|Tree Nut|pecan", "peanut|groundnut: arachis oil|satay"]
+}
+
+test "a file with no families is refused" {
+  expect read_families(each("", "\n  \n")) fails Mistake { line: none, .. }
+}
+
+test "bad layout is refused" {
+  expect read_families("  egg: meringue") fails Mistake { line: 1, .. }
+  line = each("whey", "  milk: whey", "milk: whey\u{0}")
+  expect read_families("egg: meringue\n{line}") fails Mistake { line: 2, .. }
+}
+
+test "a family with no name or no members is refused" {
+  family = each(": whey", ",: whey", "milk:", "milk: ,", "milk:\n  ,")
+  expect read_families("egg: meringue\n{family}\nsoy: tofu") fails Mistake { line: 2, .. }
+}
+
+fn refused_line(file: Str) -> Size? {
+  _ = read_families(file) catch mistake { return mistake.line }
+  none
+}
+
+test "a name or a member is refused on its own line, if it's none or would be as a synonym" {
+  bad = each("none", "None.", "TBC", "no nuts", "soy/soya", "and whey", "goats' cheese", "?")
+  (family, line) = each(
+    ("{bad}: whey", 2),
+    ("milk, {bad}: whey", 2),
+    ("milk: {bad}", 2),
+    ("milk: whey\n  curd\n  ghee, {bad}", 4),
+  )
+  expect refused_line("egg: meringue\n{family}") == line
+}
+
+test "a name that an earlier family has is refused" {
+  (earlier, later) = each(("groundnut", "Groundnuts"), ("za'atar", "zaatar"), ("zaatar", "za'atar"))
+  expect read_families(
+    "egg: meringue\nsoy, {earlier}: tofu\n\nmilk, {later}:\n  whey"
+  ) fails Mistake {
+    line: 4,
+    message: "\"{later}\" already names the family on line 2, so join the two",
+  }
+}
+
+test "a family may repeat its own name, and a member may be in many families" {
+  expect read_families("egg, Eggs: egg, mayonnaise\nmustard: mayonnaise").all.size == 2
+}
