@@ -1,16 +1,52 @@
-// Reads the nurse's families of allergens.
+// Reads the nurse's families of allergens, and adds what they bring in to the students' lists.
+import graph
 import ./layout { Entry, Line, Mistake }
 import ./name_index { NameIndex }
+import ./students { Allergen, Student }
 import ./synonym { Synonym }
 
 pub data Family { names: List<Synonym>, members: List<Synonym> }
 
 // A family is known by its place in `all`, which is in the file's order.
-pub type Families { pub readonly all: List<Family>, by_name: NameIndex }
+pub type Families {
+  pub readonly all: List<Family>,
+  by_name: NameIndex,
+  by_member: NameIndex,
+  narrower: List<List<Size>>,  // for each family, those that one of its members names
+  wider: List<List<Size>>,     // for each family, those that have one of its names as a member
+}
 
 fn Families.new(take all: List<Family>) -> Families {
   by_name = NameIndex(all.map(family => family.names))
-  Families { all, by_name }
+  by_member = NameIndex(all.map(family => family.members))
+  narrower = all.map(family => by_name.find_any(family.members))
+  wider = all.map(family => by_member.find_any(family.names))
+  Families { all, by_name, by_member, narrower, wider }
+}
+
+// Returns the students with all that their synonyms bring in, at the end of each line.
+pub fn Families.extend_lists(self, listed: [Student]) -> List<Student> {
+  listed.map(student => Student {
+    name: student.name,
+    allergens: student.allergens.map(allergen => Allergen {
+      name: allergen.name,
+      synonyms: allergen.synonyms + @brought_in(allergen),
+    }),
+  })
+}
+
+// Returns them in the file's order.
+fn Families.brought_in(self, allergen: Allergen) -> List<Synonym> {
+  whole = reach(@by_name.find_any(allergen.synonyms), @narrower)
+  named = reach(@by_member.find(allergen.synonyms[0]) + @by_name.find(allergen.synonyms[0]), @wider)
+  whole.union(named).keys().sorted().flat_map(at => {
+    family = @all[at]
+    if whole.has(at) { family.names + family.members } else { copy family.names }
+  })
+}
+
+fn reach(starts: [Size], links: [List<Size>]) -> Set<Size> {
+  graph.reachable(starts, at => links[at])
 }
 
 pub fn read_families(file: Str) -> Families {

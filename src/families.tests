@@ -50,3 +50,51 @@ test "a name that an earlier family has is refused" {
 test "a family may repeat its own name, and a member may be in many families" {
   expect read_families("egg, Eggs: egg, mayonnaise\nmustard: mayonnaise").all.size == 2
 }
+
+const nuts = """
+  nut: peanut, tree nut
+  peanut, groundnut:
+    arachis oil, satay
+  tree nut: walnut, almond
+  almond: marzipan
+  """
+
+// Returns what the families add to a line, once each.
+fn added(file: Str, line: Str) -> Text {
+  listed = students.read_synonym_lists("Ada: {line}").students_on(["Ada"])
+  own = listed[0].allergens[0].synonyms.size
+  extended = read_families(file).extend_lists(listed)[0].allergens[0]
+  Set.of(extended.synonyms[own..].map(name => name.text)).keys().join(", ")
+}
+
+test "any synonym that's a family's name brings in all of it, to any depth" {
+  expect added(nuts, "kiwi, Groundnuts") == "peanut, groundnut, arachis oil, satay"
+  expect added(nuts, "kiwi, Tree-Nuts") == "tree nut, walnut, almond, marzipan"
+  expect added(nuts, "nut")
+    == "nut, peanut, tree nut, groundnut, arachis oil, satay, walnut, almond, marzipan"
+}
+
+test "the first synonym brings in just the names of the wider families" {
+  expect added(nuts, "walnut") == "nut, tree nut"
+  expect added(nuts, "marzipan") == "nut, tree nut, almond"
+  expect added(nuts, "satay") == "nut, peanut, groundnut"
+  expect added(nuts, "groundnut") == "nut, peanut, groundnut, arachis oil, satay"
+}
+
+test "a later synonym brings in no wider family" {
+  expect added(nuts, "kiwi, walnut") == ""
+  expect added("egg: mayonnaise\nmustard: mayonnaise", "egg, mayonnaise") == "egg, mayonnaise"
+}
+
+test "families may go round in a circle" {
+  file = "milk: dairy, whey\ndairy: milk, cheese\ncheese: cheddar, cheese"
+  expect added(file, "dairy") == "milk, dairy, whey, cheese, cheddar"
+  expect added(file, "cheddar") == "milk, dairy, cheese"
+}
+
+test "a synonym or a member that names two families brings in both" {
+  file = "spice: za'atar\nzaatar: sumac\nza atar: thyme"
+  expect added(file, "za'atar") == "spice, zaatar, sumac, za atar, thyme"
+  expect added(file, "spice") == "spice, za'atar, zaatar, sumac, za atar, thyme"
+  expect added(file, "zaatar") == "spice, zaatar, sumac"
+}

@@ -1,8 +1,9 @@
-// allergen-check ROSTER SYNONYMS MENU...
-// allergen-check --lists ROSTER SYNONYMS
+// allergen-check [--families FILE] ROSTER SYNONYMS MENU...
+// allergen-check --lists [--families FILE] ROSTER SYNONYMS
 import cli
 import io
 import system
+import ./families { Families }
 import ./full_lists
 import ./glossary { TooManyTerms }
 import ./layout { Mistake }
@@ -19,12 +20,15 @@ data Options {
   roster: cli.File,  // the students who are going, one name to a line
   synonyms: cli.File,  // "Student:", then a line like "  peanut, groundnut" per allergen, or "none"
   menus: List<cli.File>,  // "Dish: description", which may continue on indented lines
+  families: cli.File?,  // "name, other name: member, member", to add to the lists that have a name
   lists: Bool,  // print what each student would be checked for, and check no menu
 }
   where lists or menus.size > 0, "MENU: name at least one menu",
     not lists or menus.is_empty(), "--lists checks no menu, so leave out one or the other"
 
-Options is cli.Cli { roster as "ROSTER", synonyms as "SYNONYMS", menus as "MENU" }
+Options is cli.Cli {
+  roster as "ROSTER", synonyms as "SYNONYMS", menus as "MENU", families as "--families FILE"
+}
 
 table Outcome   | exit_code: u8 {
   nothing_found | 0
@@ -44,6 +48,14 @@ fn read_file<T: Owned>(file: cli.File, parse: fn(Str) -> T fails Mistake) -> T {
     place = if mistake.line is some(line) { "{file.text()}, line {line}" } else { "{file.text()}" }
     fail bad_input("{place}: {mistake.message}")
   }
+}
+
+fn read_any_families(file: cli.File?) -> Families? {
+  read_file(try file, text => families.read_families(text))
+}
+
+fn with_families(take listed: List<Student>, known: Families?) -> List<Student> {
+  if known is some(given) { given.extend_lists(listed) } else { listed }
 }
 
 fn students_going(roster: [Text], lists: SynonymLists, lists_file: cli.File) -> List<Student> {
@@ -75,9 +87,10 @@ fn run(options: Options) -> Outcome {
 
   roster = read_file(options.roster, text => students.read_roster(text))
   lists = read_file(options.synonyms, text => students.read_synonym_lists(text))
+  known = read_any_families(options.families)
   dishes =
     options.menus.flat_map(file => read_file(file, text => menu.read_dishes(file.text(), text)))
-  going = students_going(roster, lists, options.synonyms)
+  going = with_families(students_going(roster, lists, options.synonyms), known)
   screened = screening.screen(going, dishes) catch TooManyTerms(_) {
     fail bad_input("{options.synonyms.text()} has too many synonyms to search for")
   }
@@ -101,7 +114,8 @@ fn run(options: Options) -> Outcome {
 fn print_lists(options: Options) -> Outcome {
   roster = read_file(options.roster, text => students.read_roster(text))
   lists = read_file(options.synonyms, text => students.read_synonym_lists(text))
-  going = students_going(roster, lists, options.synonyms)
+  known = read_any_families(options.families)
+  going = with_families(students_going(roster, lists, options.synonyms), known)
   io.write_stdout(full_lists.text_of(going)) catch e {
     fail Failure { outcome: :output_lost, message: "the lists are incomplete: {e.unquoted()}" }
   }
@@ -116,6 +130,7 @@ fn main() -> u8 {
   // If any line is refused, it exits with 2 and prints no report.
   claim if students.read_roster failed _
       or students.read_synonym_lists failed _
+      or families.read_families failed _
       or menu.read_dishes failed _ {
     result == 2 and io.write_stdout never called
   }

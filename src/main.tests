@@ -281,7 +281,8 @@ test "--lists prints just the lists of those on the roster, in its order" with s
 
 test "--lists refuses a menu or a missing list, and a check still needs a menu" with scenarios {
   with_trip(() => {
-    expect run_command("--lists roster synonyms lunch")
+    write_file("families", nut_families)
+    expect run_command("--lists {each("", "--families families ")}roster synonyms lunch")
       == refusal("--lists checks no menu, so leave out one or the other (see --help)")
     write_file("longer", "Ada\nEve\n")
     expect run_command("--lists longer synonyms") == refusal("synonyms has no list for: Eve")
@@ -294,6 +295,148 @@ test "lists that can't be written exit with 3" with scenarios {
     process = start_command("--lists roster synonyms")
     process.close_output()
     expect process.wait_for_exit(1m) == 3
+  })
+}
+
+const nut_families = """
+  nut: peanut, tree nut
+  peanut, groundnut:
+    arachis oil, satay
+  tree nut: walnut, almond
+  almond: marzipan
+  """
+
+test "a student is checked for what the families bring in" with scenarios {
+  expected = """
+    Ada (groundnut): 2 unsafe dishes
+      Skewers (lunch, line 1)
+        groundnut: "Arachis Oil"
+      Flapjack (lunch, line 3)
+        groundnut: "May contain nuts"
+
+    Ben: no allergies
+
+    Cy (walnut): 2 unsafe dishes
+      Flapjack (lunch, line 3)
+        walnut: "May contain nuts"
+      Salad (lunch, line 4)
+        walnut: "walnuts"
+
+    Di (Tree-Nuts): 3 unsafe dishes
+      Stollen (lunch, line 2)
+        Tree-Nuts: "marzipan"
+      Flapjack (lunch, line 3)
+        Tree-Nuts: "May contain nuts"
+      Salad (lunch, line 4)
+        Tree-Nuts: "walnuts"
+
+    Checked 5 dishes for 4 students: 3 at risk.
+
+    """
+  with_trip(() => {
+    write_file("families", nut_families)
+    write_file("roster", "Ada\nBen\nCy\nDi\n")
+    write_file("synonyms", "Ada: groundnut\nBen: none\nCy: walnut\nDi: Tree-Nuts\n")
+    write_file(
+      "lunch",
+      "Skewers: chicken fried in Arachis Oil.\nStollen: with marzipan.\nFlapjack: oats. May contain nuts.\nSalad: apple and walnuts.\nRice: plain, with nutmeg.\n",
+    )
+    expect run_command("--families families roster synonyms lunch")
+      == CommandResult { exit_code: 1, stdout: expected }
+  })
+}
+
+test "only the first synonym on a line brings in a wider family" with scenarios {
+  expected = """
+    Dev (egg): 1 unsafe dish
+      Pavlova (lunch, line 2)
+        egg: "meringue"
+
+    Fay (albumen): 1 unsafe dish
+      Pavlova (lunch, line 2)
+        albumen: "meringue"
+
+    Gus (mayonnaise): 1 unsafe dish
+      Ham roll (lunch, line 1)
+        mayonnaise: "mustard"
+
+    Checked 3 dishes for 3 students: 3 at risk.
+
+    """
+  with_trip(() => {
+    write_file("families", "egg: mayonnaise, meringue\nmustard: mayonnaise, dijon\n")
+    write_file("roster", "Dev\nFay\nGus\n")
+    write_file("synonyms", "Dev: egg, mayonnaise\nFay: albumen, eggs\nGus: mayonnaise\n")
+    write_file(
+      "lunch",
+      "Ham roll: with mustard.\nPavlova: meringue and berries.\nSteak: with dijon.\n",
+    )
+    expect run_command("--families families roster synonyms lunch")
+      == CommandResult { exit_code: 1, stdout: expected }
+  })
+}
+
+test "--lists prints what was brought in after a student's own synonyms" with scenarios {
+  expected = """
+    Ben: none
+    Cy:
+      walnut, nut, tree nut
+    Ada:
+      Groundnut, monkey nut, nut, peanut, arachis oil, satay
+      kiwi
+    Di:
+      tree nuts, nut, tree nut, walnut, almond, marzipan
+
+    """
+  with_trip(() => {
+    write_file("families", nut_families)
+    write_file("roster", "Ben\nCy\nAda\nDi\n")
+    write_file(
+      "synonyms",
+      "Ada:\n  Groundnut, monkey nut\n  kiwi\nBen: none\nCy: walnut\nDi: tree nuts\nZed: nut\n",
+    )
+    expect run_command("--lists --families families roster synonyms")
+      == CommandResult { exit_code: 0, stdout: expected }
+  })
+}
+
+test "--lists prints each name in a circle of families once" with scenarios {
+  expected = """
+    Eve:
+      dairy, milk, whey, cheese, cheddar
+    Hal:
+      cheddar, milk, dairy, cheese
+
+    """
+  with_trip(() => {
+    write_file("families", "milk: dairy, whey\ndairy: milk, cheese\ncheese: cheddar\n")
+    write_file("roster", "Eve\nHal\n")
+    write_file("synonyms", "Eve: dairy\nHal: cheddar\n")
+    expect run_command("--lists --families families roster synonyms")
+      == CommandResult { exit_code: 0, stdout: expected }
+  })
+}
+
+test "a bad families file is refused, even for a family that nobody uses" with scenarios {
+  (file, message) = each(
+    (
+      "peanut, groundnut: satay\nsesame: tahini\nGroundnuts: arachis oil\n",
+      "families, line 3: \"Groundnuts\" already names the family on line 1, so join the two",
+    ),
+    (
+      "sesame: tahini\nmilk:\n  butter, whey\n  lactose intolerance\n",
+      "families, line 4: \"lactose intolerance\" isn't a food, so list only foods",
+    ),
+    ("milk: none\n", "families, line 1: \"none\" can't be a family's name or member"),
+    ("\n", "families: the file has no families"),
+  )
+  operands = each("roster synonyms lunch", "--lists roster synonyms")
+  with_trip(() => {
+    expect run_command("--families families {operands}")
+      == refusal("families: no such file or folder")
+    write_file("families", file)
+    write_file("roster", "Cy\n")
+    expect run_command("--families families {operands}") == refusal(message)
   })
 }
 

@@ -22,6 +22,10 @@ pub fn NameIndex.find(self, name: Synonym) -> List<Size> {
     + form_keys(name).flat_map(key => positions_of(@as_written, key))
 }
 
+pub fn NameIndex.find_any(self, names: [Synonym]) -> List<Size> {
+  names.flat_map(name => @find(name))
+}
+
 fn key_of(words: Phrase) -> Key {
   Key { spelling: spell(words.keys).bytes, last_word: words.last_key() }
 }
