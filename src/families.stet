@@ -35,14 +35,39 @@ pub fn Families.extend_lists(self, listed: [Student]) -> List<Student> {
   })
 }
 
+// Returns the students who have an allergen for which no family is found, with just those
+// allergens.
+pub fn Families.in_no_family(self, listed: [Student]) -> List<Student> {
+  listed
+    .map(student => Student {
+      name: student.name,
+      allergens: student.allergens.filter(allergen => not @has_family_for(allergen)),
+    })
+    .filter(student => not student.allergens.is_empty())
+}
+
+fn Families.has_family_for(self, allergen: Allergen) -> Bool {
+  not (@named_by(allergen).is_empty() and @holding(allergen).is_empty())
+}
+
 // Returns them in the file's order.
 fn Families.brought_in(self, allergen: Allergen) -> List<Synonym> {
-  whole = reach(@by_name.find_any(allergen.synonyms), @narrower)
-  named = reach(@by_member.find(allergen.synonyms[0]) + @by_name.find(allergen.synonyms[0]), @wider)
+  whole = reach(@named_by(allergen), @narrower)
+  named = reach(@holding(allergen), @wider)
   whole.union(named).keys().sorted().flat_map(at => {
     family = @all[at]
     if whole.has(at) { family.names + family.members } else { copy family.names }
   })
+}
+
+fn Families.named_by(self, allergen: Allergen) -> List<Size> {
+  @by_name.find_any(allergen.synonyms)
+}
+
+// Returns the families that have the first synonym. A later one, such as mayonnaise for egg, may be
+// in the families of other allergens too.
+fn Families.holding(self, allergen: Allergen) -> List<Size> {
+  @by_name.find(allergen.synonyms[0]) + @by_member.find(allergen.synonyms[0])
 }
 
 fn reach(starts: [Size], links: [List<Size>]) -> Set<Size> {

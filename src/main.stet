@@ -90,7 +90,9 @@ fn run(options: Options) -> Outcome {
   known = read_any_families(options.families)
   dishes =
     options.menus.flat_map(file => read_file(file, text => menu.read_dishes(file.text(), text)))
-  going = with_families(students_going(roster, lists, options.synonyms), known)
+  listed = students_going(roster, lists, options.synonyms)
+  in_no_family = if known is some(given) { given.in_no_family(listed) } else { [] }
+  going = with_families(listed, known)
   screened = screening.screen(going, dishes) catch TooManyTerms(_) {
     fail bad_input("{options.synonyms.text()} has too many synonyms to search for")
   }
@@ -98,6 +100,7 @@ fn run(options: Options) -> Outcome {
   report.write(
     screened,
     dishes,
+    in_no_family,
     lists.names_not_on(roster),
     part => io.write_stdout(part),
   ) catch e {

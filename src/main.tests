@@ -417,6 +417,74 @@ test "--lists prints each name in a circle of families once" with scenarios {
   })
 }
 
+test "allergens in no family are reported, after the dishes that a label cleared" with scenarios {
+  expected = """
+    Cy (walnut): nothing found
+
+    Eve (diary, almond, kiwi): 1 unsafe dish
+      Cake (lunch, line 2)
+        almond: "marzipan"
+
+    Cleared only by a free-of phrase, so read these yourself:
+      Bar (lunch, line 1)
+        "Bar: oats. Nut-free."
+        for Cy (walnut)
+        for Eve (almond)
+      Cake (lunch, line 2)
+        "Cake: nut-free sponge under marzipan."
+        for Cy (walnut)
+      Cookie (lunch, line 3)
+        "Cookie: free of tree nuts."
+        for Cy (walnut)
+        for Eve (almond)
+
+    In no family, so searched for only as listed:
+      Eve (diary, kiwi)
+
+    Not on the roster, so not checked: Zed
+    Checked 3 dishes for 2 students: 1 at risk.
+
+    """
+  with_trip(() => {
+    write_file("families", nut_families)
+    write_file("roster", "Cy\nEve\n")
+    write_file("synonyms", "Cy: walnut\nEve:\n  diary\n  almond\n  kiwi\nZed: lupin\n")
+    write_file(
+      "lunch",
+      "Bar: oats. Nut-free.\nCake: nut-free sponge under marzipan.\nCookie: free of tree nuts.\n",
+    )
+    expect run_command("--families families roster synonyms lunch")
+      == CommandResult { exit_code: 1, stdout: expected }
+  })
+}
+
+test "an allergen in no family changes neither the count nor the exit code" with scenarios {
+  expected = """
+    Eve (diary, kiwi, lychee, nut): nothing found
+
+    Ben: no allergies
+
+    Ada (satay sauce): nothing found
+
+    In no family, so searched for only as listed:
+      Eve (diary, kiwi)
+      Ada (satay sauce)
+
+    Checked 1 dish for 3 students: 0 at risk.
+
+    """
+  with_trip(() => {
+    write_file("families", nut_families)
+    write_file("roster", "Eve\nBen\nAda\n")
+    write_file(
+      "synonyms",
+      "Ada: satay sauce\nBen: none\nEve:\n  diary\n  kiwi, walnut\n  lychee, almond\n  nut\n",
+    )
+    expect run_command("--families families roster synonyms fruit")
+      == CommandResult { exit_code: 0, stdout: expected }
+  })
+}
+
 test "a bad families file is refused, even for a family that nobody uses" with scenarios {
   (file, message) = each(
     (

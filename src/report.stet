@@ -3,9 +3,17 @@ import printf
 import ./menu { Dish }
 import ./screening { Screening, Verdict }
 import ./search { Allergy }
+import ./students { Student }
 
+// `in_no_family` has students with just those of their allergens that are in no family.
 // `not_going` has the students with a synonym list who aren't on the roster.
-pub fn write<E>(screened: Screening, dishes: [Dish], not_going: [Text], print: fn(Str) fails E) {
+pub fn write<E>(
+  screened: Screening,
+  dishes: [Dish],
+  in_no_family: [Student],
+  not_going: [Text],
+  print: fn(Str) fails E,
+) {
   verdicts = screened.verdicts
   var report = ""
   for verdict in verdicts {
@@ -24,6 +32,12 @@ pub fn write<E>(screened: Screening, dishes: [Dish], not_going: [Text], print: f
       report.clear()
     }
 
+    add_line(edit report, "")
+  }
+
+  if not in_no_family.is_empty() {
+    add_line(edit report, "In no family, so searched for only as listed:")
+    for student in in_no_family { add_line(edit report, "  {with_allergens(student)}") }
     add_line(edit report, "")
   }
 
@@ -69,7 +83,6 @@ fn add_dish_name(edit report: Text, dish: Dish) {
 fn heading(verdict: Verdict) -> Text {
   student = verdict.student
   if student.allergens.is_empty() { return "{student.name}: no allergies" }
-  allergens = student.allergens.map(allergen => allergen.name).join(", ")
   count = verdict.unsafe_dishes.size
   outcome = if count == 0 {
     "nothing found"
@@ -77,7 +90,11 @@ fn heading(verdict: Verdict) -> Text {
     count.with_noun("unsafe dish", "unsafe dishes")
   }
 
-  "{student.name} ({allergens}): {outcome}"
+  "{with_allergens(student)}: {outcome}"
+}
+
+fn with_allergens(student: Student) -> Text {
+  "{student.name} ({student.allergens.map(allergen => allergen.name).join(", ")})"
 }
 
 // Keeps a caterer's text on its own line, and from controlling the terminal.
