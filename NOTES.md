@@ -99,3 +99,4 @@ None.
   for having no families, even if nobody uses the family. A family may repeat a name of its own.
 - `--lists` prints tabs and direction marks as written, since it has to read back. For the same reason
   it keeps the rare repeat whose other case would match other words, such as "ŉ" beside "ʼn".
+- `--families` is refused if it's given twice, so that no file of families is passed over.

@@ -138,7 +138,8 @@ fn main() -> u8 {
     result == 2 and io.write_stdout never called
   }
 
-  options = cli.read<Options>(program) catch e { return cli.report(e) }
+  // Of two families files, the first would otherwise be passed over in silence.
+  options = cli.read<Options>(program, reject_repeats: true) catch e { return cli.report(e) }
   outcome = (if options.lists { print_lists(options) } else { run(options) }) catch failure {
     message = system.unquoted_line("{program}: {failure.message}")
     return io.report(failure.outcome.exit_code, message)

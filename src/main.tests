@@ -508,6 +508,14 @@ test "a bad families file is refused, even for a family that nobody uses" with s
   })
 }
 
+test "a second families file is refused, and not passed over" with scenarios {
+  with_trip(() => {
+    write_file("families", nut_families)
+    expect run_command("--families families --families families roster synonyms lunch")
+      == refusal("--families was given twice (see --help)")
+  })
+}
+
 table Wording | text: Str {
   free        | " free"
   hyphen_free | "-free"
