@@ -40,3 +40,37 @@ awk 'BEGIN {
   for (n = 0; n < 100000; n++) printf " peanut butter, not peanut-free,"
 }' > menu
 expect_report "Checked 1 dish for 1 student: 1 at risk." 0 roster synonyms menu
+
+# 2,000 students in 200 families of 100 members each, all in one wider family, and 20,000 dishes.
+awk 'BEGIN {
+  for (f = 0; f < 200; f++) {
+    printf "group%d:\n", f > "families"
+    for (n = 0; n < 100; n++) {
+      printf "  food%d kind%d\n", f, n > "families"
+      printf "Dish %d: food%d kind%d.\n", f * 100 + n, f, n > "menu"
+    }
+  }
+  print "Mystery: may contain anything." > "menu"
+  print "anything:" > "families"
+  for (f = 0; f < 200; f++) printf "  group%d\n", f > "families"
+  for (s = 0; s < 2000; s++) {
+    print "Student " s > "roster"
+    printf "Student %d: group%d\n", s, s % 200 > "synonyms"
+  }
+}'
+summary="Checked 20,001 dishes for 2,000 students: 2,000 at risk."
+expect_report "$summary" 0 --families families roster synonyms menu
+test "$(grep -c ': 101 unsafe dishes$' report)" = 2000
+mv report with_families
+"$PROGRAM" --lists --families families roster synonyms > printed
+expect_report "$summary" 0 roster printed menu
+cmp report with_families
+
+# One circle of 100,000 families, which is followed both down and up.
+awk 'BEGIN { for (f = 0; f < 100000; f++) printf "group%d: group%d, food%d\n", f, (f + 1) % 100000, f }' > families
+printf 'Ada\nBen\n' > roster
+printf 'Ada: group1\nBen: food0\n' > synonyms
+printf 'Stew: group1.\nSoup: food0.\nPie: food1.\n' > menu
+expect_report "Checked 3 dishes for 2 students: 2 at risk." 0 --families families roster synonyms menu
+grep -qx 'Ada (group1): 3 unsafe dishes' report
+grep -qx 'Ben (food0): 2 unsafe dishes' report
