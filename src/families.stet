@@ -1,7 +1,10 @@
 // Reads the nurse's families of allergens, and adds what they bring in to the students' lists.
+part proofs/families
+
 import graph
 import ./layout { Entry, Line, Mistake }
 import ./name_index { NameIndex }
+import ./rules { Depth }
 import ./students { Allergen, Student }
 import ./synonym { Synonym }
 
@@ -15,6 +18,14 @@ pub type Families {
   narrower: List<List<Size>>,  // for each family, those that one of its members names
   wider: List<List<Size>>,     // for each family, those that have one of its names as a member
 }
+  claim @by_name.groups == @all.map(family => family.names)
+  claim @by_member.groups == @all.map(family => family.members)
+  claim @narrower.size == @all.size and every outer, inner_ones in @narrower {
+    every inner: Size { inner_ones.has(inner) == rules.includes(@all, outer, inner) }
+  }
+  claim @wider.size == @all.size and every inner, outer_ones in @wider {
+    every outer: Size { outer_ones.has(outer) == rules.includes(@all, outer, inner) }
+  }
 
 fn Families.new(take all: List<Family>) -> Families {
   by_name = NameIndex(all.map(family => family.names))
@@ -26,18 +37,29 @@ fn Families.new(take all: List<Family>) -> Families {
 
 // Returns the students with all that their synonyms bring in, at the end of each line.
 pub fn Families.extend_lists(self, listed: [Student]) -> List<Student> {
+  claim rules.are_extended(@all, listed, result)
+
   listed.map(student => Student {
     name: student.name,
-    allergens: student.allergens.map(allergen => Allergen {
-      name: allergen.name,
-      synonyms: allergen.synonyms + @brought_in(allergen),
-    }),
+    allergens: student.allergens.map(allergen => @extended(allergen)),
   })
 }
 
 // Returns the students who have an allergen for which no family is found, with just those
 // allergens.
 pub fn Families.in_no_family(self, listed: [Student]) -> List<Student> {
+  claim every own in listed {
+    every allergen in own.allergens {
+      if rules.is_in_no_family(@all, allergen) {
+        any student in result { student.name == own.name and student.allergens.has(allergen) }
+      }
+    }
+  }
+
+  claim every student in result {
+    every allergen in student.allergens { rules.is_in_no_family(@all, allergen) }
+  }
+
   listed
     .map(student => Student {
       name: student.name,
@@ -47,30 +69,154 @@ pub fn Families.in_no_family(self, listed: [Student]) -> List<Student> {
 }
 
 fn Families.has_family_for(self, allergen: Allergen) -> Bool {
-  not (@named_by(allergen).is_empty() and @holding(allergen).is_empty())
+  claim result == not rules.is_in_no_family(@all, allergen)
+
+  (named, holding) = (@named_by(allergen), @holding(allergen))
+  prove if named.first() is some(at) { rules.is_brought_whole(@all, allergen, at) } by {
+    leads_to_itself(@all, named[0])
+  }
+
+  prove if holding.first() is some(at) { rules.is_wider(@all, allergen, at) } by {
+    leads_to_itself(@all, holding[0])
+  }
+
+  not (named.is_empty() and holding.is_empty())
+}
+
+fn Families.extended(self, allergen: Allergen) -> Allergen {
+  claim rules.is_extended(@all, allergen, result)
+
+  // The harm, apart from the rules for sameness and depth: nothing that the nurse typed for a
+  // student is lost, and nor is any member of a family whose very name she typed.
+  claim every own in allergen.synonyms {
+    result.synonyms.has(own) and every family in @all {
+      if family.names.has(own) {
+        every member in family.members { result.synonyms.has(member) }
+      }
+    }
+  }
+
+  prove every own in allergen.synonyms {
+    every at, family in @all {
+      if family.names.has(own) { rules.is_brought_whole(@all, allergen, at) }
+    }
+  } by {
+    matches_itself(own)
+    leads_to_itself(@all, at)
+    prove rules.has_same(family.names, own)
+  }
+
+  Allergen { name: allergen.name, synonyms: allergen.synonyms + @brought_in(allergen) }
 }
 
 // Returns them in the file's order.
 fn Families.brought_in(self, allergen: Allergen) -> List<Synonym> {
-  whole = reach(@named_by(allergen), @narrower)
-  named = reach(@holding(allergen), @wider)
-  whole.union(named).keys().sorted().flat_map(at => {
-    family = @all[at]
+  claim every name: Synonym {
+    result.has(name) == rules.is_brought_in(@all, allergen, name)
+  }
+
+  whole = @below(@named_by(allergen))
+  named = @above(@holding(allergen))
+  prove every at: Size {
+    whole.has(at) == (at < @all.size and rules.is_brought_whole(@all, allergen, at))
+  }
+
+  prove every at: Size {
+    named.has(at) == (at < @all.size and rules.is_wider(@all, allergen, at))
+  }
+
+  contents(@all, whole, named)
+}
+
+// Returns the names of both sets of families, and the members of those that are `whole`.
+fn contents(all: [Family], whole: Set<Size>, named: Set<Size>) -> List<Synonym> {
+  claim every name: Synonym {
+    result.has(name) == any at: Size {
+      at < all.size
+        and (((whole.has(at) or named.has(at)) and all[at].names.has(name))
+          or (whole.has(at) and all[at].members.has(name)))
+    }
+  }
+
+  in_order = whole.union(named).keys().sorted()
+  prove every at: Size { in_order.has(at) == (whole.has(at) or named.has(at)) }
+  in_order.flat_map(at => {
+    family = all[at]
     if whole.has(at) { family.names + family.members } else { copy family.names }
   })
 }
 
 fn Families.named_by(self, allergen: Allergen) -> List<Size> {
+  claim every at: Size {
+    result.has(at) == (at < @all.size and rules.overlap(@all[at].names, allergen.synonyms))
+  }
+
   @by_name.find_any(allergen.synonyms)
 }
 
 // Returns the families that have the first synonym. A later one, such as mayonnaise for egg, may be
 // in the families of other allergens too.
 fn Families.holding(self, allergen: Allergen) -> List<Size> {
+  claim every at: Size {
+    result.has(at) == (at < @all.size and rules.holds_first(@all[at], allergen))
+  }
+
   @by_name.find(allergen.synonyms[0]) + @by_member.find(allergen.synonyms[0])
 }
 
+// Returns these families, and all that they bring in.
+fn Families.below(self, starts: [Size]) -> Set<Size> {
+  proved require every start in starts { start < @all.size }
+  claim every at: Size {
+    result.has(at) == (at < @all.size and any start in starts { rules.leads_to(@all, start, at) })
+  }
+
+  found = reach(starts, @narrower)
+  prove every outer in found.keys() {
+    every inner: Size {
+      if rules.includes(@all, outer, inner) {
+        @narrower[outer].has(inner) and found.keys().has(inner)
+      }
+    }
+  }
+
+  proof finds_just_those_below(@all, starts, found.keys())
+  found
+}
+
+// Returns these families, and all that bring one of them in.
+fn Families.above(self, ends: [Size]) -> Set<Size> {
+  proved require every end in ends { end < @all.size }
+  claim every at: Size {
+    result.has(at) == (at < @all.size and any end in ends { rules.leads_to(@all, at, end) })
+  }
+
+  found = reach(ends, @wider)
+  prove every inner in found.keys() {
+    every outer: Size {
+      if rules.includes(@all, outer, inner) { @wider[inner].has(outer) and found.keys().has(outer) }
+    }
+  }
+
+  proof finds_just_those_above(@all, ends, found.keys())
+  found
+}
+
 fn reach(starts: [Size], links: [List<Size>]) -> Set<Size> {
+  proved require every start in starts { start < links.size }
+  proved require every targets in links {
+    every target in targets { target < links.size }
+  }
+
+  claim every start in starts { result.has(start) }
+  claim every from in result {
+    from < links.size and every to in links[from] { result.has(to) }
+  }
+
+  claim every at, to in result.keys() {
+    starts.has(to) or any earlier in 0..at { links[result.keys()[earlier]].has(to) }
+  }
+
   graph.reachable(starts, at => links[at])
 }
 

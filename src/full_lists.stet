@@ -21,6 +21,14 @@ pub fn text_of(going: [Student]) -> Text {
 
 // The spellings are compared too, since case folding can change where a word ends, as for "ŉ".
 fn without_repeats(synonyms: [Synonym]) -> List<Synonym> {
+  // What's kept is searched for just as the whole line would be, and goes by the same name.
+  claim every kept in result { synonyms.has(kept) }
+  claim every synonym in synonyms {
+    any kept in result { kept.spellings == synonym.spellings }
+  }
+
+  claim result.first() == synonyms.first()
+
   var kept = List<Synonym>(), seen = Set<(Text, List<Phrase>)>()
   for synonym in synonyms {
     if seen.add((unicode.name_key(synonym.text), copy synonym.spellings)) { kept.push(synonym) }

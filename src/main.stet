@@ -9,6 +9,7 @@ import ./glossary { TooManyTerms }
 import ./layout { Mistake }
 import ./menu
 import ./report
+import ./rules
 import ./screening
 import ./students { MissingLists, Student, SynonymLists }
 
@@ -64,15 +65,36 @@ fn students_going(roster: [Text], lists: SynonymLists, lists_file: cli.File) -> 
   }
 }
 
+// Whether these are the students on the roster, with their own lists and what any families bring
+// in.
+spec fn are_roster_with_families(going: [Student], options: Options) -> Bool {
+  any students.read_roster(_) returned roster {
+    any students.SynonymLists.students_on(_, names) returned listed {
+      names == roster
+        and if options.families is none {
+          listed == going
+        } else {
+          any families.read_families(_) returned known {
+            rules.are_extended(known.all, listed, going)
+          }
+        }
+    }
+  }
+}
+
+spec fn a_line_was_refused() -> Bool {
+  students.read_roster failed _
+    or students.read_synonym_lists failed _
+    or families.read_families failed _
+    or menu.read_dishes failed _
+}
+
 // Reads every file before it prints, so that a partial report is never taken for a whole one.
 fn run(options: Options) -> Outcome {
   // Those who are screened are those on the roster, and the outcome is that of their verdicts.
-  claim before screening.screen(going, _) {
-    any students.read_roster(_) returned roster {
-      any students.SynonymLists.students_on(_, names) returned listed {
-        names == roster and listed == going
-      }
-    }
+  claim before screening.screen(going, _) { are_roster_with_families(going, options) }
+  claim if a_line_was_refused() {
+    fails Failure { outcome: :bad_input, .. } and io.write_stdout never called
   }
 
   claim if succeeds {
@@ -115,6 +137,8 @@ fn run(options: Options) -> Outcome {
 }
 
 fn print_lists(options: Options) -> Outcome {
+  claim before full_lists.text_of(going) { are_roster_with_families(going, options) }
+
   roster = read_file(options.roster, text => students.read_roster(text))
   lists = read_file(options.synonyms, text => students.read_synonym_lists(text))
   known = read_any_families(options.families)
@@ -131,12 +155,7 @@ fn main() -> u8 {
   claim if result == 0 and run called { run returned :nothing_found }
 
   // If any line is refused, it exits with 2 and prints no report.
-  claim if students.read_roster failed _
-      or students.read_synonym_lists failed _
-      or families.read_families failed _
-      or menu.read_dishes failed _ {
-    result == 2 and io.write_stdout never called
-  }
+  claim if a_line_was_refused() { result == 2 and io.write_stdout never called }
 
   // Of two families files, the first would otherwise be passed over in silence.
   options = cli.read<Options>(program, reject_repeats: true) catch e { return cli.report(e) }

@@ -1,8 +1,10 @@
 // The rules of NOTES.md, as terms for claims. None of this is built into the program.
 import ./cues { Cue }
-import ./phrase { Phrase }
+import ./families { Family }
+import ./phrase { Phrase, spelled }
 import ./prose { Span, Word }
-import ./students { Allergen }
+import ./students { Allergen, Student }
+import ./synonym { Synonym }
 
 // Rules 1 and 4: whether the span is one of the allergen's synonyms, as whole words.
 pub spec fn is_mention(words: [Word], allergen: Allergen, span: Span) -> Bool {
@@ -105,4 +107,92 @@ pub spec fn is_disclaimer(words: [Word], span: Span) -> Bool {
 
 pub spec fn ends_sentence(words: [Word], span: Span) -> Bool {
   span.last + 1 >= words.size or words[span.last + 1].gap_before is :stop
+}
+
+// Rule 9: whether `full` is the students of `listed`, each with just what their own lines bring in.
+pub spec fn are_extended(all: [Family], listed: [Student], full: [Student]) -> Bool {
+  full.size == listed.size and every at, own in listed {
+    full[at].name == own.name
+      and full[at].allergens.size == own.allergens.size
+      and every line, allergen in own.allergens {
+        is_extended(all, allergen, full[at].allergens[line])
+      }
+  }
+}
+
+pub spec fn is_extended(all: [Family], own: Allergen, full: Allergen) -> Bool {
+  full.name == own.name and every name: Synonym {
+    full.synonyms.has(name) == (own.synonyms.has(name) or is_brought_in(all, own, name))
+  }
+}
+
+pub spec fn is_brought_in(all: [Family], own: Allergen, name: Synonym) -> Bool {
+  any at, family in all {
+    (is_brought_whole(all, own, at) and (family.names.has(name) or family.members.has(name)))
+      or (is_wider(all, own, at) and family.names.has(name))
+  }
+}
+
+// Whether any synonym on the line names this family, or one that leads to it.
+pub spec fn is_brought_whole(all: [Family], own: Allergen, at: Int) -> Bool {
+  any start, family in all {
+    overlap(family.names, own.synonyms) and leads_to(all, start, at)
+  }
+}
+
+// Whether this family would bring in the first synonym on the line.
+pub spec fn is_wider(all: [Family], own: Allergen, at: Int) -> Bool {
+  any end, family in all { leads_to(all, at, end) and holds_first(family, own) }
+}
+
+pub spec fn holds_first(family: Family, own: Allergen) -> Bool {
+  has_same(family.names, own.synonyms[0]) or has_same(family.members, own.synonyms[0])
+}
+
+pub spec fn is_in_no_family(all: [Family], own: Allergen) -> Bool {
+  every at in 0..all.size {
+    not is_brought_whole(all, own, at) and not is_wider(all, own, at)
+  }
+}
+
+pub spec data Depth { steps: Int }
+
+// Whether one family is the other, or brings it in, at any depth.
+pub spec fn leads_to(all: [Family], from: Int, to: Int) -> Bool {
+  any depth: Depth { leads_within(all, from, to, depth.steps) }
+}
+
+pub spec fn leads_within(all: [Family], from: Int, to: Int, steps: Int) -> Bool {
+  decreases steps
+
+  from == to
+    or (steps > 0 and any last in 0..all.size {
+      leads_within(all, from, last, steps - 1) and includes(all, last, to)
+    })
+}
+
+// Whether a member of the outer family is a name of the inner one.
+pub spec fn includes(all: [Family], outer: Int, inner: Int) -> Bool {
+  opaque
+  0 <= outer < all.size and 0 <= inner < all.size and overlap(all[inner].names, all[outer].members)
+}
+
+pub spec fn overlap(these: [Synonym], those: [Synonym]) -> Bool {
+  any name in those { has_same(these, name) }
+}
+
+pub spec fn has_same(names: [Synonym], other: Synonym) -> Bool {
+  opaque
+  any name in names { matches_whole(name, other) or matches_whole(other, name) }
+}
+
+// This is `is_mention` for all the words of another name, which has no comma or stop between them.
+pub spec fn matches_whole(listed: Synonym, other: Synonym) -> Bool {
+  opaque
+  written = other.spellings[0]
+  any form: Phrase {
+    listed.has_form(form)
+      and spelled(form.keys) == spelled(written.keys)
+      and form.last_key() == written.last_key()
+  }
 }
