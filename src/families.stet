@@ -76,9 +76,7 @@ fn Families.has_family_for(self, allergen: Allergen) -> Bool {
     leads_to_itself(@all, named[0])
   }
 
-  prove if holding.first() is some(at) { rules.is_wider(@all, allergen, at) } by {
-    leads_to_itself(@all, holding[0])
-  }
+  prove if holding.first() is some(at) { rules.is_wider(@all, allergen, at) }
 
   not (named.is_empty() and holding.is_empty())
 }
@@ -103,7 +101,6 @@ fn Families.extended(self, allergen: Allergen) -> Allergen {
   } by {
     matches_itself(own)
     leads_to_itself(@all, at)
-    prove rules.has_same(family.names, own)
   }
 
   Allergen { name: allergen.name, synonyms: allergen.synonyms + @brought_in(allergen) }
@@ -119,10 +116,6 @@ fn Families.brought_in(self, allergen: Allergen) -> List<Synonym> {
   named = @above(@holding(allergen))
   prove every at: Size {
     whole.has(at) == (at < @all.size and rules.is_brought_whole(@all, allergen, at))
-  }
-
-  prove every at: Size {
-    named.has(at) == (at < @all.size and rules.is_wider(@all, allergen, at))
   }
 
   contents(@all, whole, named)

@@ -124,12 +124,6 @@ fn positions_by_key(groups: [List<Key>]) -> Positions {
 
   var positions = Positions()
   for at, keys in groups {
-    invariant every key: Key {
-      every group: Size {
-        is_filed(positions, key, group) == (group < at and groups[group].has(key))
-      }
-    }
-
     for done, added in keys {
       invariant every key: Key {
         every group: Size {

@@ -82,7 +82,6 @@ proof fn each_is_below(all: [Family], starts: [Size], found: [Size], count: Int)
 
   if count > 0 {
     each_is_below(all, starts, found, count - 1)
-    leads_to_itself(all, found[count - 1])
     leads_one_further(all, found[count - 1])
   }
 }
@@ -97,7 +96,6 @@ proof fn each_is_above(all: [Family], ends: [Size], found: [Size], count: Int) {
 
   if count > 0 {
     each_is_above(all, ends, found, count - 1)
-    leads_to_itself(all, found[count - 1])
     leads_from_one_earlier(all, found[count - 1])
   }
 }
@@ -130,11 +128,7 @@ proof fn none_missed_above(all: [Family], found: [Int], from: Int, to: Int, step
   }
 }
 
-proof fn leads_to_itself(all: [Family], at: Int) {
-  claim rules.leads_to(all, at, at)
-
-  leads_at_some_depth(all, at, at, 0)
-}
+proof fn leads_to_itself(all: [Family], at: Int) { claim rules.leads_to(all, at, at) }
 
 proof fn leads_one_further(all: [Family], to: Int) {
   claim every from: Size {
@@ -177,7 +171,6 @@ proof fn leads_from_one_earlier(all: [Family], from: Int) {
     }
   } by {
     takes_one_more_step(all, from, next, to, depth.steps)
-    leads_at_some_depth(all, from, to, max(depth.steps, 0) + 1)
   }
 }
 
@@ -188,8 +181,6 @@ proof fn takes_one_more_step(all: [Family], from: Int, next: Int, to: Int, steps
   }
 
   decreases steps
-
-  prove rules.leads_within(all, from, from, max(steps, 0))
 
   if steps > 0 {
     prove every last in 0..all.size {
@@ -204,13 +195,6 @@ proof fn takes_one_more_step(all: [Family], from: Int, next: Int, to: Int, steps
 
 proof fn leads_at_some_depth(all: [Family], from: Int, to: Int, steps: Int) {
   claim if rules.leads_within(all, from, to, steps) { rules.leads_to(all, from, to) }
-
-  depth = Depth { steps }
-  prove rules.leads_within(all, from, to, depth.steps) == rules.leads_within(all, from, to, steps)
 }
 
-proof fn matches_itself(name: Synonym) {
-  claim rules.matches_whole(name, name)
-
-  prove name.has_form(name.spellings[0])
-}
+proof fn matches_itself(name: Synonym) { claim rules.matches_whole(name, name) }
