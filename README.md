@@ -61,6 +61,60 @@ A **menu** gives each dish's name, a colon and its description, which may go on 
 Indent a line such as "Allergens: …" or "Note: …" under each dish that it's about, or it's refused.
 A line that ends with a letter and a hyphen, such as "pea-", is refused too, so join the word up.
 
+## Families
+To write each allergen's names once for all the students, put them in a file such as
+example/families.txt, and give it with `--families FILE`. **The families are the nurse's own.** The
+checker comes with none, and doesn't know whether hers are right or complete. These only show how
+the file is laid out:
+
+    nut: peanut, tree nut
+    peanut, groundnut:
+      arachis oil, satay
+    tree nut: walnut, almond
+    almond: marzipan
+
+A family's *names* are before its colon. Its *members* are after it, and on its indented lines. They
+are written, and refused, as synonyms are, and no two families can share a name. Two names are the
+same if either would match the whole of the other, so `Tree-Nuts` is `tree nut`, and `nut` isn't.
+- Any synonym that's a family's name brings in all its names and members. A member that's a family's
+  name brings in that family too. So `tree nut` finds "marzipan", and `groundnut` finds "satay".
+- The **first** synonym on a line also brings in the names, and nothing more, of the wider families.
+  So `walnut` finds "tree nuts" and "nuts", but not "almond" or "peanut".
+- What's brought in counts as if it were typed at the end of that line.
+
+An allergen for which no family is found may be a slip, such as `diary`, so the report names it:
+
+    tmp/main --families example/families.txt example/roster.txt example/synonyms.txt example/lunch.txt
+
+```
+…
+In no family, so searched for only as listed:
+  Chloe Tan (sesame)
+  Dev Patel (egg)
+
+Checked 4 dishes for 4 students: 2 at risk.
+```
+
+For parents to confirm, `--lists` prints what each student on the roster is checked for, with or
+without families, and exits with 0. It checks no menu, and refuses one. What it prints can be used
+as the synonym lists, with no families, and gives the same unsafe and cleared dishes.
+
+    tmp/main --lists --families example/families.txt example/roster.txt example/synonyms.txt
+
+```
+Ada Okafor:
+  peanut, groundnut, arachis oil, peanut butter, nut, satay
+Ben Carter: none
+Chloe Tan:
+  tree nut, nut, walnut, almond, hazelnut, peanut, groundnut, arachis oil, satay, marzipan
+  sesame, tahini
+Dev Patel:
+  egg, mayonnaise
+```
+
+Chloe is checked for peanuts because `nut` is typed on her line, and names the whole family. Without
+it she would still be checked for "nuts", as a wider family of `tree nut`.
+
 ## How a dish is read
 - A synonym matches in any case, as whole words, and in its regular plural or singular.
 - It also matches without its apostrophes, so `za'atar` matches "zaatar". `goat's cheese` and
@@ -77,8 +131,12 @@ A line that ends with a letter and a hyphen, such as "pea-", is refused too, so 
 
 ## Limits
 In these cases a dish can be unsafe, and the report won't name it:
-- **The checker knows only the words on a student's list.** `milk` doesn't match "buttermilk", and
-  `walnut` doesn't match "may contain nuts", so list those words too.
+- **The checker knows only the words on a student's list, and those that the families bring in.**
+  `milk` doesn't match "buttermilk", and `walnut` doesn't match "may contain nuts", so list those
+  words too, or put them in a family.
+- A slip is only reported if its whole line finds no family. `diary, milk` isn't reported if `milk`
+  is a family's name, and nor is a slip in the families file, such as `tree nut: almnod`. And a
+  member brings in none of its family's other members, so `whey` doesn't find "butter".
 - Only the usual remarks are refused. Any other synonym is searched for as written, food or not, so
   `avoid nuts`, `see nurse` and `almond walnut`, with no comma, find nothing.
 - A word that's spaced or punctuated in another way is missed. `peanut` misses "pea nuts" and
@@ -94,6 +152,11 @@ Proved, for any students and dishes that are checked. src/rules.stet defines the
 here also ends at a semicolon, or at the stop of an abbreviation.
 - Each student on the roster is given the list under their name, and gets a verdict. If anyone has
   no list, nobody is checked.
+- **With families, each line has the student's own synonyms, all that the two rules above bring in
+  for that line, and nothing else,** whoever else is going. The allergen keeps its name. These are
+  the lists that are checked, and that `--lists` is given, and "synonym" below means any of them.
+- The allergens that are picked out as in no family are just those for which neither rule finds one.
+- Leaving a repeat out of a line for `--lists` loses nothing that the line is searched for.
 - **No mention is missed.** Wherever a dish's words are one of a student's synonyms, or its regular
   plural or singular, that student's verdict has the dish and a phrase with those words in it,
   unless the mention is suppressed. So a dish with a synonym and no "free" is always flagged.
@@ -117,8 +180,11 @@ here also ends at a semicolon, or at the stop of an abbreviation.
 - If any line is refused, it exits with 2 and prints no report.
 
 The proofs stop at these, which are only tested:
-- Reading the files into names, synonyms and dishes, which lines are refused and with what message,
-  and the report's order and printing.
+- Reading the files into names, synonyms, families and dishes, which lines are refused and with what
+  message, and the report's order and printing.
+- The order and printing of `--lists`, and that what it prints reads back and gives the same report.
+- That two names are the same just when a menu's search finds one to be the whole of the other. The
+  proofs compare the names' words by the same rules for plurals and apostrophes.
 - Which characters are letters, that case and accents make no difference to a word, and that a
   bracket or a dash parts a free-of phrase as a comma does.
 - That a synonym is also searched for without its apostrophes.
@@ -131,5 +197,6 @@ The proofs stop at these, which are only tested:
   ends. The proofs would allow a needless flag on a real mention.
 - That a check finishes, without a crash and without being refused for too many synonyms.
 
-The proofs assume the claims of Stet's own libraries. The tests include models of the label rules
-and of a whole run, and a run with 2,000 students and 20,000 dishes.
+The proofs assume the claims of Stet's own libraries. The tests include models of the label rules,
+of the families and of a whole run, and runs with 2,000 students and 20,000 dishes, and with 100,000
+families.

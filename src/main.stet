@@ -93,6 +93,8 @@ spec fn a_line_was_refused() -> Bool {
 fn run(options: Options) -> Outcome {
   // Those who are screened are those on the roster, and the outcome is that of their verdicts.
   claim before screening.screen(going, _) { are_roster_with_families(going, options) }
+
+  // `main` needs this for its own claim.
   claim if a_line_was_refused() {
     fails Failure { outcome: :bad_input, .. } and io.write_stdout never called
   }

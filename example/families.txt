@@ -1,0 +1,5 @@
+nut: peanut, tree nut
+peanut, groundnut:
+  arachis oil, satay
+tree nut: walnut, almond
+almond: marzipan
