@@ -94,9 +94,10 @@ None.
 - `--lists` prints just the lists of those on the roster, in its order, and exits with 0. A line has
   the student's own synonyms, and then what was brought in, in the families file's order. One that
   repeats an earlier one on the line, ignoring case, is left out. A menu with `--lists` is refused.
-- The families file is refused for bad layout, for a name or member that's "none" or would be refused
-  as a synonym, for a family with no name or no members, for a name that an earlier family has, or
-  for having no families, even if nobody uses the family. A family may repeat a name of its own.
-- `--lists` prints tabs and direction marks as written, since it has to read back. For the same reason
-  it keeps the rare repeat whose other case would match other words, such as "ŉ" beside "ʼn".
+- The families file is refused for bad layout, for a name or member that's "none" or would be
+  refused as a synonym, for a family with no name or no members, for a name that an earlier family
+  has, or for having no families, even if nobody uses the family. A family may repeat a name of its
+  own.
+- `--lists` prints tabs and direction marks as written, since it has to read back. For the same
+  reason it keeps the rare repeat whose other case would match other words, such as "ŉ" beside "ʼn".
 - `--families` is refused if it's given twice, so that no file of families is passed over.
