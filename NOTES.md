@@ -1,7 +1,9 @@
 # Notes
 
 ## Open questions
-None.
+- What should be cited when a disclaimer and the free-of phrase that it takes back are in different
+  texts, such as a notice and a dish? No one phrase has both. For now each is cited on its own line,
+  so that the nurse can see why "Nut-free" is unsafe.
 
 ## Rules that must always hold
 1. A dish that mentions one of a student's synonyms is flagged for that student, unless that very
@@ -9,7 +11,8 @@ None.
 2. A may-contain phrase always counts as exposure to the allergen that it names.
 3. A free-of phrase suppresses only the allergen that it names, and only at its own position.
 4. Synonyms match in any case, and only as whole words.
-5. Every flagged dish cites a phrase that really occurs in its text.
+5. Every flagged dish cites a phrase that really occurs in its text, or in the notice on its menu
+   whose line is given.
 6. No student on the roster is skipped, and nobody is cleared because their list is missing.
 7. Every dish that mentions one of a student's synonyms is in the report for that student, either as
    unsafe or as cleared by a label, and never as both.
@@ -18,6 +21,9 @@ None.
    nothing else, whoever else is going. What's brought in counts as a synonym in the rules above.
 10. What `--lists` prints, used as the synonym lists with no families, gives every student the same
     unsafe and cleared dishes, and the same phrases.
+11. A notice counts for every dish on its own menu, above it or below, and for none on another menu.
+    What it mentions counts as mentioned by each of those dishes in the rules above.
+12. A menu with no notice gets the report that it would if there were no such thing as a notice.
 
 ## Other rules
 - A dish's name is checked along with its description. Its phrases apply to no other dish.
@@ -50,9 +56,10 @@ None.
 - "Peanut-free" doesn't clear the dish's own "arachis oil", which is at another position. Likewise,
   "egg-free mayonnaise" is flagged if `mayonnaise` is on the list.
 - A negation or a hedge takes back the free-of phrases later in its sentence, a condition those
-  anywhere in its sentence, and a disclaimer such as "cannot guarantee" those anywhere in the dish.
-  src/cues.stet has the wording. "99% nut-free" and "Nut-free?", with no yes, are flagged too. So is
-  a label that's answered by a "no" on its own, or by a colon and then "no" or "not".
+  anywhere in its sentence, and a disclaimer such as "cannot guarantee" those anywhere in the dish or
+  its menu's notices. src/cues.stet has the wording. "99% nut-free" and "Nut-free?", with no yes,
+  are flagged too. So is a label that's answered by a "no" on its own, or by a colon and then "no"
+  or "not".
 - Other wording takes nothing back, so these are cleared by a label: "Nut-free: ✗", "99 percent
   nut-free", "Nut-free; on request", "Not for e.g. nut-free diets", and "99% tree nut-free" if only
   `nut` is listed.
@@ -75,7 +82,21 @@ None.
   quotes it, and says to list only foods.
 - A dish is refused if its whole name is Allergen, Allergens, Allergy advice, Ingredients, Contains,
   May contain, Note, Notes, Please note or Warning. Only the name's words count, in any case, so
-  "*NOTE*" is refused too. The message says to indent the line under each dish that it's about.
+  "*NOTE*" is refused too. The message says to indent the line under each dish that it's about,
+  or to use "All dishes:" if it's about the whole menu.
+- An unindented line named "All dishes" is a notice. Only the name's words count, in any case. It may
+  go on over indented lines and stand anywhere in its menu, and a menu may have several.
+- A notice isn't a dish, and isn't counted as one. A menu with only notices has no dishes, and is
+  refused.
+- A notice is read as a dish is, name and all. No sentence or phrase runs from a dish or a notice
+  into another, so only a disclaimer reaches between them. A dish's disclaimer takes back a notice's
+  free-of phrases for that dish alone.
+- Under an unsafe dish, the phrases from notices follow the dish's own, notice by notice, and each
+  gives its notice's first line. A cleared dish's text is followed by that of each of its menu's
+  notices, in order.
+- A free-of phrase that only another text's disclaimer takes back is cited by itself. The disclaimer
+  is cited too, once for each such allergen, after the other phrases of its own text. It's the
+  dish's if that has one, and otherwise that of the first notice that has one.
 - Any other unindented "Name: …" is a dish of its own. Dishes that are indented under a heading such
   as "Mains:" are one dish, with the heading's name.
 - A menu line is refused if it ends with a letter and then a hyphen, soft or not, even if it's the
