@@ -1,3 +1,4 @@
+import ./citing { Exposure }
 import ./helpers { cited, dish_of, student_with }
 
 test "each synonym is cited as it was written" {

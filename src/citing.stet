@@ -1,0 +1,111 @@
+// Quotes the phrases in one text that expose each student.
+import ./exposure
+import ./labels { Labels }
+import ./prose { Prose, Span }
+import ./rules
+import ./search { Allergy, Findings }
+import ./students { Allergen, Student }
+
+// `phrase` is as the caterer wrote it.
+pub data Exposure { allergen: Text, phrase: Text }
+
+pub spec fn misses_nothing(exposures: [Exposure], student: Student, dish: Prose) -> Bool {
+  opaque
+  every allergen in student.allergens { cites_all(exposures, allergen, dish) }
+}
+
+spec fn cites_all(exposures: [Exposure], allergen: Allergen, dish: Prose) -> Bool {
+  opaque
+  every mention: Span {
+    if rules.must_be_cited(dish.words, allergen, mention) {
+      any found in exposures {
+        found.allergen == allergen.name and found.quotes(dish, mention)
+      }
+    }
+  }
+}
+
+// Whether the phrase is whole words of the dish, with the mention among them.
+spec fn Exposure.quotes(self, dish: Prose, mention: Span) -> Bool {
+  any span: Span { span.covers(mention) and dish.is_quote(span, @phrase) }
+}
+
+pub spec fn are_cited_from(exposures: [Exposure], student: Student, dish: Prose) -> Bool {
+  exposures.size > 0 and every found in exposures {
+    any allergen in student.allergens { found.shows(allergen, dish) }
+  }
+}
+
+spec fn Exposure.shows(self, allergen: Allergen, dish: Prose) -> Bool {
+  opaque
+  @allergen == allergen.name and dish.text.contains(@phrase) and any mention: Span {
+    rules.is_mention(dish.words, allergen, mention) and @quotes(dish, mention)
+  }
+}
+
+// Leaves out the students who aren't exposed to anything.
+pub fn exposures_by_student(
+  going: [Student],
+  findings: Findings,
+  dish: Prose,
+) -> Map<Size, List<Exposure>> {
+  proved require findings.has_mentions_of(going, dish.words), findings.has_every_cue(dish.words)
+  claim every at, exposures in result {
+    at < going.size and are_cited_from(exposures, going[at], dish)
+  }
+
+  claim every at, student in going { misses_nothing(result.get(at) else [], student, dish) }
+
+  dish_labels = Labels(dish, findings.cues)
+  var by_student = Map<Size, List<Exposure>>()
+  prove every allergy: Allergy {
+    if allergy.among(going) is some(allergen) and not findings.mentions.has(allergy) {
+      cites_all([], allergen, dish)
+    }
+  }
+
+  for allergy, spans in findings.mentions {
+    invariant every at, exposures in by_student {
+      at < going.size and are_cited_from(exposures, going[at], dish)
+    }
+
+    invariant every done: Allergy {
+      if done.among(going) is some(allergen) and not _rest.has(done) {
+        cites_all(by_student.get(done.student) else [], allergen, dish)
+      }
+    }
+
+    found = exposures_to(going[allergy.student].allergens[allergy.allergen], dish_labels, spans)
+    proof citing_more_misses_nothing(by_student.get(allergy.student) else [], found, dish)
+    if not found.is_empty() { by_student.get_or_insert(allergy.student, []).append(found) }
+  }
+
+  prove every at, student in going {
+    every index, allergen in student.allergens {
+      Allergy { student: at, allergen: index }.among(going) == allergen
+        and cites_all(by_student.get(at) else [], allergen, dish)
+    }
+  }
+
+  by_student
+}
+
+fn exposures_to(allergen: Allergen, labels: Labels, mentions: [Span]) -> List<Exposure> {
+  proved require every span: Span {
+    mentions.has(span) == rules.is_mention(labels.dish.words, allergen, span)
+  }
+
+  claim cites_all(result, allergen, labels.dish)
+  claim every found in result { found.shows(allergen, labels.dish) }
+
+  exposure.exposing_phrases(labels, mentions)
+    .map(span => Exposure { allergen: allergen.name, phrase: labels.dish.quote(span) })
+}
+
+proof fn citing_more_misses_nothing(some_found: [Exposure], more: [Exposure], dish: Prose) {
+  claim every allergen: Allergen {
+    if cites_all(some_found, allergen, dish) or cites_all(more, allergen, dish) {
+      cites_all(some_found + more, allergen, dish)
+    }
+  }
+}
