@@ -1,12 +1,10 @@
 // The claims hold for whatever wording is listed, so only these notice a word that's lost from it.
-import ./helpers { cited, dish_of, student_with }
-import ./screening { screen }
+import ./helpers { cited, dish_of, student_with, verdicts_on }
 
 // Puts each wording between `start` and `end`, and returns those that aren't cited whole.
 fn not_cited(start: Str, wordings: [Str], end: Str) -> List<Text> {
   texts = wordings.map(wording => "{start}{wording}{end}")
-  flagged =
-    screen([student_with(["nut"])], texts.map(text => dish_of(text))).verdicts[0].unsafe_dishes
+  flagged = verdicts_on([student_with(["nut"])], texts.map(text => dish_of(text)))[0].unsafe_dishes
   texts.filter(text => not flagged.any(dish => dish.exposures[0].phrase == text))
 }
 

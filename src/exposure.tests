@@ -1,7 +1,6 @@
 // Tries the rules for labels on jumbles of the words and punctuation that they look at.
 import random { Rng }
-import ./helpers { cited, dish_of, student_with }
-import ./screening { screen }
+import ./helpers { cited, dish_of, student_with, verdicts_on }
 
 table Token | text: Str {
   peanut    | "peanut"
@@ -172,7 +171,7 @@ test "a verdict doesn't depend on who else is going" (tokens: List<(Token, Betwe
   dishes = [dish_of(jumble(tokens))]
   ada = student_with(["peanut"])
   other = student_with(["peanut butter, peanut", "butter peanut", "free"])
-  expect screen([other, ada], dishes).verdicts[1] == screen([ada], dishes).verdicts[0]
+  expect verdicts_on([other, ada], dishes)[1] == verdicts_on([ada], dishes)[0]
 }
 
 // A model of the rules in NOTES.md. It reads the words that a dish was built from, and not its
@@ -297,7 +296,7 @@ test "a mention is suppressed just when a model of the labels says so" {
   var samples = List<Sample>()
   for _ in 0..5000 { samples.push(draw_sample(edit rng)) }
   dishes = samples.map(sample => dish_of(sample.text()))
-  verdict = screen([student_with(["groundnut"])], dishes).verdicts[0]
+  verdict = verdicts_on([student_with(["groundnut"])], dishes)[0]
   flagged = Set.of(verdict.unsafe_dishes.map(dish => Int(dish.index)))
   for index, sample in samples {
     expect (sample.text(), flagged.has(index)) == (sample.text(), sample.is_unsafe())

@@ -86,7 +86,7 @@ spec fn a_line_was_refused() -> Bool {
   students.read_roster failed _
     or students.read_synonym_lists failed _
     or families.read_families failed _
-    or menu.read_dishes failed _
+    or menu.read_menu failed _
 }
 
 // Reads every file before it prints, so that a partial report is never taken for a whole one.
@@ -112,18 +112,17 @@ fn run(options: Options) -> Outcome {
   roster = read_file(options.roster, text => students.read_roster(text))
   lists = read_file(options.synonyms, text => students.read_synonym_lists(text))
   known = read_any_families(options.families)
-  dishes =
-    options.menus.flat_map(file => read_file(file, text => menu.read_dishes(file.text(), text)))
+  menus = options.menus.map(file => read_file(file, text => menu.read_menu(file.text(), text)))
   listed = students_going(roster, lists, options.synonyms)
   in_no_family = if known is some(given) { given.in_no_family(listed) } else { [] }
   going = with_families(listed, known)
-  screened = screening.screen(going, dishes) catch TooManyTerms(_) {
+  screened = screening.screen(going, menus) catch TooManyTerms(_) {
     fail bad_input("{options.synonyms.text()} has too many synonyms to search for")
   }
 
   report.write(
     screened,
-    dishes,
+    menus,
     in_no_family,
     lists.names_not_on(roster),
     part => io.write_stdout(part),

@@ -5,7 +5,30 @@ import ./prose { Prose }
 // `prose` is all that the menu says of the dish, including its name.
 pub data Dish { name: Text, menu_name: Text, line: Size, prose: Prose }
 
-pub fn read_dishes(menu_name: Str, file: Str) -> List<Dish> {
+pub data Menu { dishes: List<Dish> }
+
+// One dish of one menu, by their indexes.
+pub data Place { menu: Size, dish: Size }
+
+pub fn Place.dish_in(self, menus: [Menu]) -> read Dish { menus[@menu].dishes[@dish] }
+
+pub spec fn Place.is_in(self, menus: [Menu]) -> Bool {
+  @menu < menus.size and @dish < menus[@menu].dishes.size
+}
+
+// Returns the place of every dish, in the menus' order.
+pub fn places_in(menus: [Menu]) -> List<Place> {
+  claim every place: Place { result.has(place) == place.is_in(menus) }
+
+  var places = List<Place>()
+  for menu in 0..menus.size {
+    for dish in 0..menus[menu].dishes.size { places.push(Place { menu, dish }) }
+  }
+
+  places
+}
+
+pub fn read_menu(menu_name: Str, file: Str) -> Menu {
   lines = layout.read_lines(file)
 
   // Only the nurse can tell "pea-" and "nuts", which are one word, from "sesame-" and "coated".
@@ -18,7 +41,7 @@ pub fn read_dishes(menu_name: Str, file: Str) -> List<Dish> {
     fail Mistake { line: none, message: "the menu has no dishes" }
   }
 
-  entries.map(entry => {
+  dishes = entries.map(entry => {
     if is_note(entry.name) {
       fail entry.head.mistake(
         "\"{entry.name}\" isn't a dish, so indent this line under each dish that it's about"
@@ -29,6 +52,8 @@ pub fn read_dishes(menu_name: Str, file: Str) -> List<Dish> {
     for line in entry.continued { text.add("\n{line.text}") }
     Dish { name: entry.name, menu_name, line: entry.head.number, prose: Prose(text) }
   })
+
+  Menu { dishes }
 }
 
 // A note may be about the dish above it, the one below or the whole menu, so it isn't guessed at.

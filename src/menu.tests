@@ -1,9 +1,9 @@
 fn summary(file: Str) -> List<(Int, Text, Text)> {
-  read_dishes("lunch", file).map(dish => (Int(dish.line), dish.name, dish.prose.text))
+  read_menu("lunch", file).dishes.map(dish => (Int(dish.line), dish.name, dish.prose.text))
 }
 
 fn refused_line(file: Str) -> Int? {
-  _ = read_dishes("lunch", file) catch mistake { return mistake.line.map(line => Int(line)) }
+  _ = read_menu("lunch", file) catch mistake { return mistake.line.map(line => Int(line)) }
   none
 }
 
@@ -32,7 +32,7 @@ test "no word of a menu is lost" (lines: List<(Bool, Text)>) {
     file.add(if is_indented { "\n  {text}" } else { "\nDish: {text}" })
   }
 
-  dishes = read_dishes("lunch", file) catch _ { return }
+  dishes = (read_menu("lunch", file).dishes) catch _ { return }
   expect dishes.flat_map(dish => dish.prose.words.map(word => word.key))
     == Prose(file).words.map(word => word.key)
 }

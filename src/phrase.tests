@@ -1,13 +1,12 @@
 // Tries the rule for apostrophes, from a list as it's read to the phrase that's cited.
-import ./helpers { dish_of }
-import ./screening { screen }
+import ./helpers { dish_of, verdicts_on }
 import ./students
 
 // Returns what's cited for each text, which is empty if the synonym isn't found there.
 fn cited_for(synonym: Str, texts: [Text]) -> List<Text> {
   going = students.read_synonym_lists("Ada: {synonym}").students_on(["Ada"])
   var cited = List.filled(texts.size, Text(""))
-  for dish in screen(going, texts.map(text => dish_of(text))).verdicts[0].unsafe_dishes {
+  for dish in verdicts_on(going, texts.map(text => dish_of(text)))[0].unsafe_dishes {
     cited[dish.index] = dish.exposures.map(found => found.phrase).join(" | ")
   }
 

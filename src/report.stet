@@ -1,15 +1,14 @@
 // Writes the verdicts for the nurse.
 import printf
-import ./menu { Dish }
-import ./screening { Screening, Verdict }
-import ./search { Allergy }
+import ./menu { Dish, Menu }
+import ./screening { ScreenedDish, Screening, Verdict }
 import ./students { Student }
 
 // `in_no_family` has students with just those of their allergens that are in no family.
 // `not_going` has the students with a synonym list who aren't on the roster.
 pub fn write<E>(
   screened: Screening,
-  dishes: [Dish],
+  menus: [Menu],
   in_no_family: [Student],
   not_going: [Text],
   print: fn(Str) fails E,
@@ -17,15 +16,15 @@ pub fn write<E>(
   verdicts = screened.verdicts
   var report = ""
   for verdict in verdicts {
-    add_verdict(edit report, verdict, dishes)
+    add_verdict(edit report, verdict, screened.dishes, menus)
     add_line(edit report, "")
   }
 
-  if screened.cleared.any(allergies => not allergies.is_empty()) {
+  if screened.dishes.any(dish => not dish.cleared.is_empty()) {
     add_line(edit report, "Cleared only by a free-of phrase, so read these yourself:")
-    for index, allergies in screened.cleared {
-      if allergies.is_empty() { continue }
-      add_cleared_dish(edit report, dishes[index], allergies, verdicts)
+    for dish in screened.dishes {
+      if dish.cleared.is_empty() { continue }
+      add_cleared_dish(edit report, dish, menus, verdicts)
 
       // Every dish may name every student, so this list isn't held whole.
       print(report)
@@ -45,7 +44,7 @@ pub fn write<E>(
     add_line(edit report, "Not on the roster, so not checked: {not_going.join("; ")}")
   }
 
-  dish_count = dishes.size.with_noun("dish", "dishes")
+  dish_count = screened.dishes.size.with_noun("dish", "dishes")
   student_count = verdicts.size.with_noun("student")
   at_risk = verdicts.count(verdict => not verdict.unsafe_dishes.is_empty())
   add_line(
@@ -55,20 +54,21 @@ pub fn write<E>(
   print(report)
 }
 
-fn add_verdict(edit report: Text, verdict: Verdict, dishes: [Dish]) {
+fn add_verdict(edit report: Text, verdict: Verdict, dishes: [ScreenedDish], menus: [Menu]) {
   add_line(edit report, heading(verdict))
   for unsafe_dish in verdict.unsafe_dishes {
-    add_dish_name(edit report, dishes[unsafe_dish.index])
+    add_dish_name(edit report, dishes[unsafe_dish.index].place.dish_in(menus))
     for exposure in unsafe_dish.exposures {
       add_line(edit report, "    {exposure.allergen}: \"{exposure.phrase}\"")
     }
   }
 }
 
-fn add_cleared_dish(edit report: Text, dish: Dish, allergies: [Allergy], verdicts: [Verdict]) {
+fn add_cleared_dish(edit report: Text, screened: ScreenedDish, menus: [Menu], verdicts: [Verdict]) {
+  dish = screened.place.dish_in(menus)
   add_dish_name(edit report, dish)
   add_line(edit report, "    \"{dish.prose.text}\"")
-  for own in allergies.chunks_by(allergy => allergy.student) {
+  for own in screened.cleared.chunks_by(allergy => allergy.student) {
     student = verdicts[own[0].student].student
     allergens = own.map(allergy => student.allergens[allergy.allergen].name).join(", ")
     add_line(edit report, "    for {student.name} ({allergens})")

@@ -1,6 +1,6 @@
 // Checks every dish against every student, with one search of each dish.
 import ./citing { Exposure, are_cited_from, exposures_by_student, misses_nothing }
-import ./menu { Dish }
+import ./menu { Menu, Place }
 import ./prose { Prose, Span }
 import ./rules
 import ./search { Allergy, Findings, Search }
@@ -11,21 +11,33 @@ pub data UnsafeDish { index: Size, exposures: List<Exposure> }
 
 pub data Verdict { student: Student, unsafe_dishes: List<UnsafeDish> = [] }
 
+// `cleared` is what the dish mentions of the allergies of those that a label cleared it for.
+pub data ScreenedDish { place: Place, cleared: List<Allergy> }
+
 pub data Screening {
-  verdicts: List<Verdict>,       // for each student, in order
-  cleared: List<List<Allergy>>,  // for each dish, what it mentions of those a label cleared it for
+  verdicts: List<Verdict>,     // for each student, in order
+  dishes: List<ScreenedDish>,  // for each dish, in the menus' order
 }
 
-pub fn screen(going: [Student], dishes: [Dish]) -> Screening {
+pub fn screen(going: [Student], menus: [Menu]) -> Screening {
   claim if succeeds {
     result.verdicts.size == going.size
       and every at, verdict in result.verdicts { verdict.student == going[at] }
   }
 
+  // Every dish on every menu is screened.
+  claim if succeeds {
+    every place: Place {
+      place.is_in(menus) == any dish in result.dishes { dish.place == place }
+    }
+  }
+
   // Each mention of a student's allergen is cited in their verdict, unless it's suppressed.
   claim if succeeds {
     every verdict in result.verdicts {
-      every index, dish in dishes { reports_dish(verdict, index, dish.prose) }
+      every index, dish in result.dishes {
+        reports_dish(verdict, index, dish.place.dish_in(menus).prose)
+      }
     }
   }
 
@@ -33,8 +45,10 @@ pub fn screen(going: [Student], dishes: [Dish]) -> Screening {
   // list, and never says "free", is never passed for them.
   claim if succeeds {
     every verdict in result.verdicts {
-      every index, dish in dishes {
-        if plainly_exposes(dish.prose, verdict.student) { verdict.flags(index) }
+      every index, dish in result.dishes {
+        if plainly_exposes(dish.place.dish_in(menus).prose, verdict.student) {
+          verdict.flags(index)
+        }
       }
     }
   }
@@ -44,8 +58,8 @@ pub fn screen(going: [Student], dishes: [Dish]) -> Screening {
   claim if succeeds {
     every verdict in result.verdicts {
       every flagged in verdict.unsafe_dishes {
-        flagged.index < dishes.size
-          and are_cited_from(flagged.exposures, verdict.student, dishes[flagged.index].prose)
+        result.dishes.get(flagged.index) is some(dish)
+          and are_cited_from(flagged.exposures, verdict.student, dish.place.dish_in(menus).prose)
       }
     }
   }
@@ -53,22 +67,30 @@ pub fn screen(going: [Student], dishes: [Dish]) -> Screening {
   // Whatever the labels say, a dish that mentions a student's allergen is either unsafe for them or
   // listed as cleared with that allergen, and never both. Nothing else is listed as cleared.
   claim if succeeds {
-    result.cleared.size == dishes.size and every index, allergies in result.cleared {
-      are_cleared(allergies, going, result.verdicts, index, dishes[index].prose)
+    every index, dish in result.dishes {
+      are_cleared(dish.cleared, going, result.verdicts, index, dish.place.dish_in(menus).prose)
     }
   }
 
   searcher = Search(going)
-  var verdicts = going.map(student => Verdict { student }), cleared = List<List<Allergy>>()
-  for index, dish in dishes {
+  places = menu.places_in(menus)
+  var verdicts = going.map(student => Verdict { student }), dishes = List<ScreenedDish>()
+  for index, place in places {
+    invariant dishes.size == index and every done, dish in dishes { dish.place == places[done] }
     invariant every verdict in verdicts {
-      every done in 0..index { reports_dish(verdict, done, dishes[done].prose) }
+      every done in 0..index {
+        reports_dish(verdict, done, places[done].dish_in(menus).prose)
+      }
     }
 
     invariant every verdict in verdicts {
       every flagged in verdict.unsafe_dishes {
-        flagged.index < dishes.size
-          and are_cited_from(flagged.exposures, verdict.student, dishes[flagged.index].prose)
+        flagged.index < places.size
+          and are_cited_from(
+            flagged.exposures,
+            verdict.student,
+            places[flagged.index].dish_in(menus).prose,
+          )
       }
     }
 
@@ -76,10 +98,11 @@ pub fn screen(going: [Student], dishes: [Dish]) -> Screening {
       every later: Int { later < index or not verdict.flags(later) }
     }
 
-    invariant cleared.size == index and every done, allergies in cleared {
-      are_cleared(allergies, going, verdicts, done, dishes[done].prose)
+    invariant every done, dish in dishes {
+      are_cleared(dish.cleared, going, verdicts, done, places[done].dish_in(menus).prose)
     }
 
+    dish = place.dish_in(menus)
     findings = searcher.find(dish.prose.words)
     prove every allergy: Allergy {
       findings.mentions.has(allergy) == is_mentioned(allergy, going, dish.prose)
@@ -89,10 +112,10 @@ pub fn screen(going: [Student], dishes: [Dish]) -> Screening {
 
     by_student = exposures_by_student(going, findings, dish.prose)
     add_dish(edit verdicts, index, by_student)
-    cleared.push(cleared_allergies(findings, by_student))
+    dishes.push(ScreenedDish { place, cleared: cleared_allergies(findings, by_student) })
   }
 
-  Screening { verdicts, cleared }
+  Screening { verdicts, dishes }
 }
 
 // Returns them in the roster's order, and then in the order of each student's list.

@@ -1,5 +1,5 @@
 import ./citing { Exposure }
-import ./helpers { cited, dish_of, student_with }
+import ./helpers { cited, dish_of, student_with, verdicts_on }
 
 test "each synonym is cited as it was written" {
   expect cited("GroundNut stew, fried in Arachis-Oil") == "GroundNut | Arachis-Oil"
@@ -12,7 +12,7 @@ test "the longest synonym is the one that's cited" {
 
 test "each student is checked against their own list" {
   going = [student_with(["milk, butter"]), student_with([]), student_with(["nut, peanut butter"])]
-  verdicts = screen(going, [dish_of("apple"), dish_of("peanut butter"), dish_of("Milk")]).verdicts
+  verdicts = verdicts_on(going, [dish_of("apple"), dish_of("peanut butter"), dish_of("Milk")])
   expect verdicts[0].unsafe_dishes == [
     UnsafeDish { index: 1, exposures: [Exposure { allergen: "milk", phrase: "butter" }] },
     UnsafeDish { index: 2, exposures: [Exposure { allergen: "milk", phrase: "Milk" }] },
@@ -196,7 +196,7 @@ test "cites exactly what a model of the spec cites" (
     dish_of(texts.join(". "))
   })
 
-  verdicts = screen(going, dishes).verdicts
+  verdicts = verdicts_on(going, dishes)
   for student, allergy in allergies {
     allergen = allergy.list.cut(',').0
     var expected = List<UnsafeDish>()
