@@ -6,8 +6,16 @@ import ./rules
 import ./search { Allergy, Findings }
 import ./students { Allergen, Student }
 
-// `phrase` is as the caterer wrote it.
-pub data Exposure { allergen: Text, phrase: Text }
+// `phrase` is as the caterer wrote it. `notice_line` is none if it's in the dish's own text.
+pub data Exposure { allergen: Text, phrase: Text, notice_line: Size? = none }
+
+// Leaves out the students who aren't exposed to anything.
+pub type ExposuresByStudent = Map<Size, List<Exposure>>
+
+// Puts each student's further exposures after those that they have.
+pub fn add_all(edit by_student: ExposuresByStudent, more: ExposuresByStudent) {
+  for student, exposures in more { by_student.get_or_insert(student, []).extend(exposures) }
+}
 
 pub spec fn misses_nothing(exposures: [Exposure], student: Student, dish: Prose) -> Bool {
   opaque
@@ -43,21 +51,21 @@ spec fn Exposure.shows(self, allergen: Allergen, dish: Prose) -> Bool {
   }
 }
 
-// Leaves out the students who aren't exposed to anything.
 pub fn exposures_by_student(
   going: [Student],
   findings: Findings,
-  dish: Prose,
-) -> Map<Size, List<Exposure>> {
-  proved require findings.has_mentions_of(going, dish.words), findings.has_every_cue(dish.words)
+  labels: Labels,
+  notice_line: Size?,
+) -> ExposuresByStudent {
+  proved require findings.has_mentions_of(going, labels.dish.words)
   claim every at, exposures in result {
-    at < going.size and are_cited_from(exposures, going[at], dish)
+    at < going.size and are_cited_from(exposures, going[at], labels.dish)
   }
 
-  claim every at, student in going { misses_nothing(result.get(at) else [], student, dish) }
+  claim every at, student in going { misses_nothing(result.get(at) else [], student, labels.dish) }
 
-  dish_labels = Labels(dish, findings.cues)
-  var by_student = Map<Size, List<Exposure>>()
+  spec dish = labels.dish
+  var by_student = ExposuresByStudent()
   prove every allergy: Allergy {
     if allergy.among(going) is some(allergen) and not findings.mentions.has(allergy) {
       cites_all([], allergen, dish)
@@ -75,7 +83,8 @@ pub fn exposures_by_student(
       }
     }
 
-    found = exposures_to(going[allergy.student].allergens[allergy.allergen], dish_labels, spans)
+    found =
+      exposures_to(going[allergy.student].allergens[allergy.allergen], labels, spans, notice_line)
     proof citing_more_misses_nothing(by_student.get(allergy.student) else [], found, dish)
     if not found.is_empty() { by_student.get_or_insert(allergy.student, []).append(found) }
   }
@@ -90,7 +99,12 @@ pub fn exposures_by_student(
   by_student
 }
 
-fn exposures_to(allergen: Allergen, labels: Labels, mentions: [Span]) -> List<Exposure> {
+fn exposures_to(
+  allergen: Allergen,
+  labels: Labels,
+  mentions: [Span],
+  notice_line: Size?,
+) -> List<Exposure> {
   proved require every span: Span {
     mentions.has(span) == rules.is_mention(labels.dish.words, allergen, span)
   }
@@ -99,7 +113,7 @@ fn exposures_to(allergen: Allergen, labels: Labels, mentions: [Span]) -> List<Ex
   claim every found in result { found.shows(allergen, labels.dish) }
 
   exposure.exposing_phrases(labels, mentions)
-    .map(span => Exposure { allergen: allergen.name, phrase: labels.dish.quote(span) })
+    .map(span => Exposure { allergen: allergen.name, phrase: labels.dish.quote(span), notice_line })
 }
 
 proof fn citing_more_misses_nothing(some_found: [Exposure], more: [Exposure], dish: Prose) {

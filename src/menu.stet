@@ -5,7 +5,10 @@ import ./prose { Prose }
 // `prose` is all that the menu says of the dish, including its name.
 pub data Dish { name: Text, menu_name: Text, line: Size, prose: Prose }
 
-pub data Menu { dishes: List<Dish> }
+// What a menu says of all its dishes, from the name "All dishes" on.
+pub data Notice { line: Size, prose: Prose }
+
+pub data Menu { dishes: List<Dish>, notices: List<Notice> = [] }
 
 // One dish of one menu, by their indexes.
 pub data Place { menu: Size, dish: Size }

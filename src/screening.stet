@@ -1,6 +1,8 @@
-// Checks every dish against every student, with one search of each dish.
-import ./citing { Exposure, are_cited_from, exposures_by_student, misses_nothing }
+// Checks every dish against every student, with one search of each dish and each notice.
+import ./citing { Exposure, ExposuresByStudent, are_cited_from, misses_nothing }
+import ./labels { Labels }
 import ./menu { Menu, Place }
+import ./notices { Notices }
 import ./prose { Prose, Span }
 import ./rules
 import ./search { Allergy, Findings, Search }
@@ -73,6 +75,7 @@ pub fn screen(going: [Student], menus: [Menu]) -> Screening {
   }
 
   searcher = Search(going)
+  notices_by_menu = menus.map(one => Notices(going, searcher, one.notices))
   places = menu.places_in(menus)
   var verdicts = going.map(student => Verdict { student }), dishes = List<ScreenedDish>()
   for index, place in places {
@@ -110,21 +113,32 @@ pub fn screen(going: [Student], menus: [Menu]) -> Screening {
       prove if findings.mentions.get(allergy) is some(spans) { spans.has(spans[0]) }
     }
 
-    by_student = exposures_by_student(going, findings, dish.prose)
+    on_menu = notices_by_menu[place.menu]
+    dish_labels = Labels(dish.prose, findings.cues)
+    var by_student = citing.exposures_by_student(going, findings, dish_labels, none)
+    citing.add_all(edit by_student, on_menu.exposures)
     add_dish(edit verdicts, index, by_student)
-    dishes.push(ScreenedDish { place, cleared: cleared_allergies(findings, by_student) })
+    dishes.push(ScreenedDish { place, cleared: cleared_allergies(findings, on_menu, by_student) })
   }
 
   Screening { verdicts, dishes }
 }
 
 // Returns them in the roster's order, and then in the order of each student's list.
-fn cleared_allergies(findings: Findings, by_student: Map<Size, List<Exposure>>) -> List<Allergy> {
+fn cleared_allergies(
+  findings: Findings,
+  on_menu: Notices,
+  by_student: ExposuresByStudent,
+) -> List<Allergy> {
   claim every allergy: Allergy {
-    result.has(allergy) == (findings.mentions.has(allergy) and not by_student.has(allergy.student))
+    result.has(allergy)
+      == ((findings.mentions.has(allergy) or on_menu.mentioned.has(allergy))
+        and not by_student.has(allergy.student))
   }
 
-  findings.mentions.keys()
+  var mentioned = findings.mentions.keys()
+  mentioned.append(on_menu.mentioned.keys().filter(allergy => not findings.mentions.has(allergy)))
+  mentioned
     .filter(allergy => not by_student.has(allergy.student))
     .sorted_by(allergy => (allergy.student, allergy.allergen))
 }
@@ -151,7 +165,7 @@ spec fn Verdict.flags(self, index: Int) -> Bool {
   any flagged in @unsafe_dishes { flagged.index == index }
 }
 
-fn add_dish(edit verdicts: [Verdict], index: Size, by_student: Map<Size, List<Exposure>>) {
+fn add_dish(edit verdicts: [Verdict], index: Size, by_student: ExposuresByStudent) {
   claim every at, verdict in verdicts {
     was = (old verdicts)[at]
     verdict.student == was.student

@@ -1,0 +1,57 @@
+import ./helpers { dish_of, student_with }
+import ./menu { Menu }
+import ./prose { Prose }
+import ./screening { screen }
+
+// The notices are on lines 1, 2 and so on.
+fn menu_of(dishes: [Str], notices: [Str]) -> Menu {
+  Menu {
+    dishes: dishes.map(text => dish_of(text)),
+    notices: List.filled_by(notices.size, at => Notice { line: at + 1, prose: Prose(notices[at]) }),
+  }
+}
+
+// Says of each dish what's cited, with the line of any notice, or else whether a label cleared it.
+fn outcomes(menus: [Menu]) -> List<Text> {
+  screened = screen([student_with(["peanut, arachis oil", "nut"])], menus)
+  var said = screened.dishes.map(dish => Text(if dish.cleared.is_empty() { "" } else { "cleared" }))
+  for flagged in screened.verdicts[0].unsafe_dishes {
+    phrases = flagged.exposures.map(found => {
+      if found.notice_line is some(line) { "{found.phrase} @{line}" } else { found.phrase }
+    })
+
+    said[flagged.index].add(phrases.join(" | "))
+  }
+
+  said
+}
+
+test "a notice's phrases follow each dish's own, notice by notice" {
+  lunch = menu_of(["Rice", "Peanut bar"], ["May contain nuts", "Hot", "In arachis oil, with nuts"])
+  from_notices = "May contain nuts @1 | arachis oil @3 | nuts @3"
+  expect outcomes([lunch]) == [from_notices, "Peanut | {from_notices}"]
+}
+
+test "a notice counts for no dish on another menu" {
+  menus = [menu_of(["Toast"], []), menu_of(["Rice"], ["nuts"]), menu_of(["Tea"], ["Nut-free"])]
+  expect outcomes(menus + [menus[0]]) == ["", "nuts @1", "cleared", ""]
+}
+
+test "a free-of phrase clears nothing in another text" {
+  expect outcomes([menu_of(["Rice", "With nuts", "Peanuts"], ["Nut-free"])])
+    == ["cleared", "nuts", "Peanuts"]
+  expect outcomes([menu_of(["Nut-free"], ["May contain nuts", "Nut-free"])])
+    == ["May contain nuts @1"]
+}
+
+test "no phrase or sentence runs from one text into the next" {
+  (first, second, outcome) = each(
+    ("In arachis", "oil", ""),
+    ("Not spicy", "nut-free", "cleared"),
+    ("Nut-free", "sauce on request", "cleared"),
+    ("May contain milk", "nut free", "cleared"),
+  )
+  expect outcomes([menu_of([first], [second]), menu_of(["Rice"], [first, second])])
+    == [outcome, outcome]
+  expect outcomes([menu_of(["With nuts"], ["free drink"])]) == ["nuts"]
+}
