@@ -56,6 +56,7 @@ pub fn exposures_by_student(
   findings: Findings,
   labels: Labels,
   notice_line: Size?,
+  is_disclaimed: Bool,
 ) -> ExposuresByStudent {
   proved require findings.has_mentions_of(going, labels.dish.words)
   claim every at, exposures in result {
@@ -83,8 +84,13 @@ pub fn exposures_by_student(
       }
     }
 
-    found =
-      exposures_to(going[allergy.student].allergens[allergy.allergen], labels, spans, notice_line)
+    found = exposures_to(
+      going[allergy.student].allergens[allergy.allergen],
+      labels,
+      spans,
+      notice_line,
+      is_disclaimed,
+    )
     proof citing_more_misses_nothing(by_student.get(allergy.student) else [], found, dish)
     if not found.is_empty() { by_student.get_or_insert(allergy.student, []).append(found) }
   }
@@ -104,6 +110,7 @@ fn exposures_to(
   labels: Labels,
   mentions: [Span],
   notice_line: Size?,
+  is_disclaimed: Bool,
 ) -> List<Exposure> {
   proved require every span: Span {
     mentions.has(span) == rules.is_mention(labels.dish.words, allergen, span)
@@ -112,7 +119,7 @@ fn exposures_to(
   claim cites_all(result, allergen, labels.dish)
   claim every found in result { found.shows(allergen, labels.dish) }
 
-  exposure.exposing_phrases(labels, mentions)
+  exposure.exposing_phrases(labels, mentions, is_disclaimed)
     .map(span => Exposure { allergen: allergen.name, phrase: labels.dish.quote(span), notice_line })
 }
 

@@ -1,15 +1,18 @@
-// Decides which mentions of one allergen, in one dish, expose a student to it.
+// Decides which mentions of one allergen, in one dish or notice, expose a student to it.
 import ./free_of
 import ./labels { Labels }
 import ./prose { Span }
 import ./rules
 
-// Returns the phrases to cite, in the order that they were written.
-pub fn exposing_phrases(labels: Labels, mentions: [Span]) -> List<Span> {
+// Returns the phrases to cite, in the order that they were written. `is_disclaimed` says that a
+// disclaimer applies, which may be in another text.
+pub fn exposing_phrases(labels: Labels, mentions: [Span], is_disclaimed: Bool) -> List<Span> {
   // Every mention is cited, unless it's part of a mention of the same allergen that's suppressed.
   claim every mention in mentions {
     is_covered(mention, result) or any named in mentions {
-      named.covers(mention) and rules.may_be_suppressed(labels.dish.words, named)
+      not is_disclaimed
+        and named.covers(mention)
+        and rules.may_be_suppressed(labels.dish.words, named)
     }
   }
 
@@ -18,7 +21,9 @@ pub fn exposing_phrases(labels: Labels, mentions: [Span]) -> List<Span> {
     any mention in mentions { phrase.covers(mention) }
   }
 
-  outermost(outermost(mentions).filter_map(mention => exposing_phrase(labels, mention)))
+  outermost(
+    outermost(mentions).filter_map(mention => exposing_phrase(labels, mention, is_disclaimed))
+  )
 }
 
 spec fn is_covered(span: Span, spans: [Span]) -> Bool {
@@ -26,11 +31,11 @@ spec fn is_covered(span: Span, spans: [Span]) -> Bool {
 }
 
 // Returns the phrase to cite for a mention, or none if a free-of phrase suppresses it.
-fn exposing_phrase(labels: Labels, mention: Span) -> Span? {
+fn exposing_phrase(labels: Labels, mention: Span, is_disclaimed: Bool) -> Span? {
   claim if result is some(phrase) {
     phrase.covers(mention)
   } else {
-    rules.may_be_suppressed(labels.dish.words, mention)
+    not is_disclaimed and rules.may_be_suppressed(labels.dish.words, mention)
   }
 
   label = free_of.around(labels.dish.words, mention)
@@ -43,7 +48,8 @@ fn exposing_phrase(labels: Labels, mention: Span) -> Span? {
   }
 
   free = label else return mention
-  labels.doubt_about(free.span).map(doubt => doubt.joined(free.span))
+  if labels.doubt_about(free.span) is some(doubt) { return doubt.joined(free.span) }
+  if is_disclaimed { free.span } else { none }
 }
 
 // Drops each span that's inside another, as "peanut" is inside "peanut butter".

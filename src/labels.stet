@@ -12,7 +12,7 @@ pub type Labels {
   warnings: List<Span>,
   doubts_before: List<Span>,
   doubts_after: List<Span>,
-  disclaimer: Span?,
+  pub readonly disclaimer: Span?,
 }
   claim lists_every(@dish.words, :warning, @warnings)
   claim lists_every(@dish.words, :doubt_before, @doubts_before)

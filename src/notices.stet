@@ -1,24 +1,46 @@
 // Works out what a menu's notices say to the students, once for all of its dishes.
-import ./citing { ExposuresByStudent }
+import ./citing { ExposuresByStudent, exposures_by_student }
 import ./labels { Labels }
 import ./menu { Notice }
-import ./search { Allergy, Search }
+import ./search { Allergy, Findings, Search }
 import ./students { Student }
 
-// Each student's exposures are in the notices' order.
-pub data Notices { mentioned: Set<Allergy>, exposures: ExposuresByStudent }
+// Each student's exposures are in the notices' order. A dish's disclaimer takes back the notices'
+// free-of phrases for that dish alone, so they're read both ways.
+pub data Notices {
+  mentioned: Set<Allergy> = Set(),
+  has_disclaimer: Bool = false,
+  as_written: ExposuresByStudent = Map(),
+  if_disclaimed: ExposuresByStudent = Map(),
+}
 
 pub fn Notices.new(going: [Student], searcher: Search, notices: [Notice]) -> Notices {
-  var mentioned = Set<Allergy>(), exposures = ExposuresByStudent()
+  var all = Notices {}
   for notice in notices {
     findings = searcher.find(notice.prose.words)
-    notice_labels = Labels(notice.prose, findings.cues)
-    mentioned.extend(findings.mentions.keys())
-    citing.add_all(
-      edit exposures,
-      citing.exposures_by_student(going, findings, notice_labels, notice.line),
-    )
+    its_labels = Labels(notice.prose, findings.cues)
+    as_written =
+      exposures_by_student(going, findings, its_labels, notice.line, is_disclaimed: false)
+    if_disclaimed =
+      exposures_by_student(going, findings, its_labels, notice.line, is_disclaimed: true)
+    citing.add_all(edit all.as_written, as_written)
+    citing.add_all(edit all.if_disclaimed, if_disclaimed)
+    all.mentioned.extend(findings.mentions.keys())
+    if its_labels.disclaimer is not none { all.has_disclaimer = true }
   }
 
-  Notices { mentioned, exposures }
+  all
+}
+
+// Returns those who are exposed to a dish, by its own wording and then by the notices'.
+pub fn Notices.exposures_with(
+  self,
+  going: [Student],
+  findings: Findings,
+  dish: Labels,
+) -> ExposuresByStudent {
+  var by_student = exposures_by_student(going, findings, dish, none, @has_disclaimer)
+  is_disclaimed = @has_disclaimer or dish.disclaimer is not none
+  citing.add_all(edit by_student, if is_disclaimed { @if_disclaimed } else { @as_written })
+  by_student
 }

@@ -55,3 +55,31 @@ test "no phrase or sentence runs from one text into the next" {
     == [outcome, outcome]
   expect outcomes([menu_of(["With nuts"], ["free drink"])]) == ["nuts"]
 }
+
+const disclaimers: List<Text> = ["We cannot guarantee this", "May contain traces."]
+
+test "a notice's disclaimer takes back the free-of phrases of its own menu's dishes" {
+  dishes = ["Rice", "Nut-free, with nuts", "Free of peanuts"]
+  expect outcomes([menu_of(dishes, ["Hot", each(disclaimers)]), menu_of(dishes, ["Hot"])])
+    == ["", "Nut-free | nuts", "Free of peanuts", "", "nuts", "cleared"]
+}
+
+test "a dish's disclaimer takes back a notice's free-of phrase for that dish alone" {
+  expect outcomes([menu_of(["Rice", each(disclaimers), "Tea"], ["Nut-free"])])
+    == ["cleared", "Nut-free @1", "cleared"]
+}
+
+test "one notice's disclaimer takes back another's free-of phrase, above it or below" {
+  disclaimer = each(disclaimers)
+  menus = [menu_of(["Rice"], ["Nut-free", disclaimer]), menu_of(["Tea"], [disclaimer, "Nut-free"])]
+  expect outcomes(menus) == ["Nut-free @1", "Nut-free @2"]
+}
+
+test "a free-of phrase is still cited with a disclaimer in its own text" {
+  text = "Nut-free. No guarantees"
+  expect outcomes([menu_of([text], [text])]) == ["{text} | {text} @1"]
+}
+
+test "a notice of traces of something else takes nothing back" {
+  expect outcomes([menu_of(["Nut-free"], ["May contain traces of milk"])]) == ["cleared"]
+}

@@ -115,8 +115,7 @@ pub fn screen(going: [Student], menus: [Menu]) -> Screening {
 
     on_menu = notices_by_menu[place.menu]
     dish_labels = Labels(dish.prose, findings.cues)
-    var by_student = citing.exposures_by_student(going, findings, dish_labels, none)
-    citing.add_all(edit by_student, on_menu.exposures)
+    by_student = on_menu.exposures_with(going, findings, dish_labels)
     add_dish(edit verdicts, index, by_student)
     dishes.push(ScreenedDish { place, cleared: cleared_allergies(findings, on_menu, by_student) })
   }
