@@ -83,6 +83,9 @@ test "a menu can't control the terminal" with scenarios {
       .contains("  Egg\u{fffd}2J\u{fffd} (odd, line 1)")
     write_file("odd", "Bun:\u{9b}2J\tegg-free")
     expect run_command("roster synonyms odd").stdout.contains("    \"Bun:\u{fffd}2J egg-free\"\n")
+    write_file("odd", "Bun:\nAll dishes:\u{9b}2J\tegg-free")
+    expect run_command("roster synonyms odd").stdout
+      .contains("    \"All dishes:\u{fffd}2J egg-free\"\n")
   })
 }
 
@@ -514,6 +517,183 @@ test "a second families file is refused, and not passed over" with scenarios {
     write_file("families", nut_families)
     expect run_command("--families families --families families roster synonyms lunch")
       == refusal("--families was given twice (see --help)")
+  })
+}
+
+test "a notice makes every dish unsafe, and isn't counted as one" with scenarios {
+  expected = """
+    Ada (peanut): 2 unsafe dishes
+      Soup (lunch, line 2)
+        peanut: "prepared in a kitchen that handles peanuts" (all dishes, line 1)
+      Roll (lunch, line 3)
+        peanut: "prepared in a kitchen that handles peanuts" (all dishes, line 1)
+
+    Ben: no allergies
+
+    Dev (egg): nothing found
+
+    Checked 2 dishes for 3 students: 1 at risk.
+
+    """
+  lunch = """
+    All dishes: prepared in a kitchen that handles peanuts.
+    Soup: leek and potato.
+    Roll: white bread.
+    """
+  with_trip(() => {
+    write_file("roster", "Ada\nBen\nDev\n")
+    write_file("synonyms", "Ada: peanut\nBen: none\nDev: egg\n")
+    write_file("lunch", lunch)
+    expect run_command("roster synonyms lunch") == CommandResult { exit_code: 1, stdout: expected }
+  })
+}
+
+test "a notice may be below the dishes, and is cited by its first line" with scenarios {
+  expected = """
+    Cy (sesame): 2 unsafe dishes
+      Wrap (lunch, line 1)
+        sesame: "tahini"
+        sesame: "May contain sesame" (all dishes, line 4)
+      Apple (lunch, line 2)
+        sesame: "May contain sesame" (all dishes, line 4)
+
+    Checked 2 dishes for 1 student: 1 at risk.
+
+    """
+  lunch = """
+    Wrap: falafel and tahini.
+    Apple: one each.
+
+    *ALL DISHES*: packed by hand.
+      May contain sesame.
+    """
+  with_trip(() => {
+    write_file("roster", "Cy\n")
+    write_file("synonyms", "Cy: sesame, tahini\n")
+    write_file("lunch", lunch)
+    expect run_command("roster synonyms lunch") == CommandResult { exit_code: 1, stdout: expected }
+  })
+}
+
+test "a notice counts only on its own menu" with scenarios {
+  expected = """
+    Ada (peanut): 1 unsafe dish
+      Chips (lunch, line 1)
+        peanut: "arachis oil" (all dishes, line 2)
+
+    Checked 3 dishes for 1 student: 1 at risk.
+
+    """
+  with_trip(() => {
+    write_file("roster", "Ada\n")
+    write_file("synonyms", "Ada: peanut, arachis oil\n")
+    write_file("breakfast", "Toast: with jam.\n")
+    write_file("lunch", "Chips: thick cut.\nAll dishes: fried in arachis oil.\n")
+    write_file("tea", "Scone: with jam.\n")
+    expect run_command("roster synonyms breakfast lunch tea")
+      == CommandResult { exit_code: 1, stdout: expected }
+  })
+}
+
+test "the phrases from notices follow a dish's own, notice by notice" with scenarios {
+  expected = """
+    Eve (egg, milk, celery): 2 unsafe dishes
+      Quiche (lunch, line 2)
+        egg: "egg"
+        celery: "may contain celery" (all dishes, line 1)
+        milk: "butter" (all dishes, line 3)
+      Peas (lunch, line 4)
+        celery: "may contain celery" (all dishes, line 1)
+        milk: "butter" (all dishes, line 3)
+
+    Checked 2 dishes for 1 student: 1 at risk.
+
+    """
+  lunch = """
+    All dishes: may contain celery.
+    Quiche: egg and cress.
+    all dishes: cooked in butter.
+    Peas: with mint.
+    """
+  with_trip(() => {
+    write_file("roster", "Eve\n")
+    write_file("synonyms", "Eve:\n  egg\n  milk, butter\n  celery\n")
+    write_file("lunch", lunch)
+    expect run_command("roster synonyms lunch") == CommandResult { exit_code: 1, stdout: expected }
+  })
+}
+
+test "a cleared dish is listed with each notice on its menu" with scenarios {
+  expected = """
+    Ada (nut): nothing found
+
+    Dev (egg): nothing found
+
+    Cleared only by a free-of phrase, so read these yourself:
+      Soup (lunch, line 2)
+        "Soup: leek and potato."
+        "All dishes: nut-free."
+        "All dishes: served at noon. Bring a spoon."
+        for Ada (nut)
+      Flapjack (lunch, line 3)
+        "Flapjack: oats. Egg-free."
+        "All dishes: nut-free."
+        "All dishes: served at noon. Bring a spoon."
+        for Ada (nut)
+        for Dev (egg)
+
+    Checked 2 dishes for 2 students: 0 at risk.
+
+    """
+  lunch = """
+    All dishes: nut-free.
+    Soup: leek and potato.
+    Flapjack: oats. Egg-free.
+    All dishes: served at noon.
+      Bring a spoon.
+    """
+  with_trip(() => {
+    write_file("roster", "Ada\nDev\n")
+    write_file("synonyms", "Ada: nut\nDev: egg\n")
+    write_file("lunch", lunch)
+    expect run_command("roster synonyms lunch") == CommandResult { exit_code: 0, stdout: expected }
+  })
+}
+
+test "a notice is searched for what the families bring in" with scenarios {
+  expected = """
+    Cy (walnut): 2 unsafe dishes
+      All dishes platter (lunch, line 1)
+        walnut: "may contain nuts" (all dishes, line 3)
+      Soup (lunch, line 2)
+        walnut: "may contain nuts" (all dishes, line 3)
+
+    Dev (egg): 1 unsafe dish
+      All dishes platter (lunch, line 1)
+        egg: "mayonnaise"
+
+    Checked 2 dishes for 2 students: 2 at risk.
+
+    """
+  lunch = """
+    All dishes platter: with mayonnaise.
+    Soup: leek and potato.
+    All dishes: may contain nuts.
+    """
+  with_trip(() => {
+    write_file("roster", "Cy\nDev\n")
+    write_file("synonyms", "Cy: walnut\nDev: egg\n")
+    write_file("families", "nut: walnut, almond\negg: mayonnaise\n")
+    write_file("lunch", lunch)
+    expect run_command("--families families roster synonyms lunch")
+      == CommandResult { exit_code: 1, stdout: expected }
+  })
+}
+
+test "a menu with only notices is refused, even beside one with dishes" with scenarios {
+  with_trip(() => {
+    write_file("tea", "All dishes: may contain peanuts.\n")
+    expect run_command("roster synonyms lunch tea") == refusal("tea: the menu has no dishes")
   })
 }
 

@@ -1,8 +1,8 @@
 // Reads a caterer's menu.
-import ./layout { Mistake }
+import ./layout { Entry, Mistake }
 import ./prose { Prose }
 
-// `prose` is all that the menu says of the dish, including its name.
+// `prose` is all that the menu says of this dish alone, including its name.
 pub data Dish { name: Text, menu_name: Text, line: Size, prose: Prose }
 
 // What a menu says of all its dishes, from the name "All dishes" on.
@@ -39,30 +39,39 @@ pub fn read_menu(menu_name: Str, file: Str) -> Menu {
     fail broken.mistake("this line ends with a hyphen, so join the word up")
   }
 
-  entries = layout.read_entries(lines, "dish")
-  if entries.is_empty() {
-    fail Mistake { line: none, message: "the menu has no dishes" }
-  }
+  var dishes = List<Dish>(), notices = List<Notice>()
+  for entry in layout.read_entries(lines, "dish") {
+    heading = words_of(entry.name)
 
-  dishes = entries.map(entry => {
-    if is_note(entry.name) {
+    // A note may be about the dish above it, the one below or them all, so it isn't guessed at.
+    if note_headings.has(heading) {
       fail entry.head.mistake(
         "\"{entry.name}\" isn't a dish, so indent this line under each dish that it's about"
       )
     }
 
-    var text = entry.head.text
-    for line in entry.continued { text.add("\n{line.text}") }
-    Dish { name: entry.name, menu_name, line: entry.head.number, prose: Prose(text) }
-  })
+    line = entry.head.number
+    if heading == "all dishes" {
+      notices.push(Notice { line, prose: prose_of(entry) })
+    } else {
+      dishes.push(Dish { name: entry.name, menu_name, line, prose: prose_of(entry) })
+    }
+  }
 
-  Menu { dishes }
+  if dishes.is_empty() {
+    fail Mistake { line: none, message: "the menu has no dishes" }
+  }
+
+  Menu { dishes, notices }
 }
 
-// A note may be about the dish above it, the one below or the whole menu, so it isn't guessed at.
-fn is_note(name: Str) -> Bool {
-  note_headings.has(Prose(name).words.map(word => word.key).join(" "))
+fn prose_of(entry: Entry) -> Prose {
+  var text = copy entry.head.text
+  for line in entry.continued { text.add("\n{line.text}") }
+  Prose(text)
 }
+
+fn words_of(name: Str) -> Text { Prose(name).words.map(word => word.key).join(" ") }
 
 const note_headings: List<Text> = [
   "allergen", "allergens", "allergy advice", "ingredients", "contains", "may contain", "note",

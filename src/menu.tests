@@ -18,8 +18,11 @@ test "text that belongs to no dish is refused" {
   expect summary(": peanuts") fails Mistake { line: 1, .. }
 }
 
-test "an empty menu is refused" {
-  expect summary(each("", " \n\n")) fails Mistake { line: none, .. }
+test "a menu that's empty, or has only notices, is refused" {
+  expect summary(each("", " \n\n", "All dishes: hot\n  Soup: leek\nAll dishes:")) fails Mistake {
+    line: none,
+    ..,
+  }
 }
 
 test "UTF-16, and lines that end with only a carriage return, are refused" {
@@ -73,6 +76,22 @@ test "a note that's indented is part of its dish" {
 test "a dish's name may have a note's name in it" {
   name = each("{each(note_names)} of summer", "Top {each(note_names)}", "Notebook cake", "#")
   expect summary("{name}: leek") == [(1, name, "{name}: leek")]
+}
+
+fn notices_in(file: Str) -> List<(Int, Text)> {
+  read_menu("lunch", file).notices.map(notice => (Int(notice.line), notice.prose.text))
+}
+
+test "a notice is never a dish, however it's typed and wherever it is" {
+  name = each("All dishes", "ALL DISHES ", "*all dishes*", "All-dishes", "All\u{a0} dishes")
+  file = "{name}: hot\nSoup: leek\n\n{name}:\n  may contain\n  nuts\nRice:\n{name}:"
+  expect summary(file) == [(2, "Soup", "Soup: leek"), (7, "Rice", "Rice:")]
+  expect notices_in(file) == [(1, "{name}: hot"), (4, "{name}:\nmay contain\nnuts"), (8, "{name}:")]
+}
+
+test "a line isn't a notice if it's indented, or has another name" {
+  line = each("  All dishes", "All dishes platter", "For all dishes", "All dish", "Alldishes")
+  expect notices_in("Soup: leek\n{line}: nuts") == []
 }
 
 table Hyphen  | text: Str {

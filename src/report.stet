@@ -59,7 +59,8 @@ fn add_verdict(edit report: Text, verdict: Verdict, dishes: [ScreenedDish], menu
   for unsafe_dish in verdict.unsafe_dishes {
     add_dish_name(edit report, dishes[unsafe_dish.index].place.dish_in(menus))
     for exposure in unsafe_dish.exposures {
-      add_line(edit report, "    {exposure.allergen}: \"{exposure.phrase}\"")
+      source = if exposure.notice_line is some(line) { " (all dishes, line {line})" } else { "" }
+      add_line(edit report, "    {exposure.allergen}: \"{exposure.phrase}\"{source}")
     }
   }
 }
@@ -68,6 +69,10 @@ fn add_cleared_dish(edit report: Text, screened: ScreenedDish, menus: [Menu], ve
   dish = screened.place.dish_in(menus)
   add_dish_name(edit report, dish)
   add_line(edit report, "    \"{dish.prose.text}\"")
+  for notice in menus[screened.place.menu].notices {
+    add_line(edit report, "    \"{notice.prose.text}\"")
+  }
+
   for own in screened.cleared.chunks_by(allergy => allergy.student) {
     student = verdicts[own[0].student].student
     allergens = own.map(allergy => student.allergens[allergy.allergen].name).join(", ")
