@@ -180,11 +180,15 @@ test "a synonym that's a remark and not a food is refused" with scenarios {
 }
 
 test "an unindented note about a dish is refused" with scenarios {
-  (name, text) = each(("ALLERGENS", "peanuts, soy"), ("Note", "we cannot guarantee this"))
+  (name, text) = each(
+    ("ALLERGENS", "peanuts, soy"),
+    ("Note", "we cannot guarantee this"),
+    ("Please note", "our kitchen handles peanuts."),
+  )
   with_trip(() => {
     expect run_for_ada("peanut", "Satay: chicken skewers.\n{name}: {text}\nRice: plain.\n")
       == refusal(
-        "lunch, line 2: \"{name}\" isn't a dish, so indent this line under each dish that it's about"
+        "lunch, line 2: \"{name}\" isn't a dish, so indent this line under each dish that it's about, or begin it with \"All dishes:\" if it's about the whole menu"
       )
   })
 }

@@ -46,7 +46,7 @@ pub fn read_menu(menu_name: Str, file: Str) -> Menu {
     // A note may be about the dish above it, the one below or them all, so it isn't guessed at.
     if note_headings.has(heading) {
       fail entry.head.mistake(
-        "\"{entry.name}\" isn't a dish, so indent this line under each dish that it's about"
+        "\"{entry.name}\" isn't a dish, so indent this line under each dish that it's about, or begin it with \"All dishes:\" if it's about the whole menu"
       )
     }
 
