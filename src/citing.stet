@@ -7,7 +7,18 @@ import ./search { Allergy, Findings }
 import ./students { Allergen, Student }
 
 // `phrase` is as the caterer wrote it. `notice_line` is none if it's in the dish's own text.
-pub data Exposure { allergen: Text, phrase: Text, notice_line: Size? = none }
+pub data Exposure {
+  allergen: Text,
+  phrase: Text,
+  notice_line: Size? = none,
+  is_taken_back: Bool = false,  // it's a free-of phrase, and its disclaimer is in another text
+}
+
+pub data Disclaimer { phrase: Text, notice_line: Size? }
+
+pub fn disclaimer_in(labels: Labels, notice_line: Size?) -> Disclaimer? {
+  Disclaimer { phrase: labels.dish.quote(try labels.disclaimer), notice_line }
+}
 
 // Leaves out the students who aren't exposed to anything.
 pub type ExposuresByStudent = Map<Size, List<Exposure>>
@@ -119,8 +130,22 @@ fn exposures_to(
   claim cites_all(result, allergen, labels.dish)
   claim every found in result { found.shows(allergen, labels.dish) }
 
-  exposure.exposing_phrases(labels, mentions, is_disclaimed)
-    .map(span => Exposure { allergen: allergen.name, phrase: labels.dish.quote(span), notice_line })
+  as_written = exposure.exposing_phrases(labels, mentions, is_disclaimed: false)
+  if not is_disclaimed {
+    return as_written.map(span => Exposure {
+      allergen: allergen.name,
+      phrase: labels.dish.quote(span),
+      notice_line,
+    })
+  }
+
+  exposing_anyway = Set.of(as_written)
+  exposure.exposing_phrases(labels, mentions, is_disclaimed: true).map(span => Exposure {
+    allergen: allergen.name,
+    phrase: labels.dish.quote(span),
+    notice_line,
+    is_taken_back: not exposing_anyway.has(span),
+  })
 }
 
 proof fn citing_more_misses_nothing(some_found: [Exposure], more: [Exposure], dish: Prose) {

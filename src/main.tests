@@ -694,6 +694,56 @@ test "a notice is searched for what the families bring in" with scenarios {
   })
 }
 
+test "a notice's disclaimer is cited beside the free-of phrases that it takes back" with scenarios {
+  expected = """
+    Ada (nut, egg, milk): 2 unsafe dishes
+      Bar (lunch, line 1)
+        nut: "Nut-free"
+        nut: "Free of nuts"
+        milk: "milk"
+        nut: "cannot guarantee" (all dishes, line 2)
+        egg: "May contain egg" (all dishes, line 3)
+      Cake (lunch, line 4)
+        nut: "nuts"
+        egg: "May contain egg" (all dishes, line 3)
+
+    Checked 2 dishes for 1 student: 1 at risk.
+
+    """
+  lunch = """
+    Bar: Nut-free, with milk. Free of nuts.
+    All dishes: we cannot guarantee any label.
+    All dishes: No guarantees. May contain egg.
+    Cake: with nuts.
+    """
+  with_trip(() => {
+    expect run_for_ada("nut\n  egg\n  milk", lunch)
+      == CommandResult { exit_code: 1, stdout: expected }
+  })
+}
+
+test "a dish's disclaimer is cited before the notice that it takes back" with scenarios {
+  expected = """
+    Ada (nut): 1 unsafe dish
+      Bar (lunch, line 2)
+        nut: "May contain traces"
+        nut: "nut-free" (all dishes, line 1)
+
+    Cleared only by a free-of phrase, so read these yourself:
+      Rice (lunch, line 3)
+        "Rice: plain."
+        "All dishes: nut-free."
+        for Ada (nut)
+
+    Checked 2 dishes for 1 student: 1 at risk.
+
+    """
+  with_trip(() => {
+    expect run_for_ada("nut", "All dishes: nut-free.\nBar: May contain traces.\nRice: plain.\n")
+      == CommandResult { exit_code: 1, stdout: expected }
+  })
+}
+
 test "a menu with only notices is refused, even beside one with dishes" with scenarios {
   with_trip(() => {
     write_file("tea", "All dishes: may contain peanuts.\n")

@@ -1,5 +1,5 @@
 // Works out what a menu's notices say to the students, once for all of its dishes.
-import ./citing { ExposuresByStudent, exposures_by_student }
+import ./citing { Disclaimer, ExposuresByStudent, exposures_by_student }
 import ./labels { Labels }
 import ./menu { Notice }
 import ./search { Allergy, Findings, Search }
@@ -9,7 +9,7 @@ import ./students { Student }
 // free-of phrases for that dish alone, so they're read both ways.
 pub data Notices {
   mentioned: Set<Allergy> = Set(),
-  has_disclaimer: Bool = false,
+  disclaimer: Disclaimer? = none,  // the first
   as_written: ExposuresByStudent = Map(),
   if_disclaimed: ExposuresByStudent = Map(),
 }
@@ -26,7 +26,9 @@ pub fn Notices.new(going: [Student], searcher: Search, notices: [Notice]) -> Not
     citing.add_all(edit all.as_written, as_written)
     citing.add_all(edit all.if_disclaimed, if_disclaimed)
     all.mentioned.extend(findings.mentions.keys())
-    if its_labels.disclaimer is not none { all.has_disclaimer = true }
+    if all.disclaimer is none {
+      all.disclaimer = citing.disclaimer_in(its_labels, notice.line)
+    }
   }
 
   all
@@ -39,8 +41,8 @@ pub fn Notices.exposures_with(
   findings: Findings,
   dish: Labels,
 ) -> ExposuresByStudent {
-  var by_student = exposures_by_student(going, findings, dish, none, @has_disclaimer)
-  is_disclaimed = @has_disclaimer or dish.disclaimer is not none
+  var by_student = exposures_by_student(going, findings, dish, none, @disclaimer is not none)
+  is_disclaimed = @disclaimer is not none or dish.disclaimer is not none
   citing.add_all(edit by_student, if is_disclaimed { @if_disclaimed } else { @as_written })
   by_student
 }

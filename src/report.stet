@@ -1,5 +1,6 @@
 // Writes the verdicts for the nurse.
 import printf
+import ./citing { Disclaimer, Exposure }
 import ./menu { Dish, Menu }
 import ./screening { ScreenedDish, Screening, Verdict }
 import ./students { Student }
@@ -57,11 +58,32 @@ pub fn write<E>(
 fn add_verdict(edit report: Text, verdict: Verdict, dishes: [ScreenedDish], menus: [Menu]) {
   add_line(edit report, heading(verdict))
   for unsafe_dish in verdict.unsafe_dishes {
-    add_dish_name(edit report, dishes[unsafe_dish.index].place.dish_in(menus))
-    for exposure in unsafe_dish.exposures {
-      source = if exposure.notice_line is some(line) { " (all dishes, line {line})" } else { "" }
-      add_line(edit report, "    {exposure.allergen}: \"{exposure.phrase}\"{source}")
+    dish = dishes[unsafe_dish.index]
+    add_dish_name(edit report, dish.place.dish_in(menus))
+    if dish.disclaimer is some(disclaimer) {
+      add_exposures(edit report, with_disclaimer(unsafe_dish.exposures, disclaimer))
+    } else {
+      add_exposures(edit report, unsafe_dish.exposures)
     }
+  }
+}
+
+// A free-of phrase doesn't show by itself why it's unsafe, so what took it back is cited too.
+fn with_disclaimer(exposures: [Exposure], disclaimer: Disclaimer) -> List<Exposure> {
+  taken_back = Set.of(exposures.filter(found => found.is_taken_back).map(found => found.allergen))
+  reasons = taken_back.map(allergen => Exposure {
+    allergen,
+    phrase: disclaimer.phrase,
+    notice_line: disclaimer.notice_line,
+  })
+
+  (exposures + reasons).sorted_by(found => found.notice_line else 0)
+}
+
+fn add_exposures(edit report: Text, exposures: [Exposure]) {
+  for exposure in exposures {
+    source = if exposure.notice_line is some(line) { " (all dishes, line {line})" } else { "" }
+    add_line(edit report, "    {exposure.allergen}: \"{exposure.phrase}\"{source}")
   }
 }
 

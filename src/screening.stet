@@ -1,5 +1,5 @@
 // Checks every dish against every student, with one search of each dish and each notice.
-import ./citing { Exposure, ExposuresByStudent, are_cited_from, misses_nothing }
+import ./citing { Disclaimer, Exposure, ExposuresByStudent, are_cited_from, misses_nothing }
 import ./labels { Labels }
 import ./menu { Menu, Place }
 import ./notices { Notices }
@@ -13,8 +13,11 @@ pub data UnsafeDish { index: Size, exposures: List<Exposure> }
 
 pub data Verdict { student: Student, unsafe_dishes: List<UnsafeDish> = [] }
 
-// `cleared` is what the dish mentions of the allergies of those that a label cleared it for.
-pub data ScreenedDish { place: Place, cleared: List<Allergy> }
+pub data ScreenedDish {
+  place: Place,
+  cleared: List<Allergy>,   // what it mentions of those a label cleared it for
+  disclaimer: Disclaimer?,  // its own, or else the first in its menu's notices
+}
 
 pub data Screening {
   verdicts: List<Verdict>,     // for each student, in order
@@ -117,7 +120,11 @@ pub fn screen(going: [Student], menus: [Menu]) -> Screening {
     dish_labels = Labels(dish.prose, findings.cues)
     by_student = on_menu.exposures_with(going, findings, dish_labels)
     add_dish(edit verdicts, index, by_student)
-    dishes.push(ScreenedDish { place, cleared: cleared_allergies(findings, on_menu, by_student) })
+    dishes.push(ScreenedDish {
+      place,
+      cleared: cleared_allergies(findings, on_menu, by_student),
+      disclaimer: citing.disclaimer_in(dish_labels, none) else on_menu.disclaimer,
+    })
   }
 
   Screening { verdicts, dishes }
