@@ -786,7 +786,16 @@ table Food | name_on_list: Str | list: Str                | on_menu: Str {
 
 type Label = plain | may_contain | free_of
 type Few<T> = List<T> where it.size <= 3
-data ModelDish { is_at_tea: Bool, sentences: Few<(Label, Food)> }
+
+data ModelEntry {
+  is_at_tea: Bool,
+  is_notice: Bool,
+  ends_in_disclaimer: Bool,
+  sentences: Few<(Label, Food)>,
+}
+
+// A dish or a notice, as it stands in its menu.
+data Written { entry: ModelEntry, name: Text, line: Int, lines: List<Text> }
 
 fn sentence(label: Label, food: Food) -> Text {
   match label {
@@ -796,61 +805,124 @@ fn sentence(label: Label, food: Food) -> Text {
   }
 }
 
-// Each menu starts with a safe dish, and each sentence has a line of its own.
-fn menu_file(dishes: [ModelDish]) -> Text {
-  var file = "Water:\n"
-  for at, dish in dishes {
-    file.add("Dish {at}: stew.\n")
-    for (label, food) in dish.sentences { file.add("  {sentence(label, food)}.\n") }
+// Each menu starts with a plain dish, and each sentence has a line of its own.
+fn lay_out(entries: [ModelEntry]) -> List<Written> {
+  water = ModelEntry {
+    is_at_tea: false,
+    is_notice: false,
+    ends_in_disclaimer: false,
+    sentences: [],
   }
 
-  file
+  var menu = List<Written>(), line = 2
+  menu.push(Written { entry: water, name: "Water", line: 1, lines: ["Water:"] })
+  for at, entry in entries {
+    name = if entry.is_notice { "All dishes" } else { "Dish {at}" }
+    var lines =
+      ["{name}: stew."] + entry.sentences.map(((label, food)) => "{sentence(label, food)}.")
+    if entry.ends_in_disclaimer { lines.push("No guarantees") }
+    menu.push(Written { entry, name, line, lines })
+    line += lines.size
+  }
+
+  menu
 }
 
-// Returns what the report says of each dish that's unsafe for a student.
-fn unsafe_dishes(menu_name: Str, dishes: [ModelDish], allergies: [Food]) -> List<Text> {
-  var entries = List<Text>(), line = 2
-  for at, dish in dishes {
-    var mentioned = List<Food>(), cited = ""
-    for (_, food) in dish.sentences { mentioned.push_unique(food) }
-    for food in mentioned.filter(food => allergies.has(food)) {
-      for (label, _) in dish.sentences.filter(
-        ((label, named)) => named == food and label != :free_of
-      ) {
-        cited.add("    {food.name_on_list}: \"{sentence(label, food)}\"\n")
+fn menu_file(menu: [Written]) -> Text {
+  menu.map(written => "{written.lines.join("\n  ")}\n").join("")
+}
+
+// Returns the dish, and then its menu's notices.
+fn texts_for(dish: Written, menu: [Written]) -> List<Written> {
+  [dish] + menu.filter(written => written.entry.is_notice)
+}
+
+fn Written.foods(self) -> List<Food> {
+  var foods = List<Food>()
+  for (_, food) in @entry.sentences { foods.push_unique(food) }
+  foods
+}
+
+fn Written.phrases_for(self, food: Food, is_disclaimed: Bool) -> List<Text> {
+  var phrases = List<Text>()
+  for at, (label, named) in @entry.sentences {
+    if named != food { continue }
+    if label is :free_of and @entry.ends_in_disclaimer {
+      return phrases + [@lines[at + 1..].join(" ")]
+    }
+
+    if label != :free_of or is_disclaimed { phrases.push(sentence(label, food)) }
+  }
+
+  phrases
+}
+
+fn Written.citation(self, food: Food, phrase: Str) -> Text {
+  source = if @entry.is_notice { " (all dishes, line {@line})" } else { "" }
+  "    {food.name_on_list}: \"{phrase}\"{source}\n"
+}
+
+// Returns what the report cites under a dish for a student, which is nothing if it's safe.
+fn citations(texts: [Written], allergies: [Food]) -> Text {
+  disclaiming = texts.find_where(text => text.entry.ends_in_disclaimer)
+  var taken_back = List<Food>(), cited = ""
+  for text in texts.filter(text => not text.entry.ends_in_disclaimer) {
+    for food in text.foods() {
+      if allergies.has(food) and text.entry.sentences.has((:free_of, food)) {
+        taken_back.push_unique(food)
+      }
+    }
+  }
+
+  for at, text in texts {
+    for food in text.foods().filter(food => allergies.has(food)) {
+      for phrase in text.phrases_for(food, disclaiming is not none) {
+        cited.add(text.citation(food, phrase))
       }
     }
 
-    if not cited.is_empty() {
-      entries.push("  Dish {at} ({menu_name}, line {line})\n{cited}")
+    if disclaiming == at {
+      for food in taken_back { cited.add(text.citation(food, "No guarantees")) }
     }
+  }
 
-    line += 1 + dish.sentences.size
+  cited
+}
+
+// Returns what the report says of each dish that's unsafe for a student.
+fn unsafe_dishes(menu_name: Str, menu: [Written], allergies: [Food]) -> List<Text> {
+  var entries = List<Text>()
+  for dish in menu.filter(written => not written.entry.is_notice) {
+    cited = citations(texts_for(dish, menu), allergies)
+    if not cited.is_empty() {
+      entries.push("  {dish.name} ({menu_name}, line {dish.line})\n{cited}")
+    }
   }
 
   entries
 }
 
 // Returns what the report says of each dish that only a label cleared.
-fn cleared_dishes(menu_name: Str, dishes: [ModelDish], going: [List<Food>]) -> Text {
-  var entries = "", line = 2
-  for at, dish in dishes {
+fn cleared_dishes(menu_name: Str, menu: [Written], going: [List<Food>]) -> Text {
+  var entries = ""
+  for dish in menu.filter(written => not written.entry.is_notice) {
+    texts = texts_for(dish, menu)
+    if texts.any(text => text.entry.ends_in_disclaimer) { continue }
+    sentences = texts.flat_map(text => text.entry.sentences)
     var cleared_for = ""
     for student, allergies in going {
-      labels = dish.sentences.filter(((_, food)) => allergies.has(food)).map(((label, _)) => label)
+      labels = sentences.filter(((_, food)) => allergies.has(food)).map(((label, _)) => label)
       if labels.is_empty() or labels.any(label => label != :free_of) { continue }
-      mentioned = allergies.filter(food => dish.sentences.has((:free_of, food)))
+      mentioned = allergies.filter(food => sentences.has((:free_of, food)))
       names = mentioned.map(food => food.name_on_list).join(", ")
       cleared_for.add("    for Student {student} ({names})\n")
     }
 
     if not cleared_for.is_empty() {
-      text = dish.sentences.map(((label, food)) => " {sentence(label, food)}.").join("")
-      entries.add("  Dish {at} ({menu_name}, line {line})\n")
-      entries.add("    \"Dish {at}: stew.{text}\"\n{cleared_for}")
+      entries.add("  {dish.name} ({menu_name}, line {dish.line})\n")
+      for text in texts { entries.add("    \"{text.lines.join(" ")}\"\n") }
+      entries.add(cleared_for)
     }
-
-    line += 1 + dish.sentences.size
   }
 
   entries
@@ -859,10 +931,20 @@ fn cleared_dishes(menu_name: Str, dishes: [ModelDish], going: [List<Food>]) -> T
 test "a whole run prints what a model of it prints" (
   first: Few<Food>,
   others: Few<Few<Food>>,
-  dishes: List<ModelDish>,
+  drawn_entries: List<ModelEntry>,
 ) with scenarios {
-  lunch = dishes.filter(dish => not dish.is_at_tea)
-  tea = dishes.filter(dish => dish.is_at_tea)
+  set_time_limit(120s)
+
+  // Few long menus would otherwise be without a notice, or without a disclaimer.
+  (has_notices, has_disclaimers) = (each(false, true), each(false, true))
+  all = drawn_entries.map(entry => ModelEntry {
+    ..entry,
+    is_notice: entry.is_notice and has_notices,
+    ends_in_disclaimer: entry.ends_in_disclaimer and has_disclaimers,
+  })
+
+  lunch = lay_out(all.filter(entry => not entry.is_at_tea))
+  tea = lay_out(all.filter(entry => entry.is_at_tea))
   everyone = ([first] + others).map(drawn => Food.all.filter(food => drawn.has(food)))
   var roster = "", lists = "", expected = "", at_risk = 0
   for at, allergies in everyone {
@@ -894,7 +976,8 @@ test "a whole run prints what a model of it prints" (
   }
 
   going = (others.size + 1).with_noun("student")
-  expected.add("Checked {dishes.size + 2} dishes for {going}: {at_risk} at risk.\n")
+  dish_count = all.count(entry => not entry.is_notice) + 2
+  expected.add("Checked {dish_count} dishes for {going}: {at_risk} at risk.\n")
   with_trip(() => {
     write_file("roster", roster)
     write_file("synonyms", lists)

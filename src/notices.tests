@@ -1,3 +1,4 @@
+import random { Rng }
 import ./helpers { dish_of, student_with }
 import ./menu { Menu }
 import ./prose { Prose }
@@ -82,4 +83,45 @@ test "a free-of phrase is still cited with a disclaimer in its own text" {
 
 test "a notice of traces of something else takes nothing back" {
   expect outcomes([menu_of(["Nut-free"], ["May contain traces of milk"])]) == ["cleared"]
+}
+
+const wordings: List<Text> = [
+  "nut-free", "nut free", "free of nuts", "peanut-free", "free from peanuts", "nuts", "free",
+  "oats", "may contain", "may contain traces", "of milk", "cannot guarantee", "not", "on request",
+  "no",
+]
+
+const gaps: List<Text> = [" ", " ", ". ", ". ", ", ", ": ", "\n", "? "]
+
+fn draw_text(name: Str, edit rng: Rng) -> Text {
+  var text = "{name}: "
+  for _ in 0..rng.below(4) {
+    text.add("{wordings[rng.below(wordings.size)]}{gaps[rng.below(gaps.size)]}")
+  }
+
+  text
+}
+
+// Says of each dish just whether it's unsafe or cleared.
+fn standings(menus: [Menu]) -> List<Text> {
+  outcomes(menus).map(outcome => if outcome is "" | "cleared" { outcome } else { "unsafe" })
+}
+
+test "a notice does what copying it under each dish on its menu does" {
+  var rng = random.new(each(1..=4))
+  var with_notices = List<Menu>(), copied = List<Menu>()
+  for _ in 0..1000 {
+    var dishes = List<Text>(), notices = List<Text>()
+    for _ in 0..=rng.below(3) { dishes.push(draw_text("Dish", edit rng)) }
+    for _ in 0..rng.below(3) { notices.push(draw_text("All dishes", edit rng)) }
+    with_notices.push(menu_of(dishes.map(text => text[..]), notices.map(text => text[..])))
+    copied.push(Menu { dishes: dishes.map(dish => dish_of(([dish] + notices).join(".\n"))) })
+  }
+
+  (found, expected) = (standings(with_notices), standings(copied))
+  for at, dish in copied.flat_map(one => one.dishes) {
+    expect (dish.prose.text, found[at]) == (dish.prose.text, expected[at])
+  }
+
+  expect ["", "cleared", "unsafe"].all(standing => found.count(one => one == standing) > 200)
 }

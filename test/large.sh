@@ -74,3 +74,24 @@ printf 'Stew: group1.\nSoup: food0.\nPie: food1.\n' > menu
 expect_report "Checked 3 dishes for 2 students: 2 at risk." 0 --families families roster synonyms menu
 grep -qx 'Ada (group1): 3 unsafe dishes' report
 grep -qx 'Ben (food0): 2 unsafe dishes' report
+
+# 2,000 students, 20,000 dishes and 20,002 notices, of which one has 500,000 words. Only the last
+# takes back a label, and only the long one names an allergen.
+awk 'BEGIN {
+  for (s = 0; s < 2000; s++) {
+    print "Student " s > "roster"
+    printf "Student %d: food%d\n", s, s > "synonyms"
+  }
+  printf "All dishes:" > "menu"
+  for (n = 0; n < 100000; n++) printf " served hot, or not cold," > "menu"
+  print " and may contain food0." > "menu"
+  for (d = 0; d < 20000; d++) {
+    printf "Dish %d: food%d-free.\nAll dishes: notice %d.\n", d, d % 2000, d > "menu"
+  }
+  print "All dishes: we cannot guarantee this." > "menu"
+}'
+expect_report "Checked 20,000 dishes for 2,000 students: 2,000 at risk." 0 roster synonyms menu
+grep -qx 'Student 0 (food0): 20,000 unsafe dishes' report
+test "$(grep -c ': 10 unsafe dishes$' report)" = 1999
+test "$(grep -c '"may contain food0" (all dishes, line 1)$' report)" = 20000
+test "$(grep -c '"cannot guarantee" (all dishes, line 40002)$' report)" = 20000
