@@ -19,6 +19,10 @@ pub fn write<E>(
   for verdict in verdicts {
     add_verdict(edit report, verdict, screened.dishes, menus)
     add_line(edit report, "")
+
+    // One notice can make every dish unsafe for every student, so the verdicts aren't held whole.
+    print(report)
+    report.clear()
   }
 
   if screened.dishes.any(dish => not dish.cleared.is_empty()) {
@@ -60,7 +64,8 @@ fn add_verdict(edit report: Text, verdict: Verdict, dishes: [ScreenedDish], menu
   for unsafe_dish in verdict.unsafe_dishes {
     dish = dishes[unsafe_dish.index]
     add_dish_name(edit report, dish.place.dish_in(menus))
-    if dish.disclaimer is some(disclaimer) {
+    if dish.disclaimer is some(disclaimer)
+        and unsafe_dish.exposures.any(found => found.is_taken_back) {
       add_exposures(edit report, with_disclaimer(unsafe_dish.exposures, disclaimer))
     } else {
       add_exposures(edit report, unsafe_dish.exposures)
