@@ -17,7 +17,15 @@ pub data Exposure {
 pub data Disclaimer { phrase: Text, notice_line: Size? }
 
 pub fn disclaimer_in(labels: Labels, notice_line: Size?) -> Disclaimer? {
+  claim (result is none) == (labels.disclaimer is none)
+  claim if result is some(found) { found.is_in(labels.dish, notice_line) }
+
   Disclaimer { phrase: labels.dish.quote(try labels.disclaimer), notice_line }
+}
+
+pub spec fn Disclaimer.is_in(self, text: Prose, notice_line: Size?) -> Bool {
+  opaque
+  @notice_line == notice_line and text.text.contains(@phrase)
 }
 
 // Leaves out the students who aren't exposed to anything.
@@ -25,40 +33,91 @@ pub type ExposuresByStudent = Map<Size, List<Exposure>>
 
 // Puts each student's further exposures after those that they have.
 pub fn add_all(edit by_student: ExposuresByStudent, more: ExposuresByStudent) {
+  claim is_joined(by_student, old by_student, more)
+
   for student, exposures in more { by_student.get_or_insert(student, []).extend(exposures) }
 }
 
-pub spec fn misses_nothing(exposures: [Exposure], student: Student, dish: Prose) -> Bool {
-  opaque
-  every allergen in student.allergens { cites_all(exposures, allergen, dish) }
+pub spec fn is_joined(
+  both: ExposuresByStudent,
+  first: ExposuresByStudent,
+  second: ExposuresByStudent,
+) -> Bool {
+  every student: Size {
+    both.has(student) == (first.has(student) or second.has(student))
+      and (both.get(student) else [])
+        == (first.get(student) else []) + (second.get(student) else [])
+  }
 }
 
-spec fn cites_all(exposures: [Exposure], allergen: Allergen, dish: Prose) -> Bool {
+// Whether each student has all that the text exposes them to, and only phrases from the text.
+pub spec fn are_exposures_to(
+  text: Prose,
+  notice_line: Size?,
+  by_student: ExposuresByStudent,
+  going: [Student],
+  is_disclaimed: Bool,
+) -> Bool {
+  (every at, exposures in by_student {
+    at < going.size
+      and exposures.size > 0
+      and every found in exposures { found.is_cited_from(going[at], text, notice_line) }
+  })
+    and every at, student in going {
+      misses_nothing(by_student.get(at) else [], student, text, notice_line, is_disclaimed)
+    }
+}
+
+pub spec fn misses_nothing(
+  exposures: [Exposure],
+  student: Student,
+  text: Prose,
+  notice_line: Size?,
+  is_disclaimed: Bool,
+) -> Bool {
+  opaque
+  every allergen in student.allergens {
+    cites_all(exposures, allergen, text, notice_line, is_disclaimed)
+  }
+}
+
+spec fn cites_all(
+  exposures: [Exposure],
+  allergen: Allergen,
+  text: Prose,
+  notice_line: Size?,
+  is_disclaimed: Bool,
+) -> Bool {
   opaque
   every mention: Span {
-    if rules.must_be_cited(dish.words, allergen, mention) {
+    if rules.must_be_cited(text.words, allergen, mention, is_disclaimed) {
       any found in exposures {
-        found.allergen == allergen.name and found.quotes(dish, mention)
+        found.allergen == allergen.name
+          and found.notice_line == notice_line
+          and found.quotes(text, mention)
       }
     }
   }
 }
 
-// Whether the phrase is whole words of the dish, with the mention among them.
-spec fn Exposure.quotes(self, dish: Prose, mention: Span) -> Bool {
-  any span: Span { span.covers(mention) and dish.is_quote(span, @phrase) }
+// Whether the phrase is whole words of the text, with the mention among them.
+spec fn Exposure.quotes(self, text: Prose, mention: Span) -> Bool {
+  any span: Span { span.covers(mention) and text.is_quote(span, @phrase) }
 }
 
-pub spec fn are_cited_from(exposures: [Exposure], student: Student, dish: Prose) -> Bool {
-  exposures.size > 0 and every found in exposures {
-    any allergen in student.allergens { found.shows(allergen, dish) }
-  }
+pub spec fn Exposure.is_cited_from(
+  self,
+  student: Student,
+  text: Prose,
+  notice_line: Size?,
+) -> Bool {
+  @notice_line == notice_line and any allergen in student.allergens { @shows(allergen, text) }
 }
 
-spec fn Exposure.shows(self, allergen: Allergen, dish: Prose) -> Bool {
+spec fn Exposure.shows(self, allergen: Allergen, text: Prose) -> Bool {
   opaque
-  @allergen == allergen.name and dish.text.contains(@phrase) and any mention: Span {
-    rules.is_mention(dish.words, allergen, mention) and @quotes(dish, mention)
+  @allergen == allergen.name and text.text.contains(@phrase) and any mention: Span {
+    rules.is_mention(text.words, allergen, mention) and @quotes(text, mention)
   }
 }
 
@@ -70,28 +129,26 @@ pub fn exposures_by_student(
   is_disclaimed: Bool,
 ) -> ExposuresByStudent {
   proved require findings.has_mentions_of(going, labels.dish.words)
-  claim every at, exposures in result {
-    at < going.size and are_cited_from(exposures, going[at], labels.dish)
-  }
-
-  claim every at, student in going { misses_nothing(result.get(at) else [], student, labels.dish) }
+  claim are_exposures_to(labels.dish, notice_line, result, going, is_disclaimed)
 
   spec dish = labels.dish
   var by_student = ExposuresByStudent()
   prove every allergy: Allergy {
     if allergy.among(going) is some(allergen) and not findings.mentions.has(allergy) {
-      cites_all([], allergen, dish)
+      cites_all([], allergen, dish, notice_line, is_disclaimed)
     }
   }
 
   for allergy, spans in findings.mentions {
     invariant every at, exposures in by_student {
-      at < going.size and are_cited_from(exposures, going[at], dish)
+      at < going.size
+        and exposures.size > 0
+        and every found in exposures { found.is_cited_from(going[at], dish, notice_line) }
     }
 
     invariant every done: Allergy {
       if done.among(going) is some(allergen) and not _rest.has(done) {
-        cites_all(by_student.get(done.student) else [], allergen, dish)
+        cites_all(by_student.get(done.student) else [], allergen, dish, notice_line, is_disclaimed)
       }
     }
 
@@ -102,14 +159,20 @@ pub fn exposures_by_student(
       notice_line,
       is_disclaimed,
     )
-    proof citing_more_misses_nothing(by_student.get(allergy.student) else [], found, dish)
+    proof citing_more_misses_nothing(
+      by_student.get(allergy.student) else [],
+      found,
+      dish,
+      notice_line,
+      is_disclaimed,
+    )
     if not found.is_empty() { by_student.get_or_insert(allergy.student, []).append(found) }
   }
 
   prove every at, student in going {
     every index, allergen in student.allergens {
       Allergy { student: at, allergen: index }.among(going) == allergen
-        and cites_all(by_student.get(at) else [], allergen, dish)
+        and cites_all(by_student.get(at) else [], allergen, dish, notice_line, is_disclaimed)
     }
   }
 
@@ -127,8 +190,10 @@ fn exposures_to(
     mentions.has(span) == rules.is_mention(labels.dish.words, allergen, span)
   }
 
-  claim cites_all(result, allergen, labels.dish)
-  claim every found in result { found.shows(allergen, labels.dish) }
+  claim cites_all(result, allergen, labels.dish, notice_line, is_disclaimed)
+  claim every found in result {
+    found.notice_line == notice_line and found.shows(allergen, labels.dish)
+  }
 
   as_written = exposure.exposing_phrases(labels, mentions, is_disclaimed: false)
   if not is_disclaimed {
@@ -148,10 +213,46 @@ fn exposures_to(
   })
 }
 
-proof fn citing_more_misses_nothing(some_found: [Exposure], more: [Exposure], dish: Prose) {
+proof fn citing_more_misses_nothing(
+  some_found: [Exposure],
+  more: [Exposure],
+  text: Prose,
+  notice_line: Size?,
+  is_disclaimed: Bool,
+) {
   claim every allergen: Allergen {
-    if cites_all(some_found, allergen, dish) or cites_all(more, allergen, dish) {
-      cites_all(some_found + more, allergen, dish)
+    if cites_all(some_found, allergen, text, notice_line, is_disclaimed)
+        or cites_all(more, allergen, text, notice_line, is_disclaimed) {
+      cites_all(some_found + more, allergen, text, notice_line, is_disclaimed)
     }
   }
+}
+
+pub proof fn joining_misses_nothing(
+  first: [Exposure],
+  second: [Exposure],
+  student: Student,
+  text: Prose,
+  notice_line: Size?,
+  is_disclaimed: Bool,
+) {
+  claim if misses_nothing(first, student, text, notice_line, is_disclaimed)
+      or misses_nothing(second, student, text, notice_line, is_disclaimed) {
+    misses_nothing(first + second, student, text, notice_line, is_disclaimed)
+  }
+
+  citing_more_misses_nothing(first, second, text, notice_line, is_disclaimed)
+}
+
+// A disclaimer only adds to what has to be cited, and a text's own has been allowed for already.
+pub proof fn disclaimer_asks_more(
+  exposures: [Exposure],
+  student: Student,
+  text: Prose,
+  notice_line: Size?,
+) {
+  spec as_written = misses_nothing(exposures, student, text, notice_line, false)
+  spec if_disclaimed = misses_nothing(exposures, student, text, notice_line, true)
+  claim if if_disclaimed { as_written }
+  claim if as_written and rules.has_disclaimer(text.words) { if_disclaimed }
 }

@@ -25,7 +25,15 @@ pub fn places_in(menus: [Menu]) -> List<Place> {
 
   var places = List<Place>()
   for menu in 0..menus.size {
-    for dish in 0..menus[menu].dishes.size { places.push(Place { menu, dish }) }
+    for dish in 0..menus[menu].dishes.size {
+      invariant every place: Place {
+        places.has(place)
+          == ((place.menu < menu and place.is_in(menus))
+            or (place.menu == menu and place.dish < dish))
+      }
+
+      places.push(Place { menu, dish })
+    }
   }
 
   places

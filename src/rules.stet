@@ -14,11 +14,17 @@ pub spec fn is_mention(words: [Word], allergen: Allergen, span: Span) -> Bool {
 }
 
 // A mention is let off only with itself or a longer name for the same allergen, as "peanut" is in
-// "peanut butter-free".
-pub spec fn must_be_cited(words: [Word], allergen: Allergen, span: Span) -> Bool {
-  is_mention(words, allergen, span) and not any named: Span {
-    named.covers(span) and is_mention(words, allergen, named) and may_be_suppressed(words, named)
-  }
+// "peanut butter-free". `is_disclaimed` says that a disclaimer applies, from any text.
+pub spec fn must_be_cited(
+  words: [Word],
+  allergen: Allergen,
+  span: Span,
+  is_disclaimed: Bool,
+) -> Bool {
+  is_mention(words, allergen, span)
+    and (is_disclaimed or not any named: Span {
+      named.covers(span) and is_mention(words, allergen, named) and may_be_suppressed(words, named)
+    })
 }
 
 // Whether the labels allow this mention to be left out of the report.
@@ -103,6 +109,10 @@ pub spec fn is_taken_back(words: [Word], first: Int, last: Int) -> Bool {
 pub spec fn is_disclaimer(words: [Word], span: Span) -> Bool {
   Cue.disclaimer.is_at(words, span)
     or (Cue.traces.is_at(words, span) and ends_sentence(words, span))
+}
+
+pub spec fn has_disclaimer(words: [Word]) -> Bool {
+  any span: Span { is_disclaimer(words, span) }
 }
 
 pub spec fn ends_sentence(words: [Word], span: Span) -> Bool {

@@ -1,10 +1,9 @@
 // Checks every dish against every student, with one search of each dish and each notice.
-import ./citing { Disclaimer, Exposure, ExposuresByStudent, are_cited_from, misses_nothing }
+import ./citing { Disclaimer, Exposure, ExposuresByStudent }
 import ./labels { Labels }
 import ./menu { Menu, Place }
 import ./notices { Notices }
 import ./prose { Prose, Span }
-import ./rules
 import ./search { Allergy, Findings, Search }
 import ./students { Student }
 
@@ -37,12 +36,11 @@ pub fn screen(going: [Student], menus: [Menu]) -> Screening {
     }
   }
 
-  // Each mention of a student's allergen is cited in their verdict, unless it's suppressed.
+  // Each mention of a student's allergen, by a dish or by a notice on its menu, is cited under that
+  // dish in their verdict, unless it's suppressed.
   claim if succeeds {
     every verdict in result.verdicts {
-      every index, dish in result.dishes {
-        reports_dish(verdict, index, dish.place.dish_in(menus).prose)
-      }
+      every index, dish in result.dishes { reports_dish(verdict, index, dish.place, menus) }
     }
   }
 
@@ -58,22 +56,39 @@ pub fn screen(going: [Student], menus: [Menu]) -> Screening {
     }
   }
 
-  // Every flagged dish cites a phrase. Each occurs in that dish's text, and has a synonym in it of
-  // the student's allergen that it's listed under.
+  // Nor is any dish on a menu that has such a notice.
   claim if succeeds {
     every verdict in result.verdicts {
-      every flagged in verdict.unsafe_dishes {
-        result.dishes.get(flagged.index) is some(dish)
-          and are_cited_from(flagged.exposures, verdict.student, dish.place.dish_in(menus).prose)
+      every index, dish in result.dishes {
+        every notice in menus[dish.place.menu].notices {
+          if plainly_exposes(notice.prose, verdict.student) { verdict.flags(index) }
+        }
       }
     }
   }
 
-  // Whatever the labels say, a dish that mentions a student's allergen is either unsafe for them or
-  // listed as cleared with that allergen, and never both. Nothing else is listed as cleared.
+  // Every flagged dish cites a phrase. Each occurs in that dish's text, or in the notice on its own
+  // menu whose line it gives, and has a synonym in it of the allergen that it's listed under.
+  claim if succeeds {
+    every verdict in result.verdicts {
+      every flagged in verdict.unsafe_dishes {
+        result.dishes.get(flagged.index) is some(dish)
+          and are_cited_at(flagged.exposures, verdict.student, dish.place, menus)
+      }
+    }
+  }
+
+  // A disclaimer is quoted from one of those texts too.
+  claim if succeeds {
+    every dish in result.dishes { dish.quotes_own_disclaimer(menus) }
+  }
+
+  // Whatever the labels say, a dish that mentions a student's allergen, or whose menu's notice
+  // does, is either unsafe for them or listed as cleared with that allergen, and never both.
+  // Nothing else is listed as cleared.
   claim if succeeds {
     every index, dish in result.dishes {
-      are_cleared(dish.cleared, going, result.verdicts, index, dish.place.dish_in(menus).prose)
+      are_cleared(dish.cleared, going, result.verdicts, index, dish.place, menus)
     }
   }
 
@@ -82,21 +97,18 @@ pub fn screen(going: [Student], menus: [Menu]) -> Screening {
   places = menu.places_in(menus)
   var verdicts = going.map(student => Verdict { student }), dishes = List<ScreenedDish>()
   for index, place in places {
-    invariant dishes.size == index and every done, dish in dishes { dish.place == places[done] }
+    invariant dishes.size == index and every done, dish in dishes {
+      dish.place == places[done] and dish.quotes_own_disclaimer(menus)
+    }
+
     invariant every verdict in verdicts {
-      every done in 0..index {
-        reports_dish(verdict, done, places[done].dish_in(menus).prose)
-      }
+      every done in 0..index { reports_dish(verdict, done, places[done], menus) }
     }
 
     invariant every verdict in verdicts {
       every flagged in verdict.unsafe_dishes {
         flagged.index < places.size
-          and are_cited_from(
-            flagged.exposures,
-            verdict.student,
-            places[flagged.index].dish_in(menus).prose,
-          )
+          and are_cited_at(flagged.exposures, verdict.student, places[flagged.index], menus)
       }
     }
 
@@ -105,17 +117,11 @@ pub fn screen(going: [Student], menus: [Menu]) -> Screening {
     }
 
     invariant every done, dish in dishes {
-      are_cleared(dish.cleared, going, verdicts, done, places[done].dish_in(menus).prose)
+      are_cleared(dish.cleared, going, verdicts, done, places[done], menus)
     }
 
     dish = place.dish_in(menus)
     findings = searcher.find(dish.prose.words)
-    prove every allergy: Allergy {
-      findings.mentions.has(allergy) == is_mentioned(allergy, going, dish.prose)
-    } by {
-      prove if findings.mentions.get(allergy) is some(spans) { spans.has(spans[0]) }
-    }
-
     on_menu = notices_by_menu[place.menu]
     dish_labels = Labels(dish.prose, findings.cues)
     by_student = on_menu.exposures_with(going, findings, dish_labels)
@@ -125,6 +131,19 @@ pub fn screen(going: [Student], menus: [Menu]) -> Screening {
       cleared: cleared_allergies(findings, on_menu, by_student),
       disclaimer: citing.disclaimer_in(dish_labels, none) else on_menu.disclaimer,
     })
+  }
+
+  prove every verdict in verdicts {
+    every index, dish in dishes {
+      (if plainly_exposes(dish.place.dish_in(menus).prose, verdict.student) {
+        verdict.flags(index)
+      })
+        and every notice in menus[dish.place.menu].notices {
+          if plainly_exposes(notice.prose, verdict.student) { verdict.flags(index) }
+        }
+    }
+  } by {
+    plain_exposure_is_flagged(verdict, index, dish.place, menus)
   }
 
   Screening { verdicts, dishes }
@@ -142,9 +161,9 @@ fn cleared_allergies(
         and not by_student.has(allergy.student))
   }
 
-  var mentioned = findings.mentions.keys()
-  mentioned.append(on_menu.mentioned.keys().filter(allergy => not findings.mentions.has(allergy)))
-  mentioned
+  only_in_notices = on_menu.mentioned.keys().filter(allergy => not findings.mentions.has(allergy))
+  prove every allergy in only_in_notices { on_menu.mentioned.has(allergy) }
+  (findings.mentions.keys() + only_in_notices)
     .filter(allergy => not by_student.has(allergy.student))
     .sorted_by(allergy => (allergy.student, allergy.allergen))
 }
@@ -154,17 +173,37 @@ spec fn are_cleared(
   going: [Student],
   verdicts: [Verdict],
   index: Int,
-  dish: Prose,
+  place: Place,
+  menus: [Menu],
 ) -> Bool {
   verdicts.size == going.size and every allergy: Allergy {
     allergies.has(allergy)
-      == (is_mentioned(allergy, going, dish) and not verdicts[allergy.student].flags(index))
+      == (is_mentioned_at(allergy, going, place, menus)
+        and not verdicts[allergy.student].flags(index))
   }
 }
 
-spec fn is_mentioned(allergy: Allergy, going: [Student], dish: Prose) -> Bool {
-  allergy.among(going) is some(allergen)
-    and any span: Span { rules.is_mention(dish.words, allergen, span) }
+spec fn is_mentioned_at(allergy: Allergy, going: [Student], place: Place, menus: [Menu]) -> Bool {
+  place.is_in(menus)
+    and (allergy.is_mentioned(going, place.dish_in(menus).prose.words)
+      or notices.mention(menus[place.menu].notices, allergy, going))
+}
+
+spec fn are_cited_at(exposures: [Exposure], student: Student, place: Place, menus: [Menu]) -> Bool {
+  place.is_in(menus)
+    and notices.are_cited_from(
+      exposures,
+      student,
+      place.dish_in(menus).prose,
+      menus[place.menu].notices,
+    )
+}
+
+spec fn ScreenedDish.quotes_own_disclaimer(self, menus: [Menu]) -> Bool {
+  found = @disclaimer else return true
+  @place.is_in(menus)
+    and (found.is_in(@place.dish_in(menus).prose, none)
+      or notices.is_disclaimer_of(menus[@place.menu].notices, found))
 }
 
 spec fn Verdict.flags(self, index: Int) -> Bool {
@@ -204,14 +243,29 @@ spec fn plainly_exposes(dish: Prose, student: Student) -> Bool {
   }
 }
 
-spec fn reports_dish(verdict: Verdict, index: Int, dish: Prose) -> Bool {
-  misses_nothing([], verdict.student, dish) or any flagged in verdict.unsafe_dishes {
-    flagged.index == index and misses_nothing(flagged.exposures, verdict.student, dish)
+spec fn reports_dish(verdict: Verdict, index: Int, place: Place, menus: [Menu]) -> Bool {
+  if not place.is_in(menus) { return false }
+  (dish, on_menu) = (place.dish_in(menus).prose, menus[place.menu].notices)
+  notices.cover_dish([], verdict.student, dish, on_menu) or any flagged in verdict.unsafe_dishes {
+    flagged.index == index and notices.cover_dish(flagged.exposures, verdict.student, dish, on_menu)
   }
 }
 
-// `screen` needs this for its claim about the harm.
-proof fn plain_exposure_is_cited(dish: Prose, student: Student) {
+// `screen` needs this for its claims about the harm.
+proof fn plain_exposure_is_flagged(verdict: Verdict, index: Int, place: Place, menus: [Menu]) {
+  require place.is_in(menus), reports_dish(verdict, index, place, menus)
+  claim if plainly_exposes(place.dish_in(menus).prose, verdict.student) { verdict.flags(index) }
+  claim every notice in menus[place.menu].notices {
+    if plainly_exposes(notice.prose, verdict.student) { verdict.flags(index) }
+  }
+}
+
+proof fn plain_exposure_is_cited(text: Prose, student: Student) {
   about plainly_exposes
-  claim if plainly_exposes(dish, student) { not misses_nothing([], student, dish) }
+  claim if plainly_exposes(text, student) {
+    every notice_line: Size? {
+      not citing.misses_nothing([], student, text, notice_line, false)
+        and not citing.misses_nothing([], student, text, notice_line, true)
+    }
+  }
 }

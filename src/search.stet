@@ -50,6 +50,10 @@ pub spec fn Findings.has_mentions_of(self, going: [Student], words: [Word]) -> B
   }
 }
 
+pub spec fn Allergy.is_mentioned(self, going: [Student], words: [Word]) -> Bool {
+  @among(going) is some(allergen) and any span: Span { rules.is_mention(words, allergen, span) }
+}
+
 pub spec fn Findings.has_every_cue(self, words: [Word]) -> Bool {
   every meaning: Cue {
     every span: Span {
@@ -61,6 +65,11 @@ pub spec fn Findings.has_every_cue(self, words: [Word]) -> Bool {
 pub fn Search.find(self, words: [Word]) -> Findings {
   claim result.has_mentions_of(@going, words)
   claim result.has_every_cue(words)
+  claim every allergy: Allergy {
+    result.mentions.has(allergy) == allergy.is_mentioned(@going, words)
+  } by {
+    prove if result.mentions.get(allergy) is some(spans) { spans.has(spans[0]) }
+  }
 
   hits = @glossary.find(words)
   prove every span: Span {
