@@ -35,7 +35,16 @@ pub type ExposuresByStudent = Map<Size, List<Exposure>>
 pub fn add_all(edit by_student: ExposuresByStudent, more: ExposuresByStudent) {
   claim is_joined(by_student, old by_student, more)
 
-  for student, exposures in more { by_student.get_or_insert(student, []).extend(exposures) }
+  for student, exposures in more {
+    invariant every at: Size {
+      is_done = more.has(at) and not _rest.has(at)
+      by_student.has(at) == ((old by_student).has(at) or is_done)
+        and (by_student.get(at) else [])
+          == ((old by_student).get(at) else []) + (if is_done { more.get(at) else [] } else { [] })
+    }
+
+    by_student.get_or_insert(student, []).extend(exposures)
+  }
 }
 
 pub spec fn is_joined(
