@@ -142,12 +142,6 @@ pub fn exposures_by_student(
 
   spec dish = labels.dish
   var by_student = ExposuresByStudent()
-  prove every allergy: Allergy {
-    if allergy.among(going) is some(allergen) and not findings.mentions.has(allergy) {
-      cites_all([], allergen, dish, notice_line, is_disclaimed)
-    }
-  }
-
   for allergy, spans in findings.mentions {
     invariant every at, exposures in by_student {
       at < going.size
@@ -249,8 +243,6 @@ pub proof fn joining_misses_nothing(
       or misses_nothing(second, student, text, notice_line, is_disclaimed) {
     misses_nothing(first + second, student, text, notice_line, is_disclaimed)
   }
-
-  citing_more_misses_nothing(first, second, text, notice_line, is_disclaimed)
 }
 
 // A disclaimer only adds to what has to be cited, and a text's own has been allowed for already.

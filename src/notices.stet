@@ -34,6 +34,8 @@ pub fn Notices.new(going: [Student], searcher: Search, notices: [Notice]) -> Not
     }
 
     invariant is_disclaimer_of(notices[..at], disclaimer)
+
+    // Both readings have just what the notices so far expose each student to.
     invariant are_exposures_to(notices[..at], as_written, going, false)
     invariant are_exposures_to(notices[..at], if_disclaimed, going, true)
 
@@ -215,8 +217,9 @@ proof fn both_cover_dish(
     cover(from_notices, student, notices, by_any)
   claim cover_dish(own + from_notices, student, dish, notices)
 
-  citing.joining_misses_nothing(own, from_notices, student, dish, none, by_notice)
   citing.disclaimer_asks_more(own + from_notices, student, dish, none)
+
+  // Each notice stays covered with the dish's phrases in front, whichever reading is asked for.
   prove every notice in notices {
     misses_nothing(own + from_notices, student, notice.prose, notice.line, by_any)
       and misses_nothing(own + from_notices, student, notice.prose, notice.line, false)
