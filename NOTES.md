@@ -23,7 +23,7 @@
     unsafe and cleared dishes, and the same phrases.
 11. A notice counts for every dish on its own menu, above it or below, and for none on another menu.
     What it mentions counts as mentioned by each of those dishes in the rules above.
-12. A menu with no notice gets the report that it would if there were no such thing as a notice.
+12. A menu with no notice is reported from its dishes' own wording alone.
 
 ## Other rules
 - A dish's name is checked along with its description. Its phrases apply to no other dish.
@@ -84,8 +84,8 @@
   May contain, Note, Notes, Please note or Warning. Only the name's words count, in any case, so
   "*NOTE*" is refused too. The message says to indent the line under each dish that it's about,
   or to use "All dishes:" if it's about the whole menu.
-- An unindented line named "All dishes" is a notice. Only the name's words count, in any case. It may
-  go on over indented lines and stand anywhere in its menu, and a menu may have several.
+- An unindented line named "All dishes" is a notice. Only the name's words count, in any case. It
+  may go on over indented lines and stand anywhere in its menu, and a menu may have several.
 - A notice isn't a dish, and isn't counted as one. A menu with only notices has no dishes, and is
   refused.
 - A notice is read as a dish is, name and all. No sentence or phrase runs from a dish or a notice

@@ -61,6 +61,44 @@ A **menu** gives each dish's name, a colon and its description, which may go on 
 Indent a line such as "Allergens: …" or "Note: …" under each dish that it's about, or it's refused.
 A line that ends with a letter and a hyphen, such as "pea-", is refused too, so join the word up.
 
+## Notices
+Write what a caterer says of a whole menu once, on an unindented line named "All dishes", as
+example/tea.txt does:
+
+    All dishes: prepared in a kitchen that handles peanuts.
+    Scone: with jam. Egg-free.
+    Fruit salad: melon and grapes.
+
+A notice counts for every dish on its own menu, above it or below, as the dish's own wording does.
+It may go on over indented lines, and a menu may have several. It isn't counted as a dish.
+
+    tmp/main example/roster.txt example/synonyms.txt example/tea.txt
+
+```
+Ada Okafor (peanut): 2 unsafe dishes
+  Scone (example/tea.txt, line 2)
+    peanut: "prepared in a kitchen that handles peanuts" (all dishes, line 1)
+  Fruit salad (example/tea.txt, line 3)
+    peanut: "prepared in a kitchen that handles peanuts" (all dishes, line 1)
+…
+Cleared only by a free-of phrase, so read these yourself:
+  Scone (example/tea.txt, line 2)
+    "Scone: with jam. Egg-free."
+    "All dishes: prepared in a kitchen that handles peanuts."
+    for Dev Patel (egg)
+
+Checked 2 dishes for 4 students: 1 at risk.
+```
+
+"All dishes: nut-free" has the dishes listed as cleared by a label, but clears no dish's own "nuts".
+A disclaimer in a dish or a notice takes back the free-of phrases in both, and is cited with them:
+
+```
+  Flapjack (lunch.txt, line 2)
+    nut: "Nut-free"
+    nut: "cannot guarantee" (all dishes, line 1)
+```
+
 ## Families
 To write each allergen's names once for all the students, put them in a file such as
 example/families.txt, and give it with `--families FILE`. **The families are the nurse's own.** The
@@ -146,10 +184,13 @@ In these cases a dish can be unsafe, and the report won't name it:
 - Only the usual names of notes are refused. An unindented "Allergen info: peanuts" or "NB: …" is a
   dish of its own, and says nothing of the dish above. Dishes that are indented under a heading such
   as "Mains:" are one dish, with the heading's name.
+- Only "All dishes" names a notice. "Every dish: …" or "All meals: …" is a dish of its own, and an
+  indented "All dishes: …" is only about the dish above it.
 
 ## What's proved, and what's tested
 Proved, for any students and dishes that are checked. src/rules.stet defines the terms. A sentence
-here also ends at a semicolon, or at the stop of an abbreviation.
+here also ends at a semicolon, or at the stop of an abbreviation. A dish's *texts* are its own and
+each notice on its menu, and it mentions whatever they do.
 - Each student on the roster is given the list under their name, and gets a verdict. If anyone has
   no list, nobody is checked.
 - **With families, each line has the student's own synonyms, all that the two rules above bring in
@@ -157,9 +198,10 @@ here also ends at a semicolon, or at the stop of an abbreviation.
   the lists that are checked, and that `--lists` is given, and "synonym" below means any of them.
 - The allergens that are picked out as in no family are just those for which neither rule finds one.
 - Leaving a repeat out of a line for `--lists` loses nothing that the line is searched for.
-- **No mention is missed.** Wherever a dish's words are one of a student's synonyms, or its regular
-  plural or singular, that student's verdict has the dish and a phrase with those words in it,
-  unless the mention is suppressed. So a dish with a synonym and no "free" is always flagged.
+- **No mention is missed.** Wherever the words of one of a dish's texts are a student's synonym, or
+  its regular plural or singular, that student's verdict has the dish and a phrase with those words
+  in it, unless the mention is suppressed. So a dish with a synonym and no "free" is always flagged,
+  and so is every dish on a menu with such a notice.
 - **No mention passes in silence.** A dish that mentions one of a student's synonyms is either
   unsafe for them or cleared by a label, and never both. A cleared dish is given just those of the
   student's allergens that it mentions.
@@ -170,18 +212,22 @@ here also ends at a semicolon, or at the stop of an abbreviation.
 - Even then it isn't suppressed after may-contain wording in the same sentence, however long the
   list. The one exception is a label of its own in a later clause, such as ", peanut-free" or "but
   free of peanuts".
-- Nor is it suppressed if the dish has a negation or a hedge earlier in that sentence, a condition
-  before or after it in that sentence, or a disclaimer anywhere. A sentence that ends with "may
-  contain traces" is a disclaimer.
-- Every flagged dish cites at least one phrase. Each is quoted from that dish's text, and has in it,
-  as whole words, a synonym of that student's allergen that it's listed under.
-- A dish's words are whole runs of letters and digits, and no letter or digit is left out of them.
+- Nor is it suppressed if there's a negation or a hedge earlier in that sentence, a condition before
+  or after it in that sentence, or a disclaimer anywhere in the dish's texts. A sentence that ends
+  with "may contain traces" is a disclaimer.
+- Every flagged dish cites at least one phrase that has in it, as whole words, a synonym of that
+  student's allergen that it's listed under. Each such phrase, and any disclaimer that's cited
+  beside them, is quoted from the dish's own text, or from the notice on its menu whose line it
+  gives. So nothing is cited from another menu.
+- A text's words are whole runs of letters and digits, and no letter or digit is left out of them.
 - A check exits with 0 only if no verdict has an unsafe dish.
 - If any line is refused, it exits with 2 and prints no report.
 
 The proofs stop at these, which are only tested:
-- Reading the files into names, synonyms, families and dishes, which lines are refused and with what
-  message, and the report's order and printing.
+- Reading the files into names, synonyms, families, dishes and notices, which lines are refused and
+  with what message, and the report's order and printing.
+- Which disclaimer is cited from another text, and when, and that one takes nothing back on a menu
+  or a dish that it isn't about.
 - The order and printing of `--lists`, and that what it prints reads back and gives the same report.
 - That two names are the same just when a menu's search finds one to be the whole of the other. The
   proofs compare the names' words by the same rules for plurals and apostrophes.
@@ -198,5 +244,5 @@ The proofs stop at these, which are only tested:
 - That a check finishes, without a crash and without being refused for too many synonyms.
 
 The proofs assume the claims of Stet's own libraries. The tests include models of the label rules,
-of the families and of a whole run, and runs with 2,000 students and 20,000 dishes, and with 100,000
-families.
+of the families and of a whole run, a comparison of notices with copying them under each dish, and
+runs with 2,000 students, 20,000 dishes and 20,000 notices, and with 100,000 families.
