@@ -188,59 +188,69 @@ In these cases a dish can be unsafe, and the report won't name it:
   indented "All dishes: …" is only about the dish above it.
 
 ## What's proved, and what's tested
-Proved, for any students and dishes that are checked. src/rules.stet defines the terms. A sentence
-here also ends at a semicolon, or at the stop of an abbreviation. A dish's *texts* are its own and
-each notice on its menu, and it mentions whatever they do.
+The proofs are about the lists and dishes once they've been read from the files. A dish's *texts* are
+its own and each notice on its menu. It *mentions* an allergen if one of them has a synonym as whole
+words, with no comma, colon or stop between them. A sentence also ends at a semicolon, or at the stop
+of an abbreviation. src/rules.stet has the exact terms.
+
+Who is checked, and for what:
 - Each student on the roster is given the list under their name, and gets a verdict. If anyone has
   no list, nobody is checked.
-- **With families, each line has the student's own synonyms, all that the two rules above bring in
-  for that line, and nothing else,** whoever else is going. The allergen keeps its name. These are
-  the lists that are checked, and that `--lists` is given, and "synonym" below means any of them.
-- The allergens that are picked out as in no family are just those for which neither rule finds one.
+- **With families, each line has the student's own synonyms, all that the rules under Families bring
+  in, and nothing else,** whoever else is going. The allergen keeps its name. Checks and `--lists`
+  both use these lines, and "synonym" here means anything on them.
+- An allergen is picked out as in no family just when those rules find no family for it.
 - Leaving a repeat out of a line for `--lists` loses nothing that the line is searched for.
-- **No mention is missed.** Wherever the words of one of a dish's texts are a student's synonym, or
-  its regular plural or singular, that student's verdict has the dish and a phrase with those words
-  in it, unless the mention is suppressed. So a dish with a synonym and no "free" is always flagged,
-  and so is every dish on a menu with such a notice.
-- **No mention passes in silence.** A dish that mentions one of a student's synonyms is either
-  unsafe for them or cleared by a label, and never both. A cleared dish is given just those of the
-  student's allergens that it mentions.
-- A mention is suppressed only if it, or a longer name for the same allergen around it, has "free"
-  right after it, or "free of" or "free from" right before it. There can't be a full stop, comma,
-  colon, semicolon, question or exclamation mark, tab or line break in that phrase. After "free of"
-  or "free from" and the name, the next word is "and", "or" or "but", or is set off by punctuation.
-- Even then it isn't suppressed after may-contain wording in the same sentence, however long the
-  list. The one exception is a label of its own in a later clause, such as ", peanut-free" or "but
-  free of peanuts".
-- Nor is it suppressed if there's a negation or a hedge earlier in that sentence, a condition before
-  or after it in that sentence, or a disclaimer anywhere in the dish's texts. A sentence that ends
-  with "may contain traces" is a disclaimer.
-- Every flagged dish cites at least one phrase that has in it, as whole words, a synonym of that
-  student's allergen that it's listed under. Each such phrase, and any disclaimer that's cited
-  beside them, is quoted from the dish's own text, or from the notice on its menu whose line it
-  gives. So nothing is cited from another menu.
-- A text's words are whole runs of letters and digits, and no letter or digit is left out of them.
-- A check exits with 0 only if no verdict has an unsafe dish.
+
+What's found:
+- **No mention is missed.** Unless a free-of phrase suppresses the mention, the dish is unsafe for
+  that student, and a phrase with those words in it is cited. So a dish or a notice that has a
+  synonym and never says "free" always makes the dish unsafe.
+- That includes a synonym's plural or singular, but **only by -s, -es or -y to -ies on its last
+  word.** `heart of palm` misses "hearts of palm", and `chilli` misses "chillies", so list both.
+- **No mention passes in silence.** A dish that mentions a student's allergen is either unsafe for
+  them or cleared by a label, and never both. It's cleared for just the allergens that it mentions.
+- Every unsafe dish cites a phrase that has a synonym of the allergen that it's listed under. Each
+  phrase, and any disclaimer beside it, is quoted from the dish, or from the notice whose line it
+  gives. Nothing is cited from another menu.
+- A word is a whole run of letters and digits, and no letter or digit is skipped.
+
+When a free-of phrase can suppress a mention:
+- Only if the name has "free" right after it, or "free of" or "free from" right before it. The
+  phrase can't have a full stop, comma, colon, semicolon, question or exclamation mark, tab or line
+  break in it.
+- After "free of" or "free from", the name has to end: what follows is "and", "or", "but",
+  punctuation or nothing.
+- The name may be a longer synonym on the same line. So "free of egg yolk" is unsafe for `egg`, but
+  can be cleared for `egg, egg yolk`.
+- Never after may-contain wording in the same sentence, however long the list, except for a label in
+  a later clause, such as ", peanut-free" or "but free of peanuts".
+- Never if its sentence has a condition, or an earlier negation or hedge. Never if any of the dish's
+  texts has a disclaimer, or a sentence that ends with "may contain traces".
+- **Those last two rules are proved only for the wording in src/cues.stet.** Other wording, such as
+  "none of our dishes are nut-free" or "cannot fully guarantee", takes nothing back, and the dish is
+  listed as cleared by a label.
+
+Exit codes:
+- A check exits with 0 only if no student has an unsafe dish.
 - If any line is refused, it exits with 2 and prints no report.
 
-The proofs stop at these, which are only tested:
-- Reading the files into names, synonyms, families, dishes and notices, which lines are refused and
-  with what message, and the report's order and printing.
-- Which disclaimer is cited from another text, and when, and that one takes nothing back on a menu
-  or a dish that it isn't about.
-- The order and printing of `--lists`, and that what it prints reads back and gives the same report.
-- That two names are the same just when a menu's search finds one to be the whole of the other. The
-  proofs compare the names' words by the same rules for plurals and apostrophes.
-- Which characters are letters, that case and accents make no difference to a word, and that a
-  bracket or a dash parts a free-of phrase as a comma does.
-- That a synonym is also searched for without its apostrophes.
-- That a space, a hyphen or a line break after "free of egg" is never taken for punctuation.
-- Which wording starts a may-contain phrase or takes back a free-of one. The proofs cover what's
-  listed in src/cues.stet, and wording that isn't there isn't recognized.
+These are only tested:
+- Reading the files into names, synonyms, families, dishes and notices, and that every menu that's
+  named is checked. Which lines are refused, and with what message.
+- The report's order and printing. The same for `--lists`, and that what it prints reads back and
+  gives the same report.
+- Which characters are letters, that case and accents make no difference, and that a synonym is also
+  searched for without its apostrophes.
+- That a full stop ends a sentence, that a bracket or a dash parts a free-of phrase, and that a
+  space, a hyphen or a line break after "free of egg" is never taken for punctuation.
+- That the families compare two names just as a menu's search would.
 - That "non", "99%", a question mark, the answer "no" or "may contain traces" in mid-sentence takes
   back a free-of phrase, and that "free range" and the like aren't free-of phrases.
-- That a free-of phrase does suppress its mention otherwise, and where a cited phrase starts and
-  ends. The proofs would allow a needless flag on a real mention.
+- Which disclaimer is cited from another text, and when, and that one takes nothing back on a menu
+  or a dish that it isn't about.
+- That a free-of phrase ever does suppress its mention, and where a cited phrase starts and ends.
+  The proofs would allow a needless flag on a real mention.
 - That a check finishes, without a crash and without being refused for too many synonyms.
 
 The proofs assume the claims of Stet's own libraries. The tests include models of the label rules,
