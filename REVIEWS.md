@@ -63,3 +63,55 @@ The dish is only listed as cleared by a label, with "nothing found" and exit cod
 - One dish of 50,000 lines, 1,000 notices over 1,000 dishes, a 2 MB word and 20,000 families in
   circles each took under a second. 2,000 menus for 2,000 students took 9 s and 3 GB, for an 830 MB
   report.
+
+## 2027-01-07, second review, at da60818
+The code is the same as in the review above, so its two bugs are still open. The roster is `Ada`.
+
+### Bug
+1. **A short plural doesn't match its singular.** The list is `Ada: peanut, M&Ms`, and the menu is
+   `Cookie: an M&M cookie.`
+   - Right: the cookie is unsafe. README.md and NOTES.md say that a synonym matches in its regular
+     plural or singular. This is a plain -s on the last word, which README.md calls proved with no
+     exception for short words. The other way round works: `M&M` matches "M&Ms".
+   - Seen: `Ada (peanut): nothing found`, exit code 0, and the dish is nowhere in the report.
+   - Likewise `peanut M&Ms` misses "peanut M&M pieces", and `PBs` misses "PB". The cookie is also
+     missed with the family `peanut: M&Ms`, and with `M&M's`, which is NOTES.md's own example.
+   - Few foods have so short a last word. `eggs`, `nuts` and `peas` are long enough.
+
+### For the owner to decide
+The notes allow these, or don't speak of them, but they could hurt a student. I saw each of them.
+
+The unsafe dish isn't named in the report, and the exit code is 0:
+- **A word that's broken over two lines is refused only in a menu.** The family
+  `tree nut: walnut, hazel-`, continued by `  nut, almond`, is accepted, and `Ada: tree nut` then
+  misses "hazelnuts". The synonym lists do the same. Should they refuse it too?
+- **Two allergens on one line are taken for one.** With the families `nut: peanut, tree nut`,
+  `tree nut: walnut, almond` and `egg: mayonnaise`, `Ada: egg, walnut` misses "may contain tree
+  nuts", and nothing is listed under "In no family". With a line for each, it's found. And
+  `Ada: walnut, egg` cites `walnut: "Egg"`, so the nurse would ask the caterer about the wrong food.
+- A line of the synonym lists that's written as a family is, such as an unindented
+  `egg: mayonnaise, meringue` under Ada, is taken for a student. The report's only sign is "Not on
+  the roster, so not checked: egg", and `--lists` gives no sign.
+- `Ada: none?` and `Ada: none, 🥜` both give "no allergies". The range `E220-E228` misses "E223".
+- A zero-width space inside "peanuts" hides the word. So does a soft hyphen in place of the hyphen
+  in "peanut-crusted", though some terminals show it as a hyphen.
+
+The dish is only listed as cleared by a label, with "nothing found" and exit code 0:
+- `All dishes: nut-free, excluding the cake` and `All dishes: nut-free. Except the cake.` both clear
+  the cake.
+- "Less than 100% nut-free", "Nut-free (Y/N): N", "Nut-free No Vegan Yes" and "Nut-free. May contain
+  traces of the above." are all read as labels.
+
+### Tried, with nothing found
+- The ticket's rule that a menu with no notice gets the same report as before. On 2,000 generated
+  menus, half with families, the output and exit code were those of the program built at 3ba60ca.
+- 5,000 runs with one of the four files damaged or cut short. There was no panic, no report beside a
+  refusal, and the exit code always agreed with the count at risk.
+- Each of 4,037 cased letters inside a synonym, against its upper, lower and decomposed forms. Only
+  the capitals of ŉ and ẚ were missed.
+- Students' names that differ by an accent, a hyphen, a space or an apostrophe are refused as having
+  no list. A byte-order mark or a direction mark before a later dish or notice doesn't hide it.
+- An empty, shortened or valueless `--families`, `-` as a file, a file name with a line break or
+  bytes that aren't UTF-8, and a closed standard output.
+- 100,000 students, 20,000 disclaimed labels in one dish, and 500 families that all have each other
+  each took under a second. 2,000 students with 1,500 family members each took 4 s and 1.4 GB.
