@@ -751,6 +751,45 @@ test "a menu with only notices is refused, even beside one with dishes" with sce
   })
 }
 
+test "a line about all the dishes is refused if it isn't part of a notice" with scenarios {
+  (lunch, line) = each(
+    ("Cake: sponge.\nAll dishes may contain: peanuts.\n", 2),
+    ("Soup: leek.\nAll dishes may contain peanuts.\n", 2),
+    ("Soup: leek.\nCake: sponge.\n  *ALL OUR DISHES may contain peanuts.\n", 3),
+    ("All dishes platter: with mayonnaise.\nSoup: leek and potato.\nAll dishes: nuts.\n", 1),
+  )
+  with_trip(() => {
+    expect run_for_ada("peanut", lunch) == refusal(
+      "lunch, line {line}: begin an unindented line with \"All dishes:\" if this is about the whole menu, and otherwise reword it"
+    )
+  })
+}
+
+test "a notice may speak of all the dishes, and so may a dish after its first words"
+    with scenarios {
+  expected = """
+    Cy (walnut): 1 unsafe dish
+      All day breakfast (lunch, line 1)
+        walnut: "may contain nuts" (all dishes, line 2)
+
+    Checked 1 dish for 1 student: 1 at risk.
+
+    """
+  lunch = """
+    All day breakfast: served, like all dishes, with toast.
+    All dishes: cooked here.
+      All our dishes may contain nuts.
+    """
+  with_trip(() => {
+    write_file("roster", "Cy\n")
+    write_file("synonyms", "Cy: walnut\n")
+    write_file("families", "nut: walnut, almond\n")
+    write_file("lunch", lunch)
+    expect run_command("--families families roster synonyms lunch")
+      == CommandResult { exit_code: 1, stdout: expected }
+  })
+}
+
 table Wording | text: Str {
   free        | " free"
   hyphen_free | "-free"
