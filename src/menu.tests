@@ -94,6 +94,51 @@ test "a line isn't a notice if it's indented, or has another name" {
   expect notices_in("Soup: leek\n{line}: nuts") == []
 }
 
+table Opening | text: Str            | is_about_all: Bool | names_notice: Bool {
+  notice      | "All dishes"         | true               | true
+  marked      | "*ALL\u{a0} DISHES*" | true               | true
+  our         | "all our dishes"     | true               | false
+  platter     | "All-dishes platter" | true               | false
+  warning     | "All Our Dishes may" | true               | false
+  breakfast   | "All day dishes"     | false              | false
+  ours        | "All our own dishes" | false              | false
+  later       | "Like all dishes"    | false              | false
+}
+
+data DrawnLine { opening: Opening, is_indented: Bool, has_colon: Bool }
+
+fn DrawnLine.text(self) -> Text {
+  // Any other unindented line needs a colon, or it's refused for its layout.
+  colon = if @has_colon or not (@is_indented or @opening.is_about_all) { ": nuts" } else { "" }
+  "{if @is_indented { "  " } else { "" }}{@opening.text}{colon}\n"
+}
+
+test "a line about all the dishes ends up in a notice, or else it's refused" (
+  lines: List<DrawnLine>,
+) {
+  var file = "Soup: leek\n", is_under_notice = false
+  for line in lines {
+    is_in_notice = if line.is_indented {
+      is_under_notice
+    } else {
+      line.has_colon and line.opening.names_notice
+    }
+
+    longer = file + line.text()
+    if line.opening.is_about_all and not is_in_notice {
+      expect (longer, refused_line(longer)) == (longer, some(longer.count("\n")))
+      continue
+    }
+
+    file = longer
+    is_under_notice = is_in_notice
+    expect (file, refused_line(file)) == (file, none)
+    if line.opening.is_about_all {
+      expect notices_in(file).last() is some((_, text)) and text.ends_with(line.text().trim())
+    }
+  }
+}
+
 table Hyphen  | text: Str {
   plain       | "-"
   unicode     | "\u{2010}"
