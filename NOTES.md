@@ -86,6 +86,10 @@
   or to use "All dishes:" if it's about the whole menu.
 - An unindented line named "All dishes" is a notice. Only the name's words count, in any case. It
   may go on over indented lines and stand anywhere in its menu, and a menu may have several.
+- Any menu line, indented or not, whose first words are "All dishes" or "All our dishes" is refused,
+  unless it's a notice's first line or is indented under one. That includes a dish so named. Only
+  the words count, in any case. The message says to begin an unindented line with "All dishes:" if
+  it's about the whole menu, and otherwise to reword it.
 - A notice isn't a dish, and isn't counted as one. A menu with only notices has no dishes, and is
   refused.
 - A notice is read as a dish is, name and all. No sentence or phrase runs from a dish or a notice

@@ -71,6 +71,8 @@ example/tea.txt does:
 
 A notice counts for every dish on its own menu, above it or below, as the dish's own wording does.
 It may go on over indented lines, and a menu may have several. It isn't counted as a dish.
+Outside a notice, a line that begins with "All dishes" or "All our dishes" is refused, indented or
+not. So write "All dishes may contain peanuts" as "All dishes: may contain peanuts".
 
     tmp/main example/roster.txt example/synonyms.txt example/tea.txt
 
@@ -184,8 +186,10 @@ In these cases a dish can be unsafe, and the report won't name it:
 - Only the usual names of notes are refused. An unindented "Allergen info: peanuts" or "NB: …" is a
   dish of its own, and says nothing of the dish above. Dishes that are indented under a heading such
   as "Mains:" are one dish, with the heading's name.
-- Only "All dishes" names a notice. "Every dish: …" or "All meals: …" is a dish of its own, and an
-  indented "All dishes: …" is only about the dish above it.
+- **Other wordings of a notice are neither applied nor refused.** "Every dish: …", "All meals: …" or
+  "All of our dishes: …" is a dish of its own. Indented, it's only about the dish above it.
+- **Dishes that are indented under a notice are part of the notice.** Their words count for the
+  menu's other dishes, but they aren't named or counted themselves.
 
 ## What's proved, and what's tested
 The proofs are about the lists and dishes once they've been read from the files. A dish's *texts* are

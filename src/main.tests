@@ -667,20 +667,20 @@ test "a cleared dish is listed with each notice on its menu" with scenarios {
 test "a notice is searched for what the families bring in" with scenarios {
   expected = """
     Cy (walnut): 2 unsafe dishes
-      All dishes platter (lunch, line 1)
+      Platter (lunch, line 1)
         walnut: "may contain nuts" (all dishes, line 3)
       Soup (lunch, line 2)
         walnut: "may contain nuts" (all dishes, line 3)
 
     Dev (egg): 1 unsafe dish
-      All dishes platter (lunch, line 1)
+      Platter (lunch, line 1)
         egg: "mayonnaise"
 
     Checked 2 dishes for 2 students: 2 at risk.
 
     """
   lunch = """
-    All dishes platter: with mayonnaise.
+    Platter: with mayonnaise.
     Soup: leek and potato.
     All dishes: may contain nuts.
     """

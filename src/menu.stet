@@ -1,5 +1,5 @@
 // Reads a caterer's menu.
-import ./layout { Entry, Mistake }
+import ./layout { Entry, Line, Mistake }
 import ./prose { Prose }
 
 // `prose` is all that the menu says of this dish alone, including its name.
@@ -47,6 +47,7 @@ pub fn read_menu(menu_name: Str, file: Str) -> Menu {
     fail broken.mistake("this line ends with a hyphen, so join the word up")
   }
 
+  refuse_stray_notices(lines)
   var dishes = List<Dish>(), notices = List<Notice>()
   for entry in layout.read_entries(lines, "dish") {
     heading = words_of(entry.name)
@@ -59,7 +60,7 @@ pub fn read_menu(menu_name: Str, file: Str) -> Menu {
     }
 
     line = entry.head.number
-    if heading == "all dishes" {
+    if heading == notice_heading {
       notices.push(Notice { line, prose: prose_of(entry) })
     } else {
       dishes.push(Dish { name: entry.name, menu_name, line, prose: prose_of(entry) })
@@ -73,6 +74,28 @@ pub fn read_menu(menu_name: Str, file: Str) -> Menu {
   Menu { dishes, notices }
 }
 
+// Read as a dish or as part of one, "All dishes may contain: peanuts" would leave the other dishes
+// looking safe. This comes before the layout is read, whose advice would be to indent the line.
+fn refuse_stray_notices(lines: [Line]) {
+  var is_in_notice = false
+  for line in lines {
+    if not line.is_indented {
+      is_in_notice = line.text.cut(':') is (name, some(_)) and words_of(name) == notice_heading
+    }
+
+    if not is_in_notice and is_about_all_dishes(line) {
+      fail line.mistake(
+        "begin an unindented line with \"All dishes:\" if this is about the whole menu, and otherwise reword it"
+      )
+    }
+  }
+}
+
+fn is_about_all_dishes(line: Line) -> Bool {
+  keys = Prose(line.text).words.first_items(3).map(word => word.key)
+  keys is ["all", "dishes", ..] | ["all", "our", "dishes"]
+}
+
 fn prose_of(entry: Entry) -> Prose {
   var text = copy entry.head.text
   for line in entry.continued { text.add("\n{line.text}") }
@@ -80,6 +103,8 @@ fn prose_of(entry: Entry) -> Prose {
 }
 
 fn words_of(name: Str) -> Text { Prose(name).words.map(word => word.key).join(" ") }
+
+const notice_heading = "all dishes"
 
 const note_headings: List<Text> = [
   "allergen", "allergens", "allergy advice", "ingredients", "contains", "may contain", "note",

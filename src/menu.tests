@@ -90,8 +90,16 @@ test "a notice is never a dish, however it's typed and wherever it is" {
 }
 
 test "a line isn't a notice if it's indented, or has another name" {
-  line = each("  All dishes", "All dishes platter", "For all dishes", "All dish", "Alldishes")
-  expect notices_in("Soup: leek\n{line}: nuts") == []
+  expect notices_in("Soup: leek\n{each("For all dishes", "All dish", "Alldishes")}: nuts") == []
+  expect refused_line("Soup: leek\n{each("  All dishes", "All dishes platter")}: nuts") == 2
+}
+
+test "a line about all the dishes gets its own advice, even where the layout is wrong too" {
+  file = each("  All dishes: nuts\nSoup: leek", "All dishes\nSoup: leek", ": all our dishes")
+  expect read_menu("lunch", file) fails Mistake {
+    line: 1,
+    message: "begin an unindented line with \"All dishes:\" if this is about the whole menu, and otherwise reword it",
+  }
 }
 
 table Opening | text: Str            | is_about_all: Bool | names_notice: Bool {
