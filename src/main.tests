@@ -493,6 +493,51 @@ test "an allergen in no family changes neither the count nor the exit code" with
   })
 }
 
+test "a later synonym that may be an allergen of its own is reported" with scenarios {
+  expected = """
+    Ada (egg): nothing found
+
+    Ben (walnut): 1 unsafe dish
+      Cake (lunch, line 1)
+        walnut: "may contain tree nuts"
+
+    Cy (egg): nothing found
+
+    Dev (kiwi, egg): nothing found
+
+    In no family, so searched for only as listed:
+      Dev (kiwi)
+
+    Taken as synonyms, so give any separate allergen its own line:
+      Ada (walnut)
+      Dev (peanut, almond)
+
+    Not on the roster, so not checked: Eve
+    Checked 1 dish for 4 students: 1 at risk.
+
+    """
+  lists = """
+    Dev:
+      kiwi, peanut
+      egg, almond
+    Ada: egg, walnut
+    Ben: walnut, almond
+    Cy: egg, mayonnaise, quiche
+    Eve: egg, walnut
+    """
+  with_trip(() => {
+    write_file(
+      "families",
+      "nut: peanut, tree nut\ntree nut: walnut, almond\negg: mayonnaise\nmustard: mayonnaise\n",
+    )
+    write_file("roster", "Ada\nBen\nCy\nDev\n")
+    write_file("synonyms", lists)
+    write_file("lunch", "Cake: may contain tree nuts.\n")
+    expect run_command("--families families roster synonyms lunch")
+      == CommandResult { exit_code: 1, stdout: expected }
+  })
+}
+
 test "a bad families file is refused, even for a family that nobody uses" with scenarios {
   (file, message) = each(
     (
