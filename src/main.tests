@@ -1166,6 +1166,24 @@ fn no_family_section(same: Pairs, all: [ModelFamily], going: [Few<Names>]) -> Te
   if entries.is_empty() { "" } else { "In no family, so searched for only as listed:\n{entries}\n" }
 }
 
+fn may_be_separate(same: Pairs, all: [ModelFamily], line: [Name], later: Name) -> Bool {
+  full = line + brought_in(same, all, line)
+  not overlap(same, brought_in(same, all, [line[0]]), [later])
+    and brought_in(same, all, [later]).any(name => not overlap(same, full, [name]))
+}
+
+fn taken_as_synonyms_section(same: Pairs, all: [ModelFamily], going: [Few<Names>]) -> Text {
+  var entries = ""
+  for at, lines in going {
+    names =
+      lines.flat_map(line => line[1..].filter(later => may_be_separate(same, all, line, later)))
+    if not names.is_empty() { entries.add("  Student {at} ({commas(names)})\n") }
+  }
+
+  if entries.is_empty() { return "" }
+  "Taken as synonyms, so give any separate allergen its own line:\n{entries}\n"
+}
+
 test "the families, the model's lists and the printed lists all give the same report" (
   drawn: ModelFamilies,
   first: Few<Names>,
@@ -1200,7 +1218,8 @@ test "the families, the model's lists and the printed lists all give the same re
     expect typed.exit_code != 2
     expect run_command("roster printed lunch") == typed
 
-    stdout = typed.stdout.replace("Checked ", "{no_family_section(same, all, going)}Checked ")
+    sections = no_family_section(same, all, going) + taken_as_synonyms_section(same, all, going)
+    stdout = typed.stdout.replace("Checked ", "{sections}Checked ")
     expect run_command("--families families roster synonyms lunch")
       == CommandResult { ..typed, stdout }
   })
