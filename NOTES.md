@@ -24,6 +24,8 @@
 11. A notice counts for every dish on its own menu, above it or below, and for none on another menu.
     What it mentions counts as mentioned by each of those dishes in the rules above.
 12. A menu with no notice is reported from its dishes' own wording alone.
+13. If a line's first synonym doesn't bring in a later one, and the later one would be searched for
+    under further names on a line of its own, the report names it.
 
 ## Other rules
 - A dish's name is checked along with its description. Its phrases apply to no other dish.
@@ -116,6 +118,11 @@
 - With `--families`, the allergens for which no family was found are reported, after the cleared
   dishes and before those who aren't on the roster. A later synonym that's only a member finds no
   family. Students follow the roster, and allergens their list. The count and exit code ignore them.
+- With `--families`, a later synonym is reported as "Taken as synonyms" just when its line's first
+  brings in no name that's the same as it, and on a line of its own it would bring in a name that
+  its full line lacks. The student's other lines make no difference, and one that's typed twice is
+  named twice. This part comes after "In no family" and before those who aren't on the roster.
+  Students follow the roster, and synonyms their list, as written. The count and exit code ignore it.
 - `--lists` prints just the lists of those on the roster, in its order, and exits with 0. A line has
   the student's own synonyms, and then what was brought in, in the families file's order. One that
   repeats an earlier one on the line, ignoring case, is left out. A menu with `--lists` is refused.

@@ -135,6 +135,15 @@ In no family, so searched for only as listed:
 Checked 4 dishes for 4 students: 2 at risk.
 ```
 
+Two allergens on one line are taken for one. `Ada: egg, walnut` doesn't find "may contain tree
+nuts", since `walnut` isn't first. So the report names a later synonym if the line's first doesn't
+bring it in, and if on a line of its own it would bring in a name that its line lacks:
+
+```
+Taken as synonyms, so give any separate allergen its own line:
+  Ada (walnut)
+```
+
 For parents to confirm, `--lists` prints what each student on the roster is checked for, with or
 without families, and exits with 0. It checks no menu, and refuses one. What it prints can be used
 as the synonym lists, with no families, and gives the same unsafe and cleared dishes.
@@ -204,6 +213,9 @@ Who is checked, and for what:
   in, and nothing else,** whoever else is going. The allergen keeps its name. Checks and `--lists`
   both use these lines, and "synonym" here means anything on them.
 - An allergen is picked out as in no family just when those rules find no family for it.
+- A later synonym is picked out as "Taken as synonyms" if its line's first doesn't bring it in, and
+  on a line of its own it would bring in a name that its line lacks. That no other is picked out is
+  only tested.
 - Leaving a repeat out of a line for `--lists` loses nothing that the line is searched for.
 
 What's found:

@@ -71,7 +71,7 @@ pub fn Families.in_no_family(self, listed: [Student]) -> List<Student> {
 fn Families.has_family_for(self, allergen: Allergen) -> Bool {
   claim result == not rules.is_in_no_family(@all, allergen)
 
-  (named, holding) = (@named_by(allergen), @holding(allergen))
+  (named, holding) = (@named_by(allergen), @holding(allergen.synonyms[0]))
   prove if named.first() is some(at) { rules.is_brought_whole(@all, allergen, at) } by {
     leads_to_itself(@all, named[0])
   }
@@ -80,6 +80,57 @@ fn Families.has_family_for(self, allergen: Allergen) -> Bool {
 
   not (named.is_empty() and holding.is_empty())
 }
+
+// Returns the students who have a later synonym that may be a separate allergen, with just those
+// synonyms, each on a line of its own.
+pub fn Families.taken_as_synonyms(self, listed: [Student]) -> List<Student> {
+  // The harm: no synonym loses a name in silence by sharing a line with another allergen.
+  claim every own in listed {
+    every allergen in own.allergens {
+      every later in allergen.synonyms[1..] {
+        if rules.loses_a_name(@all, allergen, later) {
+          any student in result {
+            student.name == own.name and student.allergens.has(rules.alone(later))
+          }
+        }
+      }
+    }
+  }
+
+  listed
+    .map(student => Student {
+      name: student.name,
+      allergens: student.allergens
+        .flat_map(allergen => @separate_ones(allergen))
+        .map(later => on_own_line(later)),
+    })
+    .filter(student => not student.allergens.is_empty())
+}
+
+fn Families.separate_ones(self, allergen: Allergen) -> List<Synonym> {
+  claim every later: Synonym {
+    result.has(later)
+      == (allergen.synonyms[1..].has(later) and rules.may_be_separate(@all, allergen, later))
+  }
+
+  (first, rest) = (allergen.synonyms[0], allergen.synonyms[1..])
+  if rest.is_empty() { return [] }
+
+  // A later synonym brings in the families that it names, so only its wider ones can be lacking.
+  // They're found for the whole line at once, since a line may be as long as the families are deep.
+  (whole, named) = (@below(@named_by(allergen)), @above(@holding(first)))
+  wider = @above(rest.flat_map(later => @holding(later)))
+  under_lacking = @below(wider.keys().filter(at => not whole.has(at) and not named.has(at)))
+  whole_by_first = @below(@by_name.find(first))
+  rest.filter(later => {
+    holding = @holding(later)
+    holding.any(at => under_lacking.has(at))
+      and not holding.any(at => whole_by_first.has(at))
+      and not @by_name.find(later).any(at => named.has(at))
+  })
+}
+
+fn on_own_line(name: Synonym) -> Allergen { Allergen { name: name.text, synonyms: [name] } }
 
 fn Families.extended(self, allergen: Allergen) -> Allergen {
   claim rules.is_extended(@all, allergen, result)
@@ -113,7 +164,9 @@ fn Families.brought_in(self, allergen: Allergen) -> List<Synonym> {
   }
 
   whole = @below(@named_by(allergen))
-  named = @above(@holding(allergen))
+
+  // A later synonym, such as mayonnaise for egg, may be in the families of other allergens too.
+  named = @above(@holding(allergen.synonyms[0]))
   prove every at: Size {
     whole.has(at) == (at < @all.size and rules.is_brought_whole(@all, allergen, at))
   }
@@ -147,14 +200,13 @@ fn Families.named_by(self, allergen: Allergen) -> List<Size> {
   @by_name.find_any(allergen.synonyms)
 }
 
-// Returns the families that have the first synonym. A later one, such as mayonnaise for egg, may be
-// in the families of other allergens too.
-fn Families.holding(self, allergen: Allergen) -> List<Size> {
+// Returns the families that have it as a name or a member.
+fn Families.holding(self, name: Synonym) -> List<Size> {
   claim every at: Size {
-    result.has(at) == (at < @all.size and rules.holds_first(@all[at], allergen))
+    result.has(at) == (at < @all.size and rules.holds(@all[at], name))
   }
 
-  @by_name.find(allergen.synonyms[0]) + @by_member.find(allergen.synonyms[0])
+  @by_name.find(name) + @by_member.find(name)
 }
 
 // Returns these families, and all that they bring in.

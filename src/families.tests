@@ -98,3 +98,29 @@ test "a synonym or a member that names two families brings in both" {
   expect added(file, "spice") == "spice, za'atar, zaatar, sumac, za atar, thyme"
   expect added(file, "zaatar") == "spice, zaatar, sumac"
 }
+
+// Returns the synonyms that the report names as perhaps being separate allergens.
+fn separate(file: Str, list: Str) -> Text {
+  listed = students.read_synonym_lists("Ada: {list}").students_on(["Ada"])
+  named = read_families(file).taken_as_synonyms(listed).flat_map(student => student.allergens)
+  named.map(allergen => allergen.name).join(", ")
+}
+
+test "a later synonym is named as it was written, each time that it loses a wider family" {
+  expect separate(nuts, "kiwi, Walnuts, lychee, satay\n  egg, Walnuts\n  walnut")
+    == "Walnuts, satay, Walnuts"
+  expect separate(nuts, "peanut, walnut") == "walnut"
+  expect separate(nuts, "kiwi, tree nut") == "tree nut"
+}
+
+test "a later synonym isn't named if its line has all that it would bring in" {
+  expect separate(nuts, each("walnut, almond", "kiwi, nut", "kiwi, walnut, Nuts", "kiwi, egg"))
+    == ""
+}
+
+test "a later synonym isn't named if the first brings it in, though it is if another does" {
+  file = "egg: mayonnaise\nmustard: mayonnaise"
+  expect separate(file, "egg, Mayonnaises") == ""
+  expect separate(file, "albumen, egg, mayonnaise") == "mayonnaise"
+  expect separate("zaatar: sumac\nherb: za atar", "sumac, za'atar") == ""
+}

@@ -115,6 +115,7 @@ fn run(options: Options) -> Outcome {
   menus = options.menus.map(file => read_file(file, text => menu.read_menu(file.text(), text)))
   listed = students_going(roster, lists, options.synonyms)
   in_no_family = if known is some(given) { given.in_no_family(listed) } else { [] }
+  taken_as_synonyms = if known is some(given) { given.taken_as_synonyms(listed) } else { [] }
   going = with_families(listed, known)
   screened = screening.screen(going, menus) catch TooManyTerms(_) {
     fail bad_input("{options.synonyms.text()} has too many synonyms to search for")
@@ -124,6 +125,7 @@ fn run(options: Options) -> Outcome {
     screened,
     menus,
     in_no_family,
+    taken_as_synonyms,
     lists.names_not_on(roster),
     part => io.write_stdout(part),
   ) catch e {

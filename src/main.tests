@@ -478,6 +478,9 @@ test "an allergen in no family changes neither the count nor the exit code" with
       Eve (diary, kiwi)
       Ada (satay sauce)
 
+    Taken as synonyms, so give any separate allergen its own line:
+      Eve (walnut, almond)
+
     Checked 1 dish for 3 students: 0 at risk.
 
     """

@@ -6,11 +6,13 @@ import ./screening { ScreenedDish, Screening, Verdict }
 import ./students { Student }
 
 // `in_no_family` has students with just those of their allergens that are in no family.
+// `taken_as_synonyms` has them with just those of their synonyms that may be separate allergens.
 // `not_going` has the students with a synonym list who aren't on the roster.
 pub fn write<E>(
   screened: Screening,
   menus: [Menu],
   in_no_family: [Student],
+  taken_as_synonyms: [Student],
   not_going: [Text],
   print: fn(Str) fails E,
 ) {
@@ -39,11 +41,12 @@ pub fn write<E>(
     add_line(edit report, "")
   }
 
-  if not in_no_family.is_empty() {
-    add_line(edit report, "In no family, so searched for only as listed:")
-    for student in in_no_family { add_line(edit report, "  {with_allergens(student)}") }
-    add_line(edit report, "")
-  }
+  add_students(edit report, "In no family, so searched for only as listed:", in_no_family)
+  add_students(
+    edit report,
+    "Taken as synonyms, so give any separate allergen its own line:",
+    taken_as_synonyms,
+  )
 
   if not not_going.is_empty() {
     add_line(edit report, "Not on the roster, so not checked: {not_going.join("; ")}")
@@ -105,6 +108,13 @@ fn add_cleared_dish(edit report: Text, screened: ScreenedDish, menus: [Menu], ve
     allergens = own.map(allergy => student.allergens[allergy.allergen].name).join(", ")
     add_line(edit report, "    for {student.name} ({allergens})")
   }
+}
+
+fn add_students(edit report: Text, title: Str, students: [Student]) {
+  if students.is_empty() { return }
+  add_line(edit report, title)
+  for student in students { add_line(edit report, "  {with_allergens(student)}") }
+  add_line(edit report, "")
 }
 
 fn add_dish_name(edit report: Text, dish: Dish) {

@@ -152,11 +152,11 @@ pub spec fn is_brought_whole(all: [Family], own: Allergen, at: Int) -> Bool {
 
 // Whether this family would bring in the first synonym on the line.
 pub spec fn is_wider(all: [Family], own: Allergen, at: Int) -> Bool {
-  any end, family in all { leads_to(all, at, end) and holds_first(family, own) }
+  any end, family in all { leads_to(all, at, end) and holds(family, own.synonyms[0]) }
 }
 
-pub spec fn holds_first(family: Family, own: Allergen) -> Bool {
-  has_same(family.names, own.synonyms[0]) or has_same(family.members, own.synonyms[0])
+pub spec fn holds(family: Family, name: Synonym) -> Bool {
+  has_same(family.names, name) or has_same(family.members, name)
 }
 
 pub spec fn is_in_no_family(all: [Family], own: Allergen) -> Bool {
@@ -164,6 +164,35 @@ pub spec fn is_in_no_family(all: [Family], own: Allergen) -> Bool {
     not is_brought_whole(all, own, at) and not is_wider(all, own, at)
   }
 }
+
+// Rule 13: whether the line's first synonym doesn't bring in this later one, which on a line of its
+// own would bring in a name that the full line lacks.
+pub spec fn loses_a_name(all: [Family], own: Allergen, later: Synonym) -> Bool {
+  not brings_in(all, own.synonyms[0], later) and any name: Synonym {
+    is_brought_in(all, alone(later), name)
+      and not own.synonyms.has(name)
+      and not is_brought_in(all, own, name)
+  }
+}
+
+// The same, by families and not by names. They only differ if two families share a name.
+pub spec fn may_be_separate(all: [Family], own: Allergen, later: Synonym) -> Bool {
+  not brings_in(all, own.synonyms[0], later) and any at in 0..all.size {
+    is_wider(all, alone(later), at)
+      and not is_brought_whole(all, own, at)
+      and not is_wider(all, own, at)
+  }
+}
+
+// Whether the first, on a line of its own, would bring in a name that's the same as the other.
+pub spec fn brings_in(all: [Family], first: Synonym, other: Synonym) -> Bool {
+  any at, family in all {
+    (is_brought_whole(all, alone(first), at) and holds(family, other))
+      or (is_wider(all, alone(first), at) and has_same(family.names, other))
+  }
+}
+
+pub spec fn alone(name: Synonym) -> Allergen { Allergen { name: name.text, synonyms: [name] } }
 
 pub spec data Depth { steps: Int }
 

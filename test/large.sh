@@ -75,6 +75,12 @@ expect_report "Checked 3 dishes for 2 students: 2 at risk." 0 --families familie
 grep -qx 'Ada (group1): 3 unsafe dishes' report
 grep -qx 'Ben (food0): 2 unsafe dishes' report
 
+# The same circle, and a line of 100,000 later synonyms that would each bring in all of its names.
+echo Ada > roster
+awk 'BEGIN { printf "Ada: kiwi"; for (f = 0; f < 100000; f++) printf ", food%d", f }' > synonyms
+expect_report "Checked 3 dishes for 1 student: 1 at risk." 0 --families families roster synonyms menu
+test "$(grep '^  Ada (food0, .*, food99999)$' report | wc -w)" = 100001
+
 # 2,000 students, 20,000 dishes and 20,002 notices, of which one has 500,000 words. Only the last
 # takes back a label, and only the long one names an allergen.
 awk 'BEGIN {
