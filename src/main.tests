@@ -564,6 +564,22 @@ test "a bad families file is refused, even for a family that nobody uses" with s
   })
 }
 
+test "a family or a student that's indented inside another is refused" with scenarios {
+  with_trip(() => {
+    expect run_for_ada("\n  peanut\n  Ben:\n  egg", "Cake: sponge.\n") == refusal(
+      "synonyms, line 3: there's a colon out of place here, since a new student begins on an unindented line"
+    )
+
+    write_file("synonyms", "Ada: tree nut\n")
+    write_file("families", "nut:\n  peanut\n  tree nut:\n    walnut, almond\n")
+    write_file("lunch", "Cake: with walnuts.\n")
+    operands = each("roster synonyms lunch", "--lists roster synonyms")
+    expect run_command("--families families {operands}") == refusal(
+      "families, line 3: there's a colon out of place here, since a new family begins on an unindented line"
+    )
+  })
+}
+
 test "a second families file is refused, and not passed over" with scenarios {
   with_trip(() => {
     write_file("families", nut_families)
