@@ -21,10 +21,49 @@ test "a family with no name or no members is refused" {
   expect read_families("egg: meringue\n{family}\nsoy: tofu") fails Mistake { line: 2, .. }
 }
 
-fn refused_line(file: Str) -> Size? {
-  _ = read_families(file) catch mistake { return mistake.line }
+table ListLine | text: Str {
+  one          | "whey"
+  two          | "tree nut, curd"
+  comma        | "ghee,"
+  nothing      | "none"
+}
+
+type ListLines = List<ListLine> where it.size <= 3
+
+test "in the families or the synonym lists, a colon only ever follows an unindented name" (
+  head: ListLine?,
+  below: ListLines,
+) {
+  lines = ["milk: {head?.text else ""}"] + below.map(line => "  {line.text}")
+  noun = each("family", "student")
+  for number, line in lines {
+    for at in 1..=line.size {
+      var changed = copy lines
+      changed[number].insert(at, ":")
+      file = "egg: meringue\n{changed.join("\n")}"
+      expect (file, mistake_in(noun, file))
+        == (
+          file,
+          some(Mistake {
+            line: number + 2,
+            message: "there's a colon out of place here, since a new {noun} begins on an unindented line",
+          }),
+        )
+    }
+  }
+}
+
+fn mistake_in(noun: Str, file: Str) -> Mistake? {
+  if noun == "family" {
+    _ = read_families(file) catch mistake { return mistake }
+  } else {
+    _ = students.read_synonym_lists(file) catch mistake { return mistake }
+  }
+
   none
 }
+
+fn refused_line(file: Str) -> Size? { (try mistake_in("family", file)).line }
 
 test "a name or a member is refused on its own line, if it's none or would be as a synonym" {
   bad = each("none", "None.", "TBC", "no nuts", "soy/soya", "and whey", "goats' cheese", "?")
