@@ -76,6 +76,8 @@
 - These are refused, with no report: an empty roster or menu, a student who is listed twice, a blank
   list, a line that's neither indented nor "Name: …", and an ASCII control code below the space
   other than a tab. So is a page break or a Unicode line separator, unless it's at a line's end.
+- In the synonym lists and the families, the only colon allowed is an unindented line's first. For
+  any other, the message says that a new student or family begins on an unindented line.
 - A synonym is refused if it's run together with another or with a linking word, as in "soy/soya",
   "egg&milk", "and walnut" or "walnut etc". "Half-and-half" and "M&M's" are one name each.
   `goats' cheese` is refused too, since `goats cheese` matches it.

@@ -47,6 +47,7 @@ All are plain UTF-8 text. The **roster** has one name on each line.
 The **synonym lists** have a line for each allergen, under the student's name. Everyone on the
 roster needs a list, even if it's `none`. Put only commas between synonyms, with no "and" or "etc".
 List only foods: a remark such as `peanut allergy`, `no peanuts` or `TBC` is refused.
+Each student begins on an unindented line, and any colon but the one after their name is refused.
 
     Ben Carter: none
     Chloe Tan:
@@ -114,8 +115,10 @@ the file is laid out:
     almond: marzipan
 
 A family's *names* are before its colon. Its *members* are after it, and on its indented lines. They
-are written, and refused, as synonyms are, and no two families can share a name. Two names are the
-same if either would match the whole of the other, so `Tree-Nuts` is `tree nut`, and `nut` isn't.
+are written, and refused, as synonyms are, and no two families can share a name. Each family begins
+on an unindented line, even if it's a member of another, so any further colon is refused. Two names
+are the same if either would match the whole of the other, so `Tree-Nuts` is `tree nut`, and `nut`
+isn't.
 - Any synonym that's a family's name brings in all its names and members. A member that's a family's
   name brings in that family too. So `tree nut` finds "marzipan", and `groundnut` finds "satay".
 - The **first** synonym on a line also brings in the names, and nothing more, of the wider families.

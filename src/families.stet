@@ -266,7 +266,7 @@ fn reach(starts: [Size], links: [List<Size>]) -> Set<Size> {
 }
 
 pub fn read_families(file: Str) -> Families {
-  entries = layout.read_entries(layout.read_lines(file), "family")
+  entries = layout.read_lists(file, "family")
   if entries.is_empty() {
     fail Mistake { line: none, message: "the file has no families" }
   }

@@ -59,3 +59,19 @@ pub fn read_entries(lines: [Line], noun: Str) -> List<Entry> {
 
   entries
 }
+
+// Reads entries that are lists of names. Any further colon is refused, since it would begin an
+// entry whose list went to the one above.
+pub fn read_lists(file: Str, noun: Str) -> List<Entry> {
+  lines = read_lines(file)
+  entries = read_entries(lines, noun)
+  for line in lines {
+    if line.text.count(":") > (if line.is_indented { 0 } else { 1 }) {
+      fail line.mistake(
+        "there's a colon out of place here, since a new {noun} begins on an unindented line"
+      )
+    }
+  }
+
+  entries
+}

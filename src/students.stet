@@ -30,7 +30,7 @@ pub fn read_roster(file: Str) -> List<Text> {
 
 pub fn read_synonym_lists(file: Str) -> SynonymLists {
   var by_student = Map<Text, Student>()
-  for entry in layout.read_entries(layout.read_lines(file), "student") {
+  for entry in layout.read_lists(file, "student") {
     key = unicode.name_key(entry.name)
     if by_student.has(key) { fail listed_twice(entry.head, entry.name) }
     by_student[key] = Student { name: entry.name, allergens: read_allergens(entry) }
