@@ -232,6 +232,50 @@ test "a synonym matches with or without its apostrophes" with scenarios {
   })
 }
 
+test "a synonym matches in its plural or singular, whichever word changes" with scenarios {
+  expected = """
+    Ada (heart of palm): 1 unsafe dish
+      Salad (lunch, line 1)
+        heart of palm: "hearts of palm"
+
+    Ben (goat cheese): 2 unsafe dishes
+      Salad (lunch, line 1)
+        goat cheese: "goat's cheese"
+      Tart (lunch, line 2)
+        goat cheese: "goat cheese"
+
+    Cy (fruits de mer, goat's cheese): 3 unsafe dishes
+      Salad (lunch, line 1)
+        goat's cheese: "goat's cheese"
+      Tart (lunch, line 2)
+        goat's cheese: "goat cheese"
+      Rice (lunch, line 3)
+        fruits de mer: "fruit de mer"
+
+    Cleared only by a free-of phrase, so read these yourself:
+      Pie (lunch, line 4)
+        "Pie: palm-oil pastry. Free from hearts of palm."
+        for Ada (heart of palm)
+
+    Checked 4 dishes for 3 students: 3 at risk.
+
+    """
+  lunch = """
+    Salad: hearts of palm and goat's cheese.
+    Tart: with goat cheese.
+    Rice: with fruit de mer.
+    Pie: palm-oil pastry. Free from hearts of palm.
+    """
+  with_trip(() => {
+    write_file(
+      "synonyms",
+      "Ada: heart of palm\nBen: goat cheese\nCy:\n  fruits de mer\n  goat's cheese\n",
+    )
+    write_file("lunch", lunch)
+    expect run_command("roster synonyms lunch") == CommandResult { exit_code: 1, stdout: expected }
+  })
+}
+
 test "a dish that's free of only part of a food is unsafe" with scenarios {
   expected = """
     Ada (egg): 1 unsafe dish
