@@ -1,4 +1,4 @@
-// Tries the rule for apostrophes, from a list as it's read to the phrase that's cited.
+// Tries the rules for apostrophes and plurals, from a list as it's read to the phrase that's cited.
 import ./helpers { dish_of, verdicts_on }
 import ./students
 
@@ -47,6 +47,39 @@ test "a synonym matches every spelling of its apostrophes, and their plurals" (
   synonym = (words + [last.listed]).join(" ")
   texts = [synonym] + spellings(words, last.listed).flat_map(text => [text, "{text}s"])
   expect cited_for(synonym, texts) == texts
+}
+
+table Noun | singular: Str | plural: Str {
+  heart    | "heart"       | "Hearts"
+  peach    | "peach"       | "peaches"
+  anchovy  | "Anchovy"     | "anchovies"
+  glass    | "glass"       | "glasses"
+  zaatar   | "za'atar"     | "za'atars"
+}
+
+data Counted { noun: Noun, is_plural: Bool }
+type CountedWords = List<Counted> where 1 <= it.size <= 5
+
+// Writes the words, with those at the `changed` places in their other number.
+fn written(words: [Counted], changed: [Int]) -> Text {
+  List
+    .filled_by(words.size, at => {
+      word = words[at]
+      if word.is_plural == changed.has(at) { word.noun.singular } else { word.noun.plural }
+    })
+    .join(" ")
+}
+
+test "a synonym is found with any one word in its other number, whatever its last word does" (
+  words: CountedWords,
+) {
+  var texts = List<Text>()
+  for at in 0..words.size {
+    texts.append([written(words, [at]), written(words, [at, words.size - 1])])
+  }
+
+  texts += texts.map(text => text.replace("'", ""))
+  expect cited_for(written(words, []), texts) == texts
 }
 
 test "an apostrophe doesn't make one word match another" {

@@ -3,12 +3,19 @@
 // as "hummu", does no harm.
 import ./phrase { Phrase }
 
-// Whether the phrase is the synonym, or is the same but for the number of its last word.
+// Whether the phrase is the synonym, or is the same but for the number of its last word, of any one
+// other word, or of both.
 pub spec fn is_form_of(form: Phrase, synonym: Phrase) -> Bool {
   last = synonym.keys.size - 1
-  form.keys.size == synonym.keys.size
-    and form.keys[..last] == synonym.keys[..last]
-    and is_form_of_word(form.keys[last], synonym.keys[last])
+  form.keys.size == synonym.keys.size and any changed in 0..=last {
+    every at, key in synonym.keys {
+      if at == changed or at == last {
+        is_form_of_word(form.keys[at], key)
+      } else {
+        form.keys[at] == key
+      }
+    }
+  }
 }
 
 spec fn is_form_of_word(form: [u8], key: [u8]) -> Bool {
