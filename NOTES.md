@@ -31,12 +31,13 @@
 - A dish's name is checked along with its description. Its phrases apply to no other dish.
 - Accents, ligatures and soft hyphens don't affect a match. Digits are part of a word, but footnote
   marks aren't. So `milk` doesn't match "milk1".
-- A synonym's regular plural and singular match too, as whole words.
+- A synonym's last word matches in its regular plural or singular, and so does any one of its earlier
+  words, whatever the last does. The rule for apostrophes applies to those forms too.
 - A synonym of several words matches across hyphens, brackets and line breaks, but not across a
   comma, a colon or the end of a sentence. Of two that nest, the longer is cited.
 - A synonym also matches with all its apostrophes left out. Each of its words before the last that
   then ends in s also matches with an apostrophe before that s, or with anything else there that a
-  synonym matches across. Straight and curly apostrophes are alike, and plurals match as usual.
+  synonym matches across. Straight and curly apostrophes are alike.
 - No other change of spacing or punctuation matches. A synonym that isn't refused is searched for as
   written, food or not.
 - A sentence ends at a semicolon, a question or exclamation mark, or a full stop that isn't directly

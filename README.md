@@ -168,9 +168,10 @@ Chloe is checked for peanuts because `nut` is typed on her line, and names the w
 it she would still be checked for "nuts", as a wider family of `tree nut`.
 
 ## How a dish is read
-- A synonym matches in any case, as whole words, and in its regular plural or singular.
-- It also matches without its apostrophes, so `za'atar` matches "zaatar". `goat's cheese` and
-  `goats cheese` each match "goat's cheese", "goats cheese" and "goats' cheese".
+- A synonym matches in any case, as whole words, and in its regular plural or singular. Its last word
+  may change, and so may any one other, so `heart of palm` matches "hearts of palm".
+- It also matches without its apostrophes, so `za'atar` matches "zaatar". `goat cheese`,
+  `goat's cheese` and `goats cheese` all match one another, and "goats' cheese".
 - Any mention makes a dish unsafe, including one in a may-contain phrase.
 - "Peanut-free", "peanut free", "free of peanuts" and "free from peanuts" suppress that one mention
   and no other. They don't when they're taken back, as in "not peanut-free" or "peanut-free on
@@ -191,6 +192,9 @@ In these cases a dish can be unsafe, and the report won't name it:
   member brings in none of its family's other members, so `whey` doesn't find "butter".
 - Only the usual remarks are refused. Any other synonym is searched for as written, food or not, so
   `avoid nuts`, `see nurse` and `almond walnut`, with no comma, find nothing.
+- **Irregular plurals are missed.** `chilli` misses "chillies", and `bay leaf` misses "bay leaves",
+  so list both. The same goes for `lady's finger` and "ladies' fingers", and for a name in which two
+  words before the last change.
 - A word that's spaced or punctuated in another way is missed. `peanut` misses "pea nuts" and
   "pea-nuts", `milk` misses the footnoted "milk1", and `zaatar` misses "za'atar", so list a name
   with its apostrophe. Nothing can be listed for the whole of "Yellow No. 5", since the stop ends a
@@ -225,8 +229,8 @@ What's found:
 - **No mention is missed.** Unless a free-of phrase suppresses the mention, the dish is unsafe for
   that student, and a phrase with those words in it is cited. So a dish or a notice that has a
   synonym and never says "free" always makes the dish unsafe.
-- That includes a synonym's plural or singular, but **only by -s, -es or -y to -ies on its last
-  word.** `heart of palm` misses "hearts of palm", and `chilli` misses "chillies", so list both.
+- That includes a synonym's plural or singular by -s, -es or -y to -ies, on its last word, on any one
+  other, or on both. -es is only for a word that ends in s, x, z, ch, sh or o.
 - **No mention passes in silence.** A dish that mentions a student's allergen is either unsafe for
   them or cleared by a label, and never both. It's cleared for just the allergens that it mentions.
 - Every unsafe dish cites a phrase that has a synonym of the allergen that it's listed under. Each

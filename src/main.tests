@@ -1147,6 +1147,7 @@ table Name   | text: Str {
   whey       | "whey"
   goat       | "goat’s milk"
   goats      | "goats milk"
+  one_goat   | "goat milk"
   apostrophe | "za'atar"
   joined     | "zaatar"
   spaced     | "za atar"

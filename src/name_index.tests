@@ -8,6 +8,8 @@ test "names are the same in any case or number, and with any hyphens or apostrop
     ("anchovy", "ANCHOVIES"),
     ("crème", "creme"),
     ("goats cheese", "goat’s cheeses"),
+    ("goat cheese", "goat's cheese"),
+    ("heart of palm", "Hearts of Palms"),
     ("za'atar", "zaatar"),
     ("za'atar", "za atar"),
   )

@@ -82,14 +82,15 @@ test "a synonym is found with any one word in its other number, whatever its las
   expect cited_for(written(words, []), texts) == texts
 }
 
+test "the rule for apostrophes applies to an earlier word's other number" {
+  texts: List<Text> = ["goat cheese", "goats cheese", "goat's cheese", "goats' cheeses"]
+  expect cited_for(each("goat cheese", "goats cheese", "goat’s cheese"), texts) == texts
+}
+
 test "an apostrophe doesn't make one word match another" {
   (synonym, text) = each(
     ("shell", "she'll"),
     ("shell fish", "she'll fish"),
-    ("goat's cheese", "goat cheese"),
-    ("goats cheese", "goat cheese"),
-    ("goat cheese", "goats cheese"),
-    ("goat cheese", "goat's cheese"),
     ("goats cheese", "scapegoat's cheese"),
     ("goats cheese", "goat's, cheese"),
     ("s cheese", "goats cheese"),

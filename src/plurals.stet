@@ -37,9 +37,19 @@ pub fn forms_of(synonym: Phrase) -> List<Phrase> {
   claim result.has(synonym)
 
   last = synonym.keys.size - 1
-  forms_of_word(synonym.keys[last]).map(form => {
-    var keys = synonym.keys
-    keys[last] = form
+  var starts: List<Phrase> = [synonym]
+  for at in 0..last {
+    starts.append(with_forms_at(synonym, at).filter(form => form != synonym))
+  }
+
+  starts.flat_map(start => with_forms_at(start, last))
+}
+
+// Returns the phrase with each form of one of its words.
+fn with_forms_at(words: Phrase, at: Size) -> List<Phrase> {
+  forms_of_word(words.keys[at]).map(form => {
+    var keys = words.keys
+    keys[at] = form
     Phrase { keys }
   })
 }

@@ -23,5 +23,7 @@ test "an accent or a soft hyphen in its ending doesn't cost a word its other for
 test "other words aren't forms" {
   expect forms("cod") == ["cod", "cods"]
   expect not forms("pines").has("pin")
-  expect forms("Reese's").all(form => form.starts_with("reese s"))
+  expect forms("Reese's")
+    == ["reese s", "reese ss", "reese ses", "reeses s", "reeses ss", "reeses ses"]
+  expect not forms("pig in a blanket").has("pigs ins a blanket")
 }
