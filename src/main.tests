@@ -252,24 +252,31 @@ test "a synonym matches in its plural or singular, whichever word changes" with 
       Rice (lunch, line 3)
         fruits de mer: "fruit de mer"
 
+    Dev (peanut): 1 unsafe dish
+      Cookie (lunch, line 4)
+        peanut: "M&M"
+
     Cleared only by a free-of phrase, so read these yourself:
-      Pie (lunch, line 4)
+      Pie (lunch, line 5)
         "Pie: palm-oil pastry. Free from hearts of palm."
         for Ada (heart of palm)
 
-    Checked 4 dishes for 3 students: 3 at risk.
+    Checked 5 dishes for 4 students: 4 at risk.
 
     """
   lunch = """
     Salad: hearts of palm and goat's cheese.
     Tart: with goat cheese.
     Rice: with fruit de mer.
+    Cookie: an M&M cookie.
     Pie: palm-oil pastry. Free from hearts of palm.
     """
+  sweets = each("M&Ms", "M&M's")
   with_trip(() => {
+    write_file("roster", "Ada\nBen\nCy\nDev\n")
     write_file(
       "synonyms",
-      "Ada: heart of palm\nBen: goat cheese\nCy:\n  fruits de mer\n  goat's cheese\n",
+      "Ada: heart of palm\nBen: goat cheese\nCy:\n  fruits de mer\n  goat's cheese\nDev: peanut, {sweets}\n",
     )
     write_file("lunch", lunch)
     expect run_command("roster synonyms lunch") == CommandResult { exit_code: 1, stdout: expected }
