@@ -55,6 +55,10 @@ table Noun | singular: Str | plural: Str {
   anchovy  | "Anchovy"     | "anchovies"
   glass    | "glass"       | "glasses"
   zaatar   | "za'atar"     | "za'atars"
+  letter   | "M"           | "Ms"
+  initials | "PB"          | "PBs"
+  ex       | "x"           | "xes"
+  why      | "y"           | "ies"
 }
 
 data Counted { noun: Noun, is_plural: Bool }

@@ -19,7 +19,7 @@ pub spec fn is_form_of(form: Phrase, synonym: Phrase) -> Bool {
 }
 
 spec fn is_form_of_word(form: [u8], key: [u8]) -> Bool {
-  form == key or is_plural_of(form, key) or (key.size > 3 and is_plural_of(key, form))
+  form == key or is_plural_of(form, key) or (form.size > 0 and is_plural_of(key, form))
 }
 
 spec fn is_plural_of(plural: [u8], singular: [u8]) -> Bool {
@@ -52,6 +52,12 @@ fn with_forms_at(words: Phrase, at: Size) -> List<Phrase> {
     keys[at] = form
     Phrase { keys }
   })
+}
+
+// The harm, apart from the rule: it can't matter which of two forms the nurse happened to list.
+pub proof fn forms_lead_back(listed: Text, other: Text) {
+  require listed.size > 0
+  claim if forms_of_word(listed).has(other) { forms_of_word(other).has(listed) }
 }
 
 fn forms_of_word(key: Str) -> List<Text> {
