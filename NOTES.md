@@ -26,13 +26,16 @@
 12. A menu with no notice is reported from its dishes' own wording alone.
 13. If a line's first synonym doesn't bring in a later one, and the later one would be searched for
     under further names on a line of its own, the report names it.
+14. A synonym is found in its regular plural or singular, whichever one of its words changes, and
+    however short that word is.
 
 ## Other rules
 - A dish's name is checked along with its description. Its phrases apply to no other dish.
 - Accents, ligatures and soft hyphens don't affect a match. Digits are part of a word, but footnote
   marks aren't. So `milk` doesn't match "milk1".
 - A synonym's last word matches in its regular plural or singular, and so does any one of its earlier
-  words, whatever the last does. The rule for apostrophes applies to those forms too.
+  words, whatever the last does. The rule for apostrophes applies to those forms too. A word's length
+  makes no difference, except that a lone "s" has no singular.
 - A synonym of several words matches across hyphens, brackets and line breaks, but not across a
   comma, a colon or the end of a sentence. Of two that nest, the longer is cited.
 - A synonym also matches with all its apostrophes left out. Each of its words before the last that

@@ -230,7 +230,8 @@ What's found:
   that student, and a phrase with those words in it is cited. So a dish or a notice that has a
   synonym and never says "free" always makes the dish unsafe.
 - That includes a synonym's plural or singular by -s, -es or -y to -ies, on its last word, on any one
-  other, or on both. -es is only for a word that ends in s, x, z, ch, sh or o.
+  other, or on both, however short the word is. -es is only for a word that ends in s, x, z, ch, sh
+  or o, and a lone "s" has no singular.
 - **No mention passes in silence.** A dish that mentions a student's allergen is either unsafe for
   them or cleared by a label, and never both. It's cleared for just the allergens that it mentions.
 - Every unsafe dish cites a phrase that has a synonym of the allergen that it's listed under. Each

@@ -10,6 +10,7 @@ test "names are the same in any case or number, and with any hyphens or apostrop
     ("goats cheese", "goat’s cheeses"),
     ("goat cheese", "goat's cheese"),
     ("heart of palm", "Hearts of Palms"),
+    ("M&M's", "M&M"),
     ("za'atar", "zaatar"),
     ("za'atar", "za atar"),
   )

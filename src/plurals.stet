@@ -67,13 +67,10 @@ fn forms_of_word(key: Str) -> List<Text> {
   if takes_es(key) { forms.push("{key}es") }
   if key.strip_suffix("y") is some(stem) { forms.push("{stem}ies") }
 
-  // A short word, such as the "s" of "Reese's", isn't a plural.
-  if key.size > 3 {
-    if key.strip_suffix("s") is some(stem) { forms.push(stem) }
-    if key.strip_suffix("es") is some(stem) and takes_es(stem) { forms.push(stem) }
-    if key.strip_suffix("ies") is some(stem) { forms.push("{stem}y") }
-  }
-
+  // A lone "s", such as that of "Reese's", has no singular.
+  if key.strip_suffix("s") is some(stem) and not stem.is_empty() { forms.push(stem) }
+  if key.strip_suffix("es") is some(stem) and takes_es(stem) { forms.push(stem) }
+  if key.strip_suffix("ies") is some(stem) { forms.push("{stem}y") }
   forms
 }
 
