@@ -92,8 +92,7 @@ fn refuse_stray_notices(lines: [Line]) {
 }
 
 fn is_about_all_dishes(line: Line) -> Bool {
-  keys = Prose(line.text).words.first_items(3).map(word => word.key)
-  keys is ["all", "dishes", ..] | ["all", "our", "dishes"]
+  prose.first_keys(line.text, 3) is ["all", "dishes", ..] | ["all", "our", "dishes"]
 }
 
 fn prose_of(entry: Entry) -> Prose {

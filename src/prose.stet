@@ -106,6 +106,19 @@ pub fn Prose.text_after(self, index: Size) -> Str {
   @text[@words[index].end..(@words.get(index + 1)?.start else @text.size)]
 }
 
+// Returns the keys of at most `count` words, without reading the rest of the text.
+pub fn first_keys(text: Str, count: Size) -> List<Text> {
+  var keys = List<Text>(), end: Size = 0
+  while keys.size < count {
+    start = find_char(text, end, starts_word)
+    if start == text.size { break }
+    end = find_char(text, start, ends_word)
+    keys.push(key_of(text[start..end]))
+  }
+
+  keys
+}
+
 // Whether the text ends with a letter and then a hyphen, soft or not, but not with a dash like
 // "--".
 pub fn ends_in_broken_word(text: Str) -> Bool {

@@ -62,3 +62,8 @@ test "a ligature or a stroke that Unicode doesn't take apart doesn't change a wo
   expect keys("Œufs Cæsar nødder masło đậu") == "oeufs caesar nodder maslo dau"
   expect keys("حَلِيب") == keys("حليب")
 }
+
+test "the first keys are those of the first words" (text: Text) {
+  count = each(0, 1, 3)
+  expect first_keys(text, count) == Prose(text).words.first_items(count).map(word => word.key)
+}
