@@ -6,14 +6,19 @@ import ./phrase { Phrase }
 // Whether the phrase is the synonym, or is the same but for the number of its last word, of any one
 // other word, or of both.
 pub spec fn is_form_of(form: Phrase, synonym: Phrase) -> Bool {
+  opaque
   last = synonym.keys.size - 1
-  form.keys.size == synonym.keys.size and any changed in 0..=last {
-    every at, key in synonym.keys {
-      if at == changed or at == last {
-        is_form_of_word(form.keys[at], key)
-      } else {
-        form.keys[at] == key
-      }
+  any changed in 0..=last { changes_only(form, synonym, changed, last) }
+}
+
+// Whether the words at these two places, which may be one, are forms, and the rest are the same.
+spec fn changes_only(form: Phrase, words: Phrase, one: Int, other: Int) -> Bool {
+  opaque
+  form.keys.size == words.keys.size and every at, key in words.keys {
+    if at == one or at == other {
+      is_form_of_word(form.keys[at], key)
+    } else {
+      form.keys[at] == key
     }
   }
 }
@@ -39,14 +44,69 @@ pub fn forms_of(synonym: Phrase) -> List<Phrase> {
   last = synonym.keys.size - 1
   var starts: List<Phrase> = [synonym]
   for at in 0..last {
+    invariant every start: Phrase {
+      starts.has(start)
+        == (start == synonym or any done in 0..at { changes_only(start, synonym, done, done) })
+    }
+
     starts.append(with_forms_at(synonym, at).filter(form => form != synonym))
   }
 
-  starts.flat_map(start => with_forms_at(start, last))
+  forms = starts.flat_map(start => with_forms_at(start, last))
+  prove every form: Phrase {
+    forms.has(form) == any start in starts { changes_only(form, start, last, last) }
+  }
+
+  prove every start in starts {
+    every form: Phrase {
+      every changed in 0..last {
+        if changes_only(start, synonym, changed, changed)
+            and changes_only(form, start, last, last) {
+          changes_only(form, synonym, changed, last)
+        }
+      }
+    }
+  } by {
+    changes_join(form, start, synonym, changed, last)
+  }
+
+  prove every form: Phrase {
+    every changed in 0..last {
+      if changes_only(form, synonym, changed, last) { forms.has(form) }
+    }
+  } by {
+    changes_split(form, synonym, changed, last)
+  }
+
+  forms
+}
+
+proof fn changes_join(form: Phrase, start: Phrase, words: Phrase, one: Int, other: Int) {
+  require one != other
+  claim if changes_only(start, words, one, one) and changes_only(form, start, other, other) {
+    changes_only(form, words, one, other)
+  }
+}
+
+proof fn changes_split(form: Phrase, words: Phrase, one: Int, other: Int) {
+  require 0 <= one < other < words.keys.size
+  claim if changes_only(form, words, one, other) {
+    any start: Phrase {
+      changes_only(start, words, one, one) and changes_only(form, start, other, other)
+    }
+  }
+
+  if changes_only(form, words, one, other) {
+    start = Phrase { keys: form.keys[..other] + words.keys[other..] }
+    prove changes_only(start, words, one, one) and changes_only(form, start, other, other)
+  }
 }
 
 // Returns the phrase with each form of one of its words.
 fn with_forms_at(words: Phrase, at: Size) -> List<Phrase> {
+  require at < words.keys.size
+  claim every form: Phrase { result.has(form) == changes_only(form, words, at, at) }
+
   forms_of_word(words.keys[at]).map(form => {
     var keys = words.keys
     keys[at] = form
