@@ -98,13 +98,27 @@ pub fn Families.taken_as_synonyms(self, listed: [Student]) -> List<Student> {
   }
 
   listed
-    .map(student => Student {
-      name: student.name,
-      allergens: student.allergens
-        .flat_map(allergen => @separate_ones(allergen))
-        .map(later => on_own_line(later)),
-    })
+    .map(student => Student { name: student.name, allergens: @separate_lines(student) })
     .filter(student => not student.allergens.is_empty())
+}
+
+fn Families.separate_lines(self, student: Student) -> List<Allergen> {
+  claim every allergen in student.allergens {
+    every later in allergen.synonyms[1..] {
+      if rules.loses_a_name(@all, allergen, later) { result.has(rules.alone(later)) }
+    }
+  }
+
+  separate = student.allergens.flat_map(allergen => @separate_ones(allergen))
+  prove every allergen in student.allergens {
+    every later in allergen.synonyms[1..] {
+      if rules.loses_a_name(@all, allergen, later) { separate.has(later) }
+    }
+  } by {
+    lost_name_is_of_wider_family(@all, allergen, later)
+  }
+
+  separate.map(later => on_own_line(later))
 }
 
 fn Families.separate_ones(self, allergen: Allergen) -> List<Synonym> {
@@ -113,21 +127,69 @@ fn Families.separate_ones(self, allergen: Allergen) -> List<Synonym> {
       == (allergen.synonyms[1..].has(later) and rules.may_be_separate(@all, allergen, later))
   }
 
-  (first, rest) = (allergen.synonyms[0], allergen.synonyms[1..])
-  if rest.is_empty() { return [] }
+  if allergen.synonyms.size == 1 { return [] }
+  under_lacking = @under_lacking(allergen)
+  lacking = allergen.synonyms[1..].filter(later => @is_in(later, under_lacking, Set()))
+  prove every later: Synonym {
+    lacking.has(later)
+      == (allergen.synonyms[1..].has(later) and rules.lacks_wider_family(@all, allergen, later))
+  }
 
-  // A later synonym brings in the families that it names, so only its wider ones can be lacking.
-  // They're found for the whole line at once, since a line may be as long as the families are deep.
-  (whole, named) = (@below(@named_by(allergen)), @above(@holding(first)))
-  wider = @above(rest.flat_map(later => @holding(later)))
-  under_lacking = @below(wider.keys().filter(at => not whole.has(at) and not named.has(at)))
-  whole_by_first = @below(@by_name.find(first))
-  rest.filter(later => {
-    holding = @holding(later)
-    holding.any(at => under_lacking.has(at))
-      and not holding.any(at => whole_by_first.has(at))
-      and not @by_name.find(later).any(at => named.has(at))
+  @not_brought_in(lacking, allergen.synonyms[0])
+}
+
+// Returns those of the names that `first` wouldn't bring in on a line of its own.
+fn Families.not_brought_in(self, names: [Synonym], first: Synonym) -> List<Synonym> {
+  claim every name: Synonym {
+    result.has(name) == (names.has(name) and not rules.brings_in(@all, first, name))
+  }
+
+  (whole, named) = (@brought_whole(on_own_line(first)), @wider_than([first]))
+  prove every at: Size {
+    named.has(at) == (at < @all.size and rules.is_wider(@all, rules.alone(first), at))
+  }
+
+  prove every at: Size {
+    whole.has(at) == (at < @all.size and rules.is_brought_whole(@all, rules.alone(first), at))
+  }
+
+  names.filter(name => {
+    is_brought_in = @is_in(name, whole, named)
+    prove is_brought_in == rules.brings_in(@all, first, name)
+    not is_brought_in
   })
+}
+
+// Returns the families that are wider than a later synonym but aren't brought in by its line, and
+// all that's below them. One search serves the whole line, which may be as long as the families are
+// deep.
+fn Families.under_lacking(self, allergen: Allergen) -> Set<Size> {
+  claim every later in allergen.synonyms[1..] {
+    (any at, family in @all { result.has(at) and rules.holds(family, later) })
+      == rules.lacks_wider_family(@all, allergen, later)
+  }
+
+  (whole, named) = (@brought_whole(allergen), @wider_than(allergen.synonyms[..1]))
+  wider = @wider_than(allergen.synonyms[1..])
+  lacking = wider.keys().filter(at => not whole.has(at) and not named.has(at))
+  prove every at: Size {
+    lacking.has(at)
+      == (wider.has(at)
+        and not rules.is_brought_whole(@all, allergen, at)
+        and not rules.is_wider(@all, allergen, at))
+  }
+
+  @below(lacking)
+}
+
+// Whether it's a name in either set of families, or a member of one that's `whole`.
+fn Families.is_in(self, name: Synonym, whole: Set<Size>, named: Set<Size>) -> Bool {
+  claim result == any at, family in @all {
+    (whole.has(at) and rules.holds(family, name))
+      or (named.has(at) and rules.has_same(family.names, name))
+  }
+
+  @holding(name).any(at => whole.has(at)) or @by_name.find(name).any(at => named.has(at))
 }
 
 fn on_own_line(name: Synonym) -> Allergen { Allergen { name: name.text, synonyms: [name] } }
@@ -163,15 +225,30 @@ fn Families.brought_in(self, allergen: Allergen) -> List<Synonym> {
     result.has(name) == rules.is_brought_in(@all, allergen, name)
   }
 
-  whole = @below(@named_by(allergen))
-
   // A later synonym, such as mayonnaise for egg, may be in the families of other allergens too.
-  named = @above(@holding(allergen.synonyms[0]))
-  prove every at: Size {
-    whole.has(at) == (at < @all.size and rules.is_brought_whole(@all, allergen, at))
+  contents(@all, @brought_whole(allergen), @wider_than(allergen.synonyms[..1]))
+}
+
+fn Families.brought_whole(self, allergen: Allergen) -> Set<Size> {
+  claim every at: Size {
+    result.has(at) == (at < @all.size and rules.is_brought_whole(@all, allergen, at))
   }
 
-  contents(@all, whole, named)
+  @below(@named_by(allergen))
+}
+
+fn Families.wider_than(self, names: [Synonym]) -> Set<Size> {
+  claim every at: Size {
+    result.has(at)
+      == (at < @all.size and any name in names { rules.would_bring_in(@all, at, name) })
+  }
+
+  holding = names.flat_map(name => @holding(name))
+  prove every at: Size {
+    holding.has(at) == (at < @all.size and any name in names { rules.holds(@all[at], name) })
+  }
+
+  @above(holding)
 }
 
 // Returns the names of both sets of families, and the members of those that are `whole`.

@@ -152,7 +152,11 @@ pub spec fn is_brought_whole(all: [Family], own: Allergen, at: Int) -> Bool {
 
 // Whether this family would bring in the first synonym on the line.
 pub spec fn is_wider(all: [Family], own: Allergen, at: Int) -> Bool {
-  any end, family in all { leads_to(all, at, end) and holds(family, own.synonyms[0]) }
+  would_bring_in(all, at, own.synonyms[0])
+}
+
+pub spec fn would_bring_in(all: [Family], at: Int, name: Synonym) -> Bool {
+  any end, family in all { leads_to(all, at, end) and holds(family, name) }
 }
 
 pub spec fn holds(family: Family, name: Synonym) -> Bool {
@@ -168,6 +172,7 @@ pub spec fn is_in_no_family(all: [Family], own: Allergen) -> Bool {
 // Rule 13: whether the line's first synonym doesn't bring in this later one, which on a line of its
 // own would bring in a name that the full line lacks.
 pub spec fn loses_a_name(all: [Family], own: Allergen, later: Synonym) -> Bool {
+  opaque
   not brings_in(all, own.synonyms[0], later) and any name: Synonym {
     is_brought_in(all, alone(later), name)
       and not own.synonyms.has(name)
@@ -177,8 +182,13 @@ pub spec fn loses_a_name(all: [Family], own: Allergen, later: Synonym) -> Bool {
 
 // The same, by families and not by names. They only differ if two families share a name.
 pub spec fn may_be_separate(all: [Family], own: Allergen, later: Synonym) -> Bool {
-  not brings_in(all, own.synonyms[0], later) and any at in 0..all.size {
-    is_wider(all, alone(later), at)
+  not brings_in(all, own.synonyms[0], later) and lacks_wider_family(all, own, later)
+}
+
+pub spec fn lacks_wider_family(all: [Family], own: Allergen, later: Synonym) -> Bool {
+  opaque
+  any at in 0..all.size {
+    would_bring_in(all, at, later)
       and not is_brought_whole(all, own, at)
       and not is_wider(all, own, at)
   }
@@ -186,6 +196,7 @@ pub spec fn may_be_separate(all: [Family], own: Allergen, later: Synonym) -> Boo
 
 // Whether the first, on a line of its own, would bring in a name that's the same as the other.
 pub spec fn brings_in(all: [Family], first: Synonym, other: Synonym) -> Bool {
+  opaque
   any at, family in all {
     (is_brought_whole(all, alone(first), at) and holds(family, other))
       or (is_wider(all, alone(first), at) and has_same(family.names, other))
