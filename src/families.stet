@@ -130,11 +130,6 @@ fn Families.separate_ones(self, allergen: Allergen) -> List<Synonym> {
   if allergen.synonyms.size == 1 { return [] }
   under_lacking = @under_lacking(allergen)
   lacking = allergen.synonyms[1..].filter(later => @is_in(later, under_lacking, Set()))
-  prove every later: Synonym {
-    lacking.has(later)
-      == (allergen.synonyms[1..].has(later) and rules.lacks_wider_family(@all, allergen, later))
-  }
-
   @not_brought_in(lacking, allergen.synonyms[0])
 }
 

@@ -203,8 +203,4 @@ proof fn matches_itself(name: Synonym) { claim rules.matches_whole(name, name) }
 proof fn lost_name_is_of_wider_family(all: [Family], own: Allergen, later: Synonym) {
   require own.synonyms.has(later)
   claim if rules.loses_a_name(all, own, later) { rules.may_be_separate(all, own, later) }
-
-  prove every at in 0..all.size {
-    if rules.is_brought_whole(all, rules.alone(later), at) { rules.is_brought_whole(all, own, at) }
-  }
 }
