@@ -1,9 +1,11 @@
 # Notes
 
 ## Open questions
-- What should be cited when a disclaimer and the free-of phrase that it takes back are in different
-  texts, such as a notice and a dish? No one phrase has both. For now each is cited on its own line,
-  so that the nurse can see why "Nut-free" is unsafe.
+- Is "ladies' fingers" a regular plural of `lady's finger`? For now it isn't, since the rule for
+  apostrophes makes that word "ladys". `lady finger` matches both.
+- Should a free-of phrase clear a synonym whose earlier word has changed? For now it does, as "free
+  from hearts of palm" needs. So for `almond, almond milk`, the unpunctuated "with almonds
+  milk-free" is cleared by a label, just as "with almond milk-free" is.
 
 ## Rules that must always hold
 1. A dish that mentions one of a student's synonyms is flagged for that student, unless that very
@@ -33,9 +35,9 @@
 - A dish's name is checked along with its description. Its phrases apply to no other dish.
 - Accents, ligatures and soft hyphens don't affect a match. Digits are part of a word, but footnote
   marks aren't. So `milk` doesn't match "milk1".
-- A synonym's last word matches in its regular plural or singular, and so does any one of its earlier
-  words, whatever the last does. The rule for apostrophes applies to those forms too. A word's length
-  makes no difference, except that a lone "s" has no singular.
+- A synonym's last word matches in its regular plural or singular, and so does any one of its
+  earlier words, whatever the last does. The rule for apostrophes applies to those forms too. A
+  word's length makes no difference, except that a lone "s" has no singular.
 - A synonym of several words matches across hyphens, brackets and line breaks, but not across a
   comma, a colon or the end of a sentence. Of two that nest, the longer is cited.
 - A synonym also matches with all its apostrophes left out. Each of its words before the last that
@@ -128,7 +130,8 @@
   brings in no name that's the same as it, and on a line of its own it would bring in a name that
   its full line lacks. The student's other lines make no difference, and one that's typed twice is
   named twice. This part comes after "In no family" and before those who aren't on the roster.
-  Students follow the roster, and synonyms their list, as written. The count and exit code ignore it.
+  Students follow the roster, and synonyms their list, as written. The count and exit code ignore
+  it.
 - `--lists` prints just the lists of those on the roster, in its order, and exits with 0. A line has
   the student's own synonyms, and then what was brought in, in the families file's order. One that
   repeats an earlier one on the line, ignoring case, is left out. A menu with `--lists` is refused.

@@ -168,8 +168,8 @@ Chloe is checked for peanuts because `nut` is typed on her line, and names the w
 it she would still be checked for "nuts", as a wider family of `tree nut`.
 
 ## How a dish is read
-- A synonym matches in any case, as whole words, and in its regular plural or singular. Its last word
-  may change, and so may any one other, so `heart of palm` matches "hearts of palm".
+- A synonym matches in any case, as whole words, and in its regular plural or singular. Its last
+  word may change, and so may any one other, so `heart of palm` matches "hearts of palm".
 - It also matches without its apostrophes, so `za'atar` matches "zaatar". `goat cheese`,
   `goat's cheese` and `goats cheese` all match one another, and "goats' cheese".
 - Any mention makes a dish unsafe, including one in a may-contain phrase.
@@ -190,6 +190,8 @@ In these cases a dish can be unsafe, and the report won't name it:
 - A slip is only reported if its whole line finds no family. `diary, milk` isn't reported if `milk`
   is a family's name, and nor is a slip in the families file, such as `tree nut: almnod`. And a
   member brings in none of its family's other members, so `whey` doesn't find "butter".
+- Only a colon shows that a family is meant. An indented `tree nut` with no colon is just a member,
+  and so is all that's indented below it.
 - Only the usual remarks are refused. Any other synonym is searched for as written, food or not, so
   `avoid nuts`, `see nurse` and `almond walnut`, with no comma, find nothing.
 - **Irregular plurals are missed.** `chilli` misses "chillies", and `bay leaf` misses "bay leaves",
@@ -229,9 +231,9 @@ What's found:
 - **No mention is missed.** Unless a free-of phrase suppresses the mention, the dish is unsafe for
   that student, and a phrase with those words in it is cited. So a dish or a notice that has a
   synonym and never says "free" always makes the dish unsafe.
-- That includes a synonym's plural or singular by -s, -es or -y to -ies, on its last word, on any one
-  other, or on both, however short the word is. -es is only for a word that ends in s, x, z, ch, sh
-  or o, and a lone "s" has no singular.
+- That includes a synonym's plural or singular by -s, -es or -y to -ies, on its last word, on any
+  one other, or on both, however short the word is. -es is only for a word that ends in s, x, z, ch,
+  sh or o, and a lone "s" has no singular.
 - **No mention passes in silence.** A dish that mentions a student's allergen is either unsafe for
   them or cleared by a label, and never both. It's cleared for just the allergens that it mentions.
 - Every unsafe dish cites a phrase that has a synonym of the allergen that it's listed under. Each
