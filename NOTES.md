@@ -1,35 +1,25 @@
 # Notes
 
-## Open questions
-- Is "ladies' fingers" a regular plural of `lady's finger`? For now it isn't, since the rule for
-  apostrophes makes that word "ladys". `lady finger` matches both.
-- Should a free-of phrase clear a synonym whose earlier word has changed? For now it does, as "free
-  from hearts of palm" needs. So for `almond, almond milk`, the unpunctuated "with almonds
-  milk-free" is cleared by a label, just as "with almond milk-free" is.
-
 ## Rules that must always hold
-1. A dish that mentions one of a student's synonyms is flagged for that student, unless that very
-   mention is in a free-of phrase.
+1. A dish that mentions one of a student's synonyms is in the report for that student. It's unsafe
+   for them, unless each of its mentions is in a free-of phrase. Then it's listed as cleared by a
+   label. It's never both.
 2. A may-contain phrase always counts as exposure to the allergen that it names.
 3. A free-of phrase suppresses only the allergen that it names, and only at its own position.
-4. Synonyms match in any case, and only as whole words.
-5. Every flagged dish cites a phrase that really occurs in its text, or in the notice on its menu
+4. A synonym matches in any case, and only as whole words. It also matches in its regular plural or
+   singular, whichever one of its words changes, and however short that word is.
+5. Every unsafe dish cites a phrase that really occurs in its text, or in the notice on its menu
    whose line is given.
 6. No student on the roster is skipped, and nobody is cleared because their list is missing.
-7. Every dish that mentions one of a student's synonyms is in the report for that student, either as
-   unsafe or as cleared by a label, and never as both.
-8. A refused line gives exit code 2, a message with its file and line number, and no report.
-9. A student is checked for their own synonyms, for all that the families bring in for them, and for
+7. A refused line gives exit code 2, a message with its file and line number, and no report.
+8. A student is checked for their own synonyms, for all that the families bring in for them, and for
    nothing else, whoever else is going. What's brought in counts as a synonym in the rules above.
-10. What `--lists` prints, used as the synonym lists with no families, gives every student the same
-    unsafe and cleared dishes, and the same phrases.
-11. A notice counts for every dish on its own menu, above it or below, and for none on another menu.
-    What it mentions counts as mentioned by each of those dishes in the rules above.
-12. A menu with no notice is reported from its dishes' own wording alone.
-13. If a line's first synonym doesn't bring in a later one, and the later one would be searched for
+9. What `--lists` prints, used as the synonym lists with no families, gives every student the same
+   unsafe and cleared dishes, and the same phrases.
+10. A dish is judged by its own wording and by every notice on its own menu, above it or below, and
+    by nothing else. What such a notice mentions counts as mentioned by the dish in the rules above.
+11. If a line's first synonym doesn't bring in a later one, and the later one would be searched for
     under further names on a line of its own, the report names it.
-14. A synonym is found in its regular plural or singular, whichever one of its words changes, and
-    however short that word is.
 
 ## Other rules
 - A dish's name is checked along with its description. Its phrases apply to no other dish.

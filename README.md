@@ -181,6 +181,8 @@ it she would still be checked for "nuts", as a wider family of `tree nut`.
   label**. The report lists each such dish once, with its whole text, and with each student that it
   was cleared for and those of their allergens that it mentions. **Read these dishes**, since
   "Nut-free: ✗" and "contains nuts free delivery" end up there too.
+- A free-of phrase can clear a synonym whose earlier word has changed, as in "free from hearts of
+  palm". So for `almond, almond milk`, "with almonds milk-free" is cleared by a label.
 
 ## Limits
 In these cases a dish can be unsafe, and the report won't name it:

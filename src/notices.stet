@@ -101,7 +101,7 @@ pub fn Notices.exposures_with(
   by_student
 }
 
-// Rule 11: whether all that has to be cited is, from the dish and from each notice. A disclaimer in
+// Rule 10: whether all that has to be cited is, from the dish and from each notice. A disclaimer in
 // any of them applies to them all.
 pub spec fn cover_dish(
   exposures: [Exposure],

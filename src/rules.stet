@@ -119,7 +119,7 @@ pub spec fn ends_sentence(words: [Word], span: Span) -> Bool {
   span.last + 1 >= words.size or words[span.last + 1].gap_before is :stop
 }
 
-// Rule 9: whether `full` is the students of `listed`, each with just what their own lines bring in.
+// Rule 8: whether `full` is the students of `listed`, each with just what their own lines bring in.
 pub spec fn are_extended(all: [Family], listed: [Student], full: [Student]) -> Bool {
   full.size == listed.size and every at, own in listed {
     full[at].name == own.name
@@ -169,7 +169,7 @@ pub spec fn is_in_no_family(all: [Family], own: Allergen) -> Bool {
   }
 }
 
-// Rule 13: whether the line's first synonym doesn't bring in this later one, which on a line of its
+// Rule 11: whether the line's first synonym doesn't bring in this later one, which on a line of its
 // own would bring in a name that the full line lacks.
 pub spec fn loses_a_name(all: [Family], own: Allergen, later: Synonym) -> Bool {
   opaque
