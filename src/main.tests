@@ -2,23 +2,68 @@
 import server/scenarios { CommandResult, run_command, start_command, write_file }
 import ./helpers { same_pairs }
 
-fn with_trip(scene: fn()) {
-  scenarios.run(
-    main,
-    autostart: false,
-    files: [
-      ("roster", "Ada\nBen\nCy\n"),
-      ("synonyms", "Ada:\n  peanut, arachis oil\n  egg\nBen: none\nCy: sesame\nDi: milk\n"),
-      ("lunch", "Apple:\nNoodles: egg, fried in Arachis\n  Oil\n"),
-      ("tea", "Peanut cookie: crunchy\n"),
-      ("fruit", "Apple: red\n"),
-    ],
-    scene,
-  )
+// The files on the machine. Each has its field's name, and one that's none isn't there.
+pub data Trip {
+  roster: Text = "Ada\n",
+  synonyms: Text,
+  families: Text? = none,
+  breakfast: Text? = none,
+  lunch: Text? = none,
+  tea: Text? = none,
 }
 
-fn refusal(message: Str) -> CommandResult {
+// Checks all of the trip's menus, with its families if it has any.
+pub fn Trip.check(self) -> CommandResult {
+  menus = @menus().map(((name, _)) => name).join(" ")
+  @run("{@families_option()}roster synonyms {menus}")
+}
+
+pub fn Trip.print_lists(self) -> CommandResult {
+  @run("--lists {@families_option()}roster synonyms")
+}
+
+pub fn Trip.run(self, arguments: Str) -> CommandResult {
+  var outcome: CommandResult? = none
+  @on_machine(() => { outcome = run_command(arguments) })
+  outcome else panic("the scene has run")
+}
+
+fn Trip.on_machine(self, scene: fn()) {
+  scenarios.run(main, autostart: false, () => {
+    write_file("roster", @roster)
+    write_file("synonyms", @synonyms)
+    if @families is some(file) { write_file("families", file) }
+    for (name, file) in @menus() { write_file(name, file) }
+    scene()
+  })
+}
+
+fn Trip.menus(self) -> List<(Text, Text)> {
+  var menus = List<(Text, Text)>()
+  if @breakfast is some(file) { menus.push(("breakfast", file)) }
+  if @lunch is some(file) { menus.push(("lunch", file)) }
+  if @tea is some(file) { menus.push(("tea", file)) }
+  menus
+}
+
+fn Trip.families_option(self) -> Str {
+  if @families is none { "" } else { "--families families " }
+}
+
+// Checks one menu for Ada, who is the only student.
+pub fn check_for_ada(list: Str, lunch: Str) -> CommandResult {
+  Trip { synonyms: "Ada: {list}\n", lunch }.check()
+}
+
+pub fn refusal(message: Str) -> CommandResult {
   CommandResult { exit_code: 2, stderr: "allergen-check: {message}\n" }
+}
+
+// For the tests that need only some good files.
+pub const sample_trip = Trip {
+  roster: "Ada\nBen\nCy\n",
+  synonyms: "Ada:\n  peanut, arachis oil\n  egg\nBen: none\nCy: sesame\nDi: milk\n",
+  lunch: "Apple:\nNoodles: egg, fried in Arachis\n  Oil\n",
 }
 
 test "the report has each student's unsafe dishes, from every menu" with scenarios {
@@ -38,55 +83,42 @@ test "the report has each student's unsafe dishes, from every menu" with scenari
     Checked 3 dishes for 3 students: 1 at risk.
 
     """
-  with_trip(() => {
-    expect run_command("roster synonyms lunch tea")
-      == CommandResult { exit_code: 1, stdout: expected }
-  })
+  expect Trip { ..sample_trip, tea: "Peanut cookie: crunchy\n" }.check()
+    == CommandResult { exit_code: 1, stdout: expected }
 }
 
 test "a trip with nothing unsafe exits with 0" with scenarios {
-  with_trip(() => {
-    run = run_command("roster synonyms fruit")
-    expect run.exit_code == 0
-    expect run.stdout.ends_with("Checked 1 dish for 3 students: 0 at risk.\n")
-  })
+  run = Trip { ..sample_trip, lunch: "Apple: red\n" }.check()
+  expect run.exit_code == 0
+  expect run.stdout.ends_with("Checked 1 dish for 3 students: 0 at risk.\n")
 }
 
 test "bad input prints no report" with scenarios {
-  with_trip(() => {
-    write_file("longer", "Ada\nEve\nFay\n")
-    expect run_command("longer synonyms lunch") == refusal("synonyms has no list for: Eve; Fay")
-    expect run_command("roster synonyms lunch x") == refusal("x: no such file or folder")
-    write_file("empty", "")
-    expect run_command("roster synonyms empty") == refusal("empty: the menu has no dishes")
-    write_file("wrapped", "Satay: chicken in\npeanut sauce")
-    expect run_command("roster synonyms lunch wrapped") == refusal(
-      "wrapped, line 2: begin a dish with a name and a colon, or indent this line to continue the dish above"
-    )
-    expect run_command("roster synonyms").exit_code == 2
-  })
+  expect Trip { ..sample_trip, roster: "Ada\nEve\nFay\n" }.check()
+    == refusal("synonyms has no list for: Eve; Fay")
+  expect sample_trip.run("roster synonyms lunch x") == refusal("x: no such file or folder")
+  expect Trip { ..sample_trip, lunch: "" }.check() == refusal("lunch: the menu has no dishes")
+  expect Trip { ..sample_trip, tea: "Satay: chicken in\npeanut sauce" }.check() == refusal(
+    "tea, line 2: begin a dish with a name and a colon, or indent this line to continue the dish above"
+  )
+  expect sample_trip.run("roster synonyms").exit_code == 2
 }
 
 test "a report that can't be written exits with 3" with scenarios {
-  with_trip(() => {
-    write_file("labeled", "Bun: egg-free\n")
-    process = start_command("roster synonyms {each("fruit", "labeled")}")
+  Trip { ..sample_trip, lunch: each("Apple: red\n", "Bun: egg-free\n") }.on_machine(() => {
+    process = start_command("roster synonyms lunch")
     process.close_output()
     expect process.wait_for_exit(1m) == 3
   })
 }
 
 test "a menu can't control the terminal" with scenarios {
-  with_trip(() => {
-    write_file("odd", "Egg\u{9b}2J\u{202e}:")
-    expect run_command("roster synonyms odd").stdout
-      .contains("  Egg\u{fffd}2J\u{fffd} (odd, line 1)")
-    write_file("odd", "Bun:\u{9b}2J\tegg-free")
-    expect run_command("roster synonyms odd").stdout.contains("    \"Bun:\u{fffd}2J egg-free\"\n")
-    write_file("odd", "Bun:\nAll dishes:\u{9b}2J\tegg-free")
-    expect run_command("roster synonyms odd").stdout
-      .contains("    \"All dishes:\u{fffd}2J egg-free\"\n")
-  })
+  (lunch, printed) = each(
+    ("Egg\u{9b}2J\u{202e}:", "  Egg\u{fffd}2J\u{fffd} (lunch, line 1)"),
+    ("Bun:\u{9b}2J\tegg-free", "    \"Bun:\u{fffd}2J egg-free\"\n"),
+    ("Bun:\nAll dishes:\u{9b}2J\tegg-free", "    \"All dishes:\u{fffd}2J egg-free\"\n"),
+  )
+  expect Trip { ..sample_trip, lunch }.check().stdout.contains(printed)
 }
 
 test "the report ends with the dishes that only a label cleared" with scenarios {
@@ -119,28 +151,14 @@ test "the report ends with the dishes that only a label cleared" with scenarios 
     Checked 4 dishes for 4 students: 1 at risk.
 
     """
-  with_trip(() => {
-    write_file("roster", "Ada\nBen\nCy\nDev\n")
-    write_file(
-      "synonyms",
-      "Ben: nut\nAda:\n  nut, walnut\n  milk\nCy:\n  nut\n  sesame\nDev: none\nEve: milk\n",
-    )
-    write_file(
-      "lunch",
-      "Bar: oats. Milk-free: yes. Nut-free: ✗\nRice: plain.\nWrap: nut-free, with sesame.\n",
-    )
-    write_file("tea", "Cookie: a walnut free cookie.\n  Baked today.\n")
-    expect run_command("roster synonyms lunch tea")
-      == CommandResult { exit_code: 1, stdout: expected }
-  })
-}
+  trip = Trip {
+    roster: "Ada\nBen\nCy\nDev\n",
+    synonyms: "Ben: nut\nAda:\n  nut, walnut\n  milk\nCy:\n  nut\n  sesame\nDev: none\nEve: milk\n",
+    lunch: "Bar: oats. Milk-free: yes. Nut-free: ✗\nRice: plain.\nWrap: nut-free, with sesame.\n",
+    tea: "Cookie: a walnut free cookie.\n  Baked today.\n",
+  }
 
-// Checks one menu for Ada, who is the only student.
-fn run_for_ada(list: Str, lunch: Str) -> CommandResult {
-  write_file("roster", "Ada\n")
-  write_file("synonyms", "Ada: {list}\n")
-  write_file("lunch", lunch)
-  run_command("roster synonyms lunch")
+  expect trip.check() == CommandResult { exit_code: 1, stdout: expected }
 }
 
 test "a dish that a label cleared changes neither the count nor the exit code" with scenarios {
@@ -161,10 +179,8 @@ test "a dish that a label cleared changes neither the count nor the exit code" w
     Checked 2 dishes for 1 student: 0 at risk.
 
     """
-  with_trip(() => {
-    expect run_for_ada("peanut", "Soup: leek.\nBun: {text}\n")
-      == CommandResult { exit_code: 0, stdout: expected }
-  })
+  expect check_for_ada("peanut", "Soup: leek.\nBun: {text}\n")
+    == CommandResult { exit_code: 0, stdout: expected }
 }
 
 test "a synonym that's a remark and not a food is refused" with scenarios {
@@ -173,10 +189,8 @@ test "a synonym that's a remark and not a food is refused" with scenarios {
     ("no peanuts", 1, "no peanuts"),
     ("none\nBen: TBC", 2, "TBC"),
   )
-  with_trip(() => {
-    expect run_for_ada(list, "Satay: peanuts.\n")
-      == refusal("synonyms, line {line}: \"{synonym}\" isn't a food, so list only foods")
-  })
+  expect check_for_ada(list, "Satay: peanuts.\n")
+    == refusal("synonyms, line {line}: \"{synonym}\" isn't a food, so list only foods")
 }
 
 test "an unindented note about a dish is refused" with scenarios {
@@ -185,12 +199,10 @@ test "an unindented note about a dish is refused" with scenarios {
     ("Note", "we cannot guarantee this"),
     ("Please note", "our kitchen handles peanuts."),
   )
-  with_trip(() => {
-    expect run_for_ada("peanut", "Satay: chicken skewers.\n{name}: {text}\nRice: plain.\n")
-      == refusal(
-        "lunch, line 2: \"{name}\" isn't a dish, so indent this line under each dish that it's about, or begin it with \"All dishes:\" if it's about the whole menu"
-      )
-  })
+  expect check_for_ada("peanut", "Satay: chicken skewers.\n{name}: {text}\nRice: plain.\n")
+    == refusal(
+      "lunch, line 2: \"{name}\" isn't a dish, so indent this line under each dish that it's about, or begin it with \"All dishes:\" if it's about the whole menu"
+    )
 }
 
 test "a synonym matches with or without its apostrophes" with scenarios {
@@ -221,15 +233,13 @@ test "a synonym matches with or without its apostrophes" with scenarios {
     Notes of summer: two -
       Ingredients: goats' cheeses.
     """
-  with_trip(() => {
-    write_file("roster", "Ada\nBen\n")
-    write_file(
-      "synonyms",
-      "Ada: goat's cheese\nBen:\n  goats cheese\n  sesame, za'atar\n  yellow no 5\n",
-    )
-    write_file("lunch", lunch)
-    expect run_command("roster synonyms lunch") == CommandResult { exit_code: 1, stdout: expected }
-  })
+  trip = Trip {
+    roster: "Ada\nBen\n",
+    synonyms: "Ada: goat's cheese\nBen:\n  goats cheese\n  sesame, za'atar\n  yellow no 5\n",
+    lunch,
+  }
+
+  expect trip.check() == CommandResult { exit_code: 1, stdout: expected }
 }
 
 test "a synonym matches in its plural or singular, whichever word changes" with scenarios {
@@ -272,15 +282,13 @@ test "a synonym matches in its plural or singular, whichever word changes" with 
     Pie: palm-oil pastry. Free from hearts of palm.
     """
   sweets = each("M&Ms", "M&M's")
-  with_trip(() => {
-    write_file("roster", "Ada\nBen\nCy\nDev\n")
-    write_file(
-      "synonyms",
-      "Ada: heart of palm\nBen: goat cheese\nCy:\n  fruits de mer\n  goat's cheese\nDev: peanut, {sweets}\n",
-    )
-    write_file("lunch", lunch)
-    expect run_command("roster synonyms lunch") == CommandResult { exit_code: 1, stdout: expected }
-  })
+  trip = Trip {
+    roster: "Ada\nBen\nCy\nDev\n",
+    synonyms: "Ada: heart of palm\nBen: goat cheese\nCy:\n  fruits de mer\n  goat's cheese\nDev: peanut, {sweets}\n",
+    lunch,
+  }
+
+  expect trip.check() == CommandResult { exit_code: 1, stdout: expected }
 }
 
 test "a dish that's free of only part of a food is unsafe" with scenarios {
@@ -312,45 +320,34 @@ test "a dish that's free of only part of a food is unsafe" with scenarios {
     Sorbet: free of egg and fish.
     Soup: free of fish.
     """
-  with_trip(() => {
-    write_file("roster", "Ada\nBen\n")
-    write_file("synonyms", "Ada: egg\nBen: fish\n")
-    write_file("lunch", lunch)
-    expect run_command("roster synonyms lunch") == CommandResult { exit_code: 1, stdout: expected }
-  })
+  trip = Trip { roster: "Ada\nBen\n", synonyms: "Ada: egg\nBen: fish\n", lunch }
+  expect trip.check() == CommandResult { exit_code: 1, stdout: expected }
 }
 
 test "a word that's broken over two lines is refused" with scenarios {
   lunch = "Noodles: topped with crushed pea-\n{each("  ", "")}nuts and lime.\n"
-  with_trip(() => {
-    expect run_for_ada("peanut", lunch)
-      == refusal("lunch, line 1: this line ends with a hyphen, so join the word up")
-  })
+  expect check_for_ada("peanut", lunch)
+    == refusal("lunch, line 1: this line ends with a hyphen, so join the word up")
 }
 
 test "--lists prints just the lists of those on the roster, in its order" with scenarios {
-  with_trip(() => {
-    write_file("roster", "cy\nBen\nAda\n")
-    expect run_command("--lists roster synonyms") == CommandResult {
-      exit_code: 0,
-      stdout: "Cy:\n  sesame\nBen: none\nAda:\n  peanut, arachis oil\n  egg\n",
-    }
-  })
+  expect Trip { ..sample_trip, roster: "cy\nBen\nAda\n" }.print_lists() == CommandResult {
+    exit_code: 0,
+    stdout: "Cy:\n  sesame\nBen: none\nAda:\n  peanut, arachis oil\n  egg\n",
+  }
 }
 
 test "--lists refuses a menu or a missing list, and a check still needs a menu" with scenarios {
-  with_trip(() => {
-    write_file("families", nut_families)
-    expect run_command("--lists {each("", "--families families ")}roster synonyms lunch")
-      == refusal("--lists checks no menu, so leave out one or the other (see --help)")
-    write_file("longer", "Ada\nEve\n")
-    expect run_command("--lists longer synonyms") == refusal("synonyms has no list for: Eve")
-    expect run_command("roster synonyms") == refusal("MENU: name at least one menu (see --help)")
-  })
+  trip = Trip { ..sample_trip, families: nut_families }
+  expect trip.run("--lists {each("", "--families families ")}roster synonyms lunch")
+    == refusal("--lists checks no menu, so leave out one or the other (see --help)")
+  expect Trip { ..sample_trip, roster: "Ada\nEve\n" }.print_lists()
+    == refusal("synonyms has no list for: Eve")
+  expect trip.run("roster synonyms") == refusal("MENU: name at least one menu (see --help)")
 }
 
 test "lists that can't be written exit with 3" with scenarios {
-  with_trip(() => {
+  sample_trip.on_machine(() => {
     process = start_command("--lists roster synonyms")
     process.close_output()
     expect process.wait_for_exit(1m) == 3
@@ -392,17 +389,14 @@ test "a student is checked for what the families bring in" with scenarios {
     Checked 5 dishes for 4 students: 3 at risk.
 
     """
-  with_trip(() => {
-    write_file("families", nut_families)
-    write_file("roster", "Ada\nBen\nCy\nDi\n")
-    write_file("synonyms", "Ada: groundnut\nBen: none\nCy: walnut\nDi: Tree-Nuts\n")
-    write_file(
-      "lunch",
-      "Skewers: chicken fried in Arachis Oil.\nStollen: with marzipan.\nFlapjack: oats. May contain nuts.\nSalad: apple and walnuts.\nRice: plain, with nutmeg.\n",
-    )
-    expect run_command("--families families roster synonyms lunch")
-      == CommandResult { exit_code: 1, stdout: expected }
-  })
+  trip = Trip {
+    roster: "Ada\nBen\nCy\nDi\n",
+    synonyms: "Ada: groundnut\nBen: none\nCy: walnut\nDi: Tree-Nuts\n",
+    families: nut_families,
+    lunch: "Skewers: chicken fried in Arachis Oil.\nStollen: with marzipan.\nFlapjack: oats. May contain nuts.\nSalad: apple and walnuts.\nRice: plain, with nutmeg.\n",
+  }
+
+  expect trip.check() == CommandResult { exit_code: 1, stdout: expected }
 }
 
 test "only the first synonym on a line brings in a wider family" with scenarios {
@@ -422,17 +416,14 @@ test "only the first synonym on a line brings in a wider family" with scenarios 
     Checked 3 dishes for 3 students: 3 at risk.
 
     """
-  with_trip(() => {
-    write_file("families", "egg: mayonnaise, meringue\nmustard: mayonnaise, dijon\n")
-    write_file("roster", "Dev\nFay\nGus\n")
-    write_file("synonyms", "Dev: egg, mayonnaise\nFay: albumen, eggs\nGus: mayonnaise\n")
-    write_file(
-      "lunch",
-      "Ham roll: with mustard.\nPavlova: meringue and berries.\nSteak: with dijon.\n",
-    )
-    expect run_command("--families families roster synonyms lunch")
-      == CommandResult { exit_code: 1, stdout: expected }
-  })
+  trip = Trip {
+    roster: "Dev\nFay\nGus\n",
+    synonyms: "Dev: egg, mayonnaise\nFay: albumen, eggs\nGus: mayonnaise\n",
+    families: "egg: mayonnaise, meringue\nmustard: mayonnaise, dijon\n",
+    lunch: "Ham roll: with mustard.\nPavlova: meringue and berries.\nSteak: with dijon.\n",
+  }
+
+  expect trip.check() == CommandResult { exit_code: 1, stdout: expected }
 }
 
 test "--lists prints what was brought in after a student's own synonyms" with scenarios {
@@ -447,16 +438,13 @@ test "--lists prints what was brought in after a student's own synonyms" with sc
       tree nuts, nut, tree nut, walnut, almond, marzipan
 
     """
-  with_trip(() => {
-    write_file("families", nut_families)
-    write_file("roster", "Ben\nCy\nAda\nDi\n")
-    write_file(
-      "synonyms",
-      "Ada:\n  Groundnut, monkey nut\n  kiwi\nBen: none\nCy: walnut\nDi: tree nuts\nZed: nut\n",
-    )
-    expect run_command("--lists --families families roster synonyms")
-      == CommandResult { exit_code: 0, stdout: expected }
-  })
+  trip = Trip {
+    roster: "Ben\nCy\nAda\nDi\n",
+    synonyms: "Ada:\n  Groundnut, monkey nut\n  kiwi\nBen: none\nCy: walnut\nDi: tree nuts\nZed: nut\n",
+    families: nut_families,
+  }
+
+  expect trip.print_lists() == CommandResult { exit_code: 0, stdout: expected }
 }
 
 test "--lists prints each name in a circle of families once" with scenarios {
@@ -467,13 +455,13 @@ test "--lists prints each name in a circle of families once" with scenarios {
       cheddar, milk, dairy, cheese
 
     """
-  with_trip(() => {
-    write_file("families", "milk: dairy, whey\ndairy: milk, cheese\ncheese: cheddar\n")
-    write_file("roster", "Eve\nHal\n")
-    write_file("synonyms", "Eve: dairy\nHal: cheddar\n")
-    expect run_command("--lists --families families roster synonyms")
-      == CommandResult { exit_code: 0, stdout: expected }
-  })
+  trip = Trip {
+    roster: "Eve\nHal\n",
+    synonyms: "Eve: dairy\nHal: cheddar\n",
+    families: "milk: dairy, whey\ndairy: milk, cheese\ncheese: cheddar\n",
+  }
+
+  expect trip.print_lists() == CommandResult { exit_code: 0, stdout: expected }
 }
 
 test "allergens in no family are reported, after the dishes that a label cleared" with scenarios {
@@ -504,17 +492,14 @@ test "allergens in no family are reported, after the dishes that a label cleared
     Checked 3 dishes for 2 students: 1 at risk.
 
     """
-  with_trip(() => {
-    write_file("families", nut_families)
-    write_file("roster", "Cy\nEve\n")
-    write_file("synonyms", "Cy: walnut\nEve:\n  diary\n  almond\n  kiwi\nZed: lupin\n")
-    write_file(
-      "lunch",
-      "Bar: oats. Nut-free.\nCake: nut-free sponge under marzipan.\nCookie: free of tree nuts.\n",
-    )
-    expect run_command("--families families roster synonyms lunch")
-      == CommandResult { exit_code: 1, stdout: expected }
-  })
+  trip = Trip {
+    roster: "Cy\nEve\n",
+    synonyms: "Cy: walnut\nEve:\n  diary\n  almond\n  kiwi\nZed: lupin\n",
+    families: nut_families,
+    lunch: "Bar: oats. Nut-free.\nCake: nut-free sponge under marzipan.\nCookie: free of tree nuts.\n",
+  }
+
+  expect trip.check() == CommandResult { exit_code: 1, stdout: expected }
 }
 
 test "an allergen in no family changes neither the count nor the exit code" with scenarios {
@@ -535,16 +520,14 @@ test "an allergen in no family changes neither the count nor the exit code" with
     Checked 1 dish for 3 students: 0 at risk.
 
     """
-  with_trip(() => {
-    write_file("families", nut_families)
-    write_file("roster", "Eve\nBen\nAda\n")
-    write_file(
-      "synonyms",
-      "Ada: satay sauce\nBen: none\nEve:\n  diary\n  kiwi, walnut\n  lychee, almond\n  nut\n",
-    )
-    expect run_command("--families families roster synonyms fruit")
-      == CommandResult { exit_code: 0, stdout: expected }
-  })
+  trip = Trip {
+    roster: "Eve\nBen\nAda\n",
+    synonyms: "Ada: satay sauce\nBen: none\nEve:\n  diary\n  kiwi, walnut\n  lychee, almond\n  nut\n",
+    families: nut_families,
+    lunch: "Apple: red\n",
+  }
+
+  expect trip.check() == CommandResult { exit_code: 0, stdout: expected }
 }
 
 test "a later synonym that may be an allergen of its own is reported" with scenarios {
@@ -579,17 +562,14 @@ test "a later synonym that may be an allergen of its own is reported" with scena
     Cy: egg, mayonnaise, quiche
     Eve: egg, walnut
     """
-  with_trip(() => {
-    write_file(
-      "families",
-      "nut: peanut, tree nut\ntree nut: walnut, almond\negg: mayonnaise\nmustard: mayonnaise\n",
-    )
-    write_file("roster", "Ada\nBen\nCy\nDev\n")
-    write_file("synonyms", lists)
-    write_file("lunch", "Cake: may contain tree nuts.\n")
-    expect run_command("--families families roster synonyms lunch")
-      == CommandResult { exit_code: 1, stdout: expected }
-  })
+  trip = Trip {
+    roster: "Ada\nBen\nCy\nDev\n",
+    synonyms: lists,
+    families: "nut: peanut, tree nut\ntree nut: walnut, almond\negg: mayonnaise\nmustard: mayonnaise\n",
+    lunch: "Cake: may contain tree nuts.\n",
+  }
+
+  expect trip.check() == CommandResult { exit_code: 1, stdout: expected }
 }
 
 test "a bad families file is refused, even for a family that nobody uses" with scenarios {
@@ -606,37 +586,32 @@ test "a bad families file is refused, even for a family that nobody uses" with s
     ("\n", "families: the file has no families"),
   )
   operands = each("roster synonyms lunch", "--lists roster synonyms")
-  with_trip(() => {
-    expect run_command("--families families {operands}")
-      == refusal("families: no such file or folder")
-    write_file("families", file)
-    write_file("roster", "Cy\n")
-    expect run_command("--families families {operands}") == refusal(message)
-  })
+  trip = Trip { ..sample_trip, roster: "Cy\n" }
+  expect trip.run("--families families {operands}") == refusal("families: no such file or folder")
+  expect Trip { ..trip, families: file }.run("--families families {operands}") == refusal(message)
 }
 
 test "a family or a student that's indented inside another is refused" with scenarios {
-  with_trip(() => {
-    expect run_for_ada("\n  peanut\n  Ben:\n  egg", "Cake: sponge.\n") == refusal(
-      "synonyms, line 3: there's a colon out of place here, since a new student begins on an unindented line"
-    )
+  expect check_for_ada("\n  peanut\n  Ben:\n  egg", "Cake: sponge.\n") == refusal(
+    "synonyms, line 3: there's a colon out of place here, since a new student begins on an unindented line"
+  )
 
-    write_file("synonyms", "Ada: tree nut\n")
-    write_file("families", "nut:\n  peanut\n  tree nut:\n    walnut, almond\n")
-    write_file("lunch", "Cake: with walnuts.\n")
-    operands = each("roster synonyms lunch", "--lists roster synonyms")
-    expect run_command("--families families {operands}") == refusal(
-      "families, line 3: there's a colon out of place here, since a new family begins on an unindented line"
-    )
-  })
+  trip = Trip {
+    synonyms: "Ada: tree nut\n",
+    families: "nut:\n  peanut\n  tree nut:\n    walnut, almond\n",
+    lunch: "Cake: with walnuts.\n",
+  }
+
+  operands = each("roster synonyms lunch", "--lists roster synonyms")
+  expect trip.run("--families families {operands}") == refusal(
+    "families, line 3: there's a colon out of place here, since a new family begins on an unindented line"
+  )
 }
 
 test "a second families file is refused, and not passed over" with scenarios {
-  with_trip(() => {
-    write_file("families", nut_families)
-    expect run_command("--families families --families families roster synonyms lunch")
-      == refusal("--families was given twice (see --help)")
-  })
+  trip = Trip { ..sample_trip, families: nut_families }
+  expect trip.run("--families families --families families roster synonyms lunch")
+    == refusal("--families was given twice (see --help)")
 }
 
 test "a notice makes every dish unsafe, and isn't counted as one" with scenarios {
@@ -659,12 +634,8 @@ test "a notice makes every dish unsafe, and isn't counted as one" with scenarios
     Soup: leek and potato.
     Roll: white bread.
     """
-  with_trip(() => {
-    write_file("roster", "Ada\nBen\nDev\n")
-    write_file("synonyms", "Ada: peanut\nBen: none\nDev: egg\n")
-    write_file("lunch", lunch)
-    expect run_command("roster synonyms lunch") == CommandResult { exit_code: 1, stdout: expected }
-  })
+  trip = Trip { roster: "Ada\nBen\nDev\n", synonyms: "Ada: peanut\nBen: none\nDev: egg\n", lunch }
+  expect trip.check() == CommandResult { exit_code: 1, stdout: expected }
 }
 
 test "a notice may be below the dishes, and is cited by its first line" with scenarios {
@@ -686,12 +657,8 @@ test "a notice may be below the dishes, and is cited by its first line" with sce
     *ALL DISHES*: packed by hand.
       May contain sesame.
     """
-  with_trip(() => {
-    write_file("roster", "Cy\n")
-    write_file("synonyms", "Cy: sesame, tahini\n")
-    write_file("lunch", lunch)
-    expect run_command("roster synonyms lunch") == CommandResult { exit_code: 1, stdout: expected }
-  })
+  trip = Trip { roster: "Cy\n", synonyms: "Cy: sesame, tahini\n", lunch }
+  expect trip.check() == CommandResult { exit_code: 1, stdout: expected }
 }
 
 test "a notice counts only on its own menu" with scenarios {
@@ -703,15 +670,14 @@ test "a notice counts only on its own menu" with scenarios {
     Checked 3 dishes for 1 student: 1 at risk.
 
     """
-  with_trip(() => {
-    write_file("roster", "Ada\n")
-    write_file("synonyms", "Ada: peanut, arachis oil\n")
-    write_file("breakfast", "Toast: with jam.\n")
-    write_file("lunch", "Chips: thick cut.\nAll dishes: fried in arachis oil.\n")
-    write_file("tea", "Scone: with jam.\n")
-    expect run_command("roster synonyms breakfast lunch tea")
-      == CommandResult { exit_code: 1, stdout: expected }
-  })
+  trip = Trip {
+    synonyms: "Ada: peanut, arachis oil\n",
+    breakfast: "Toast: with jam.\n",
+    lunch: "Chips: thick cut.\nAll dishes: fried in arachis oil.\n",
+    tea: "Scone: with jam.\n",
+  }
+
+  expect trip.check() == CommandResult { exit_code: 1, stdout: expected }
 }
 
 test "the phrases from notices follow a dish's own, notice by notice" with scenarios {
@@ -734,12 +700,8 @@ test "the phrases from notices follow a dish's own, notice by notice" with scena
     all dishes: cooked in butter.
     Peas: with mint.
     """
-  with_trip(() => {
-    write_file("roster", "Eve\n")
-    write_file("synonyms", "Eve:\n  egg\n  milk, butter\n  celery\n")
-    write_file("lunch", lunch)
-    expect run_command("roster synonyms lunch") == CommandResult { exit_code: 1, stdout: expected }
-  })
+  trip = Trip { roster: "Eve\n", synonyms: "Eve:\n  egg\n  milk, butter\n  celery\n", lunch }
+  expect trip.check() == CommandResult { exit_code: 1, stdout: expected }
 }
 
 test "a cleared dish is listed with each notice on its menu" with scenarios {
@@ -771,12 +733,8 @@ test "a cleared dish is listed with each notice on its menu" with scenarios {
     All dishes: served at noon.
       Bring a spoon.
     """
-  with_trip(() => {
-    write_file("roster", "Ada\nDev\n")
-    write_file("synonyms", "Ada: nut\nDev: egg\n")
-    write_file("lunch", lunch)
-    expect run_command("roster synonyms lunch") == CommandResult { exit_code: 0, stdout: expected }
-  })
+  trip = Trip { roster: "Ada\nDev\n", synonyms: "Ada: nut\nDev: egg\n", lunch }
+  expect trip.check() == CommandResult { exit_code: 0, stdout: expected }
 }
 
 test "a notice is searched for what the families bring in" with scenarios {
@@ -799,14 +757,14 @@ test "a notice is searched for what the families bring in" with scenarios {
     Soup: leek and potato.
     All dishes: may contain nuts.
     """
-  with_trip(() => {
-    write_file("roster", "Cy\nDev\n")
-    write_file("synonyms", "Cy: walnut\nDev: egg\n")
-    write_file("families", "nut: walnut, almond\negg: mayonnaise\n")
-    write_file("lunch", lunch)
-    expect run_command("--families families roster synonyms lunch")
-      == CommandResult { exit_code: 1, stdout: expected }
-  })
+  trip = Trip {
+    roster: "Cy\nDev\n",
+    synonyms: "Cy: walnut\nDev: egg\n",
+    families: "nut: walnut, almond\negg: mayonnaise\n",
+    lunch,
+  }
+
+  expect trip.check() == CommandResult { exit_code: 1, stdout: expected }
 }
 
 test "a notice's disclaimer is cited beside the free-of phrases that it takes back" with scenarios {
@@ -831,10 +789,8 @@ test "a notice's disclaimer is cited beside the free-of phrases that it takes ba
     All dishes: No guarantees. May contain egg.
     Cake: with nuts.
     """
-  with_trip(() => {
-    expect run_for_ada("nut\n  egg\n  milk", lunch)
-      == CommandResult { exit_code: 1, stdout: expected }
-  })
+  expect check_for_ada("nut\n  egg\n  milk", lunch)
+    == CommandResult { exit_code: 1, stdout: expected }
 }
 
 test "a dish's disclaimer is cited before the notice that it takes back" with scenarios {
@@ -853,17 +809,13 @@ test "a dish's disclaimer is cited before the notice that it takes back" with sc
     Checked 2 dishes for 1 student: 1 at risk.
 
     """
-  with_trip(() => {
-    expect run_for_ada("nut", "All dishes: nut-free.\nBar: May contain traces.\nRice: plain.\n")
-      == CommandResult { exit_code: 1, stdout: expected }
-  })
+  expect check_for_ada("nut", "All dishes: nut-free.\nBar: May contain traces.\nRice: plain.\n")
+    == CommandResult { exit_code: 1, stdout: expected }
 }
 
 test "a menu with only notices is refused, even beside one with dishes" with scenarios {
-  with_trip(() => {
-    write_file("tea", "All dishes: may contain peanuts.\n")
-    expect run_command("roster synonyms lunch tea") == refusal("tea: the menu has no dishes")
-  })
+  expect Trip { ..sample_trip, tea: "All dishes: may contain peanuts.\n" }.check()
+    == refusal("tea: the menu has no dishes")
 }
 
 test "a line about all the dishes is refused if it isn't part of a notice" with scenarios {
@@ -873,11 +825,9 @@ test "a line about all the dishes is refused if it isn't part of a notice" with 
     ("Soup: leek.\nCake: sponge.\n  *ALL OUR DISHES may contain peanuts.\n", 3),
     ("All dishes platter: with mayonnaise.\nSoup: leek and potato.\nAll dishes: nuts.\n", 1),
   )
-  with_trip(() => {
-    expect run_for_ada("peanut", lunch) == refusal(
-      "lunch, line {line}: begin an unindented line with \"All dishes:\" if this is about the whole menu, and otherwise reword it"
-    )
-  })
+  expect check_for_ada("peanut", lunch) == refusal(
+    "lunch, line {line}: begin an unindented line with \"All dishes:\" if this is about the whole menu, and otherwise reword it"
+  )
 }
 
 test "a notice may speak of all the dishes, and so may a dish after its first words"
@@ -895,14 +845,8 @@ test "a notice may speak of all the dishes, and so may a dish after its first wo
     All dishes: cooked here.
       All our dishes may contain nuts.
     """
-  with_trip(() => {
-    write_file("roster", "Cy\n")
-    write_file("synonyms", "Cy: walnut\n")
-    write_file("families", "nut: walnut, almond\n")
-    write_file("lunch", lunch)
-    expect run_command("--families families roster synonyms lunch")
-      == CommandResult { exit_code: 1, stdout: expected }
-  })
+  trip = Trip { roster: "Cy\n", synonyms: "Cy: walnut\n", families: "nut: walnut, almond\n", lunch }
+  expect trip.check() == CommandResult { exit_code: 1, stdout: expected }
 }
 
 table Wording | text: Str {
@@ -923,11 +867,9 @@ test "whatever surrounds a synonym, its dish is in the report once" (
   after: List<Wording>,
 ) with scenarios {
   (start, end) = (before.map(part => part.text).join(""), after.map(part => part.text).join(""))
-  with_trip(() => {
-    run = run_for_ada("nut", "Bar:{start} nut{end}")
-    expect run.stdout.count("  Bar (lunch, line 1)\n") == 1
-    expect run.stdout.contains("    for Ada (nut)\n") == (run.exit_code == 0)
-  })
+  run = check_for_ada("nut", "Bar:{start} nut{end}")
+  expect run.stdout.count("  Bar (lunch, line 1)\n") == 1
+  expect run.stdout.contains("    for Ada (nut)\n") == (run.exit_code == 0)
 }
 
 // A model of a whole run, from the three kinds of file to the report and the exit code.
@@ -1132,14 +1074,9 @@ test "a whole run prints what a model of it prints" (
   going = (others.size + 1).with_noun("student")
   dish_count = all.count(entry => not entry.is_notice) + 2
   expected.add("Checked {dish_count} dishes for {going}: {at_risk} at risk.\n")
-  with_trip(() => {
-    write_file("roster", roster)
-    write_file("synonyms", lists)
-    write_file("lunch", menu_file(lunch))
-    write_file("tea", menu_file(tea))
-    expect run_command("roster synonyms lunch tea")
-      == CommandResult { exit_code: if at_risk > 0 { 1 } else { 0 }, stdout: expected }
-  })
+  trip = Trip { roster, synonyms: lists, lunch: menu_file(lunch), tea: menu_file(tea) }
+  expect trip.check()
+    == CommandResult { exit_code: if at_risk > 0 { 1 } else { 0 }, stdout: expected }
 }
 
 // A model of the families, from the ticket's words. It asks the search which names are the same.
@@ -1270,28 +1207,22 @@ test "the families, the model's lists and the printed lists all give the same re
     Both: free of whey. May contain {name.text}.
 
     """)
-  with_trip(() => {
-    write_file("roster", List.filled_by(going.size, at => "Student {at}\n").join(""))
-    write_file("synonyms", lists_file(going, line => commas(line)))
-    write_file("typed", lists_file(going, line => commas(line + brought_in(same, all, line))))
-    write_file(
-      "families",
-      all.map(family => "{commas(family.names)}: {commas(family.members)}\n").join(""),
-    )
-    write_file("lunch", lunch.join(""))
+  trip = Trip {
+    roster: List.filled_by(going.size, at => "Student {at}\n").join(""),
+    synonyms: lists_file(going, line => commas(line)),
+    families: all.map(family => "{commas(family.names)}: {commas(family.members)}\n").join(""),
+    lunch: lunch.join(""),
+  }
 
-    printed = lists_file(going, line => commas(once_each(line + brought_in(same, all, line))))
-    expect run_command("--lists --families families roster synonyms")
-      == CommandResult { exit_code: 0, stdout: printed }
+  printed = lists_file(going, line => commas(once_each(line + brought_in(same, all, line))))
+  expect trip.print_lists() == CommandResult { exit_code: 0, stdout: printed }
 
-    write_file("printed", printed)
-    typed = run_command("roster typed lunch")
-    expect typed.exit_code != 2
-    expect run_command("roster printed lunch") == typed
+  typed_out = lists_file(going, line => commas(line + brought_in(same, all, line)))
+  typed = Trip { ..trip, synonyms: typed_out, families: none }.check()
+  expect typed.exit_code != 2
+  expect Trip { ..trip, synonyms: printed, families: none }.check() == typed
 
-    sections = no_family_section(same, all, going) + taken_as_synonyms_section(same, all, going)
-    stdout = typed.stdout.replace("Checked ", "{sections}Checked ")
-    expect run_command("--families families roster synonyms lunch")
-      == CommandResult { ..typed, stdout }
-  })
+  sections = no_family_section(same, all, going) + taken_as_synonyms_section(same, all, going)
+  stdout = typed.stdout.replace("Checked ", "{sections}Checked ")
+  expect trip.check() == CommandResult { ..typed, stdout }
 }
