@@ -1,9 +1,11 @@
-// What the tests of screening share.
+// What the tests share. Those that run the whole program also use the `Trip` of main.tests.
 import ./menu { Dish, Menu }
 import ./prose { Prose }
 import ./screening { Verdict, screen }
 import ./students { Allergen, Student }
 import ./synonym { Synonym }
+
+pub type Few<T> = List<T> where it.size <= 3
 
 // Each list is an allergen's synonyms, with commas between them.
 pub fn student_with(lists: [Str]) -> Student {

@@ -1,6 +1,5 @@
 // These tests run the real main on a simulated machine.
 import server/scenarios { CommandResult, run_command, start_command, write_file }
-import ./helpers { same_pairs }
 
 // The files on the machine. Each has its field's name, and one that's none isn't there.
 pub data Trip {
@@ -870,359 +869,4 @@ test "whatever surrounds a synonym, its dish is in the report once" (
   run = check_for_ada("nut", "Bar:{start} nut{end}")
   expect run.stdout.count("  Bar (lunch, line 1)\n") == 1
   expect run.stdout.contains("    for Ada (nut)\n") == (run.exit_code == 0)
-}
-
-// A model of a whole run, from the three kinds of file to the report and the exit code.
-
-table Food | name_on_list: Str | list: Str                | on_menu: Str {
-  peanut   | "peanut"          | "peanut, arachis oil"    | "Arachis Oil"
-  walnut   | "tree nut"        | "tree nut, pecan,walnut" | "walnuts"
-  egg      | "Eggs"            | "Eggs"                   | "egg"
-}
-
-type Label = plain | may_contain | free_of
-type Few<T> = List<T> where it.size <= 3
-
-data ModelEntry {
-  is_at_tea: Bool,
-  is_notice: Bool,
-  ends_in_disclaimer: Bool,
-  sentences: Few<(Label, Food)>,
-}
-
-// A dish or a notice, as it stands in its menu.
-data Written { entry: ModelEntry, name: Text, line: Int, lines: List<Text> }
-
-fn sentence(label: Label, food: Food) -> Text {
-  match label {
-    :plain => food.on_menu
-    :may_contain => "May contain: milk, {food.on_menu}"
-    :free_of => "{food.on_menu}-free"
-  }
-}
-
-// Each menu starts with a plain dish, and each sentence has a line of its own.
-fn lay_out(entries: [ModelEntry]) -> List<Written> {
-  water = ModelEntry {
-    is_at_tea: false,
-    is_notice: false,
-    ends_in_disclaimer: false,
-    sentences: [],
-  }
-
-  var menu = List<Written>(), line = 2
-  menu.push(Written { entry: water, name: "Water", line: 1, lines: ["Water:"] })
-  for at, entry in entries {
-    name = if entry.is_notice { "All dishes" } else { "Dish {at}" }
-    var lines =
-      ["{name}: stew."] + entry.sentences.map(((label, food)) => "{sentence(label, food)}.")
-    if entry.ends_in_disclaimer { lines.push("No guarantees") }
-    menu.push(Written { entry, name, line, lines })
-    line += lines.size
-  }
-
-  menu
-}
-
-fn menu_file(menu: [Written]) -> Text {
-  menu.map(written => "{written.lines.join("\n  ")}\n").join("")
-}
-
-// Returns the dish, and then its menu's notices.
-fn texts_for(dish: Written, menu: [Written]) -> List<Written> {
-  [dish] + menu.filter(written => written.entry.is_notice)
-}
-
-fn Written.foods(self) -> List<Food> {
-  var foods = List<Food>()
-  for (_, food) in @entry.sentences { foods.push_unique(food) }
-  foods
-}
-
-fn Written.phrases_for(self, food: Food, is_disclaimed: Bool) -> List<Text> {
-  var phrases = List<Text>()
-  for at, (label, named) in @entry.sentences {
-    if named != food { continue }
-    if label is :free_of and @entry.ends_in_disclaimer {
-      return phrases + [@lines[at + 1..].join(" ")]
-    }
-
-    if label != :free_of or is_disclaimed { phrases.push(sentence(label, food)) }
-  }
-
-  phrases
-}
-
-fn Written.citation(self, food: Food, phrase: Str) -> Text {
-  source = if @entry.is_notice { " (all dishes, line {@line})" } else { "" }
-  "    {food.name_on_list}: \"{phrase}\"{source}\n"
-}
-
-// Returns what the report cites under a dish for a student, which is nothing if it's safe.
-fn citations(texts: [Written], allergies: [Food]) -> Text {
-  disclaiming = texts.find_where(text => text.entry.ends_in_disclaimer)
-  var taken_back = List<Food>(), cited = ""
-  for text in texts.filter(text => not text.entry.ends_in_disclaimer) {
-    for food in text.foods() {
-      if allergies.has(food) and text.entry.sentences.has((:free_of, food)) {
-        taken_back.push_unique(food)
-      }
-    }
-  }
-
-  for at, text in texts {
-    for food in text.foods().filter(food => allergies.has(food)) {
-      for phrase in text.phrases_for(food, disclaiming is not none) {
-        cited.add(text.citation(food, phrase))
-      }
-    }
-
-    if disclaiming == at {
-      for food in taken_back { cited.add(text.citation(food, "No guarantees")) }
-    }
-  }
-
-  cited
-}
-
-// Returns what the report says of each dish that's unsafe for a student.
-fn unsafe_dishes(menu_name: Str, menu: [Written], allergies: [Food]) -> List<Text> {
-  var entries = List<Text>()
-  for dish in menu.filter(written => not written.entry.is_notice) {
-    cited = citations(texts_for(dish, menu), allergies)
-    if not cited.is_empty() {
-      entries.push("  {dish.name} ({menu_name}, line {dish.line})\n{cited}")
-    }
-  }
-
-  entries
-}
-
-// Returns what the report says of each dish that only a label cleared.
-fn cleared_dishes(menu_name: Str, menu: [Written], going: [List<Food>]) -> Text {
-  var entries = ""
-  for dish in menu.filter(written => not written.entry.is_notice) {
-    texts = texts_for(dish, menu)
-    if texts.any(text => text.entry.ends_in_disclaimer) { continue }
-    sentences = texts.flat_map(text => text.entry.sentences)
-    var cleared_for = ""
-    for student, allergies in going {
-      labels = sentences.filter(((_, food)) => allergies.has(food)).map(((label, _)) => label)
-      if labels.is_empty() or labels.any(label => label != :free_of) { continue }
-      mentioned = allergies.filter(food => sentences.has((:free_of, food)))
-      names = mentioned.map(food => food.name_on_list).join(", ")
-      cleared_for.add("    for Student {student} ({names})\n")
-    }
-
-    if not cleared_for.is_empty() {
-      entries.add("  {dish.name} ({menu_name}, line {dish.line})\n")
-      for text in texts { entries.add("    \"{text.lines.join(" ")}\"\n") }
-      entries.add(cleared_for)
-    }
-  }
-
-  entries
-}
-
-test "a whole run prints what a model of it prints" (
-  first: Few<Food>,
-  others: Few<Few<Food>>,
-  drawn_entries: List<ModelEntry>,
-) with scenarios {
-  set_time_limit(120s)
-
-  // Few long menus would otherwise be without a notice, or without a disclaimer.
-  (has_notices, has_disclaimers) = (each(false, true), each(false, true))
-  all = drawn_entries.map(entry => ModelEntry {
-    ..entry,
-    is_notice: entry.is_notice and has_notices,
-    ends_in_disclaimer: entry.ends_in_disclaimer and has_disclaimers,
-  })
-
-  lunch = lay_out(all.filter(entry => not entry.is_at_tea))
-  tea = lay_out(all.filter(entry => entry.is_at_tea))
-  everyone = ([first] + others).map(drawn => Food.all.filter(food => drawn.has(food)))
-  var roster = "", lists = "", expected = "", at_risk = 0
-  for at, allergies in everyone {
-    roster.add("student {at}\n")
-    list = if allergies.is_empty() {
-      " none"
-    } else {
-      allergies.map(food => "\n  {food.list}").join("")
-    }
-
-    lists = "Student {at}:{list}\n{lists}"  // The lists are in the opposite order to the roster.
-
-    entries = unsafe_dishes("lunch", lunch, allergies) + unsafe_dishes("tea", tea, allergies)
-    names = allergies.map(food => food.name_on_list).join(", ")
-    heading = match entries.size {
-      0 if allergies.is_empty() => ": no allergies"
-      0 => " ({names}): nothing found"
-      1 => " ({names}): 1 unsafe dish"
-      else => " ({names}): {entries.size} unsafe dishes"
-    }
-
-    expected.add("Student {at}{heading}\n{entries.join("")}\n")
-    if not entries.is_empty() { at_risk += 1 }
-  }
-
-  cleared = cleared_dishes("lunch", lunch, everyone) + cleared_dishes("tea", tea, everyone)
-  if not cleared.is_empty() {
-    expected.add("Cleared only by a free-of phrase, so read these yourself:\n{cleared}\n")
-  }
-
-  going = (others.size + 1).with_noun("student")
-  dish_count = all.count(entry => not entry.is_notice) + 2
-  expected.add("Checked {dish_count} dishes for {going}: {at_risk} at risk.\n")
-  trip = Trip { roster, synonyms: lists, lunch: menu_file(lunch), tea: menu_file(tea) }
-  expect trip.check()
-    == CommandResult { exit_code: if at_risk > 0 { 1 } else { 0 }, stdout: expected }
-}
-
-// A model of the families, from the ticket's words. It asks the search which names are the same.
-
-table Name   | text: Str {
-  nut        | "nut"
-  nuts       | "Nuts"
-  capitals   | "NUT"
-  tree_nut   | "tree-nut"
-  walnut     | "walnut"
-  milk       | "milk"
-  whey       | "whey"
-  goat       | "goat’s milk"
-  goats      | "goats milk"
-  one_goat   | "goat milk"
-  apostrophe | "za'atar"
-  joined     | "zaatar"
-  spaced     | "za atar"
-}
-
-type Names = List<Name> where 1 <= it.size <= 3
-data ModelFamily { names: Names, members: Names }
-type ModelFamilies = List<ModelFamily> where 1 <= it.size <= 6
-type Pairs = Set<(Text, Text)>
-
-fn commas(names: [Name]) -> Text { names.map(name => name.text).join(", ") }
-
-fn overlap(same: Pairs, these: [Name], those: [Name]) -> Bool {
-  these.any(a => those.any(b => same.has((a.text, b.text))))
-}
-
-// Leaves out the names that an earlier family has, which families.tests shows to be refused.
-fn with_own_names(same: Pairs, drawn: [ModelFamily]) -> List<ModelFamily> {
-  var kept = List<ModelFamily>()
-  for family in drawn {
-    names =
-      family.names.filter(name => not kept.any(earlier => overlap(same, earlier.names, [name])))
-    if not names.is_empty() { kept.push(ModelFamily { names, members: family.members }) }
-  }
-
-  kept
-}
-
-// Returns the families that these synonyms bring in whole.
-fn brought_whole(same: Pairs, all: [ModelFamily], line: [Name]) -> List<ModelFamily> {
-  var whole = List<ModelFamily>()
-  for _ in all {
-    bringing = line + whole.flat_map(family => family.members)
-    whole = all.filter(family => overlap(same, family.names, bringing))
-  }
-
-  whole
-}
-
-fn brought_in(same: Pairs, all: [ModelFamily], line: [Name]) -> List<Name> {
-  var brought = List<Name>()
-  for family in all {
-    its_own = brought_whole(same, all, family.names).flat_map(inner => inner.names + inner.members)
-    if brought_whole(same, all, line).has(family) {
-      brought.extend(family.names + family.members)
-    } else if overlap(same, its_own, [line[0]]) {
-      brought.extend(family.names)
-    }
-  }
-
-  brought
-}
-
-fn once_each(line: [Name]) -> List<Name> {
-  var kept = List<Name>()
-  for name in line {
-    if not kept.any(earlier => earlier.text.equals_no_case_ascii(name.text)) { kept.push(name) }
-  }
-
-  kept
-}
-
-fn lists_file(going: [Few<Names>], write_line: fn([Name]) -> Text) -> Text {
-  var file = ""
-  for at, lines in going {
-    file.add("Student {at}:{if lines.is_empty() { " none" } else { "" }}\n")
-    for line in lines { file.add("  {write_line(line)}\n") }
-  }
-
-  file
-}
-
-fn no_family_section(same: Pairs, all: [ModelFamily], going: [Few<Names>]) -> Text {
-  var entries = ""
-  for at, lines in going {
-    names = lines.filter(line => brought_in(same, all, line).is_empty()).map(line => line[0])
-    if not names.is_empty() { entries.add("  Student {at} ({commas(names)})\n") }
-  }
-
-  if entries.is_empty() { "" } else { "In no family, so searched for only as listed:\n{entries}\n" }
-}
-
-fn may_be_separate(same: Pairs, all: [ModelFamily], line: [Name], later: Name) -> Bool {
-  full = line + brought_in(same, all, line)
-  not overlap(same, brought_in(same, all, [line[0]]), [later])
-    and brought_in(same, all, [later]).any(name => not overlap(same, full, [name]))
-}
-
-fn taken_as_synonyms_section(same: Pairs, all: [ModelFamily], going: [Few<Names>]) -> Text {
-  var entries = ""
-  for at, lines in going {
-    names =
-      lines.flat_map(line => line[1..].filter(later => may_be_separate(same, all, line, later)))
-    if not names.is_empty() { entries.add("  Student {at} ({commas(names)})\n") }
-  }
-
-  if entries.is_empty() { return "" }
-  "Taken as synonyms, so give any separate allergen its own line:\n{entries}\n"
-}
-
-test "the families, the model's lists and the printed lists all give the same report" (
-  drawn: ModelFamilies,
-  first: Few<Names>,
-  others: Few<Few<Names>>,
-) with scenarios {
-  set_time_limit(120s)
-  same = same_pairs(Name.all.map(name => Text(name.text)))
-  all = with_own_names(same, drawn)
-  going = [first] + others
-  lunch = Name.all.map(name => """
-    Plain: {name.text}.
-    Labeled: {name.text}-free.
-    Both: free of whey. May contain {name.text}.
-
-    """)
-  trip = Trip {
-    roster: List.filled_by(going.size, at => "Student {at}\n").join(""),
-    synonyms: lists_file(going, line => commas(line)),
-    families: all.map(family => "{commas(family.names)}: {commas(family.members)}\n").join(""),
-    lunch: lunch.join(""),
-  }
-
-  printed = lists_file(going, line => commas(once_each(line + brought_in(same, all, line))))
-  expect trip.print_lists() == CommandResult { exit_code: 0, stdout: printed }
-
-  typed_out = lists_file(going, line => commas(line + brought_in(same, all, line)))
-  typed = Trip { ..trip, synonyms: typed_out, families: none }.check()
-  expect typed.exit_code != 2
-  expect Trip { ..trip, synonyms: printed, families: none }.check() == typed
-
-  sections = no_family_section(same, all, going) + taken_as_synonyms_section(same, all, going)
-  stdout = typed.stdout.replace("Checked ", "{sections}Checked ")
-  expect trip.check() == CommandResult { ..typed, stdout }
 }
