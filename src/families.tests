@@ -1,3 +1,5 @@
+import ./helpers { FileKind, mistake_in, nut_families, read_student, refused_line }
+
 fn texts(names: [Synonym]) -> Text { names.map(name => name.text).join("|") }
 
 test "a family's names are before its colon, and its members after it and on indented lines" {
@@ -35,13 +37,13 @@ test "in the families or the synonym lists, a colon only ever follows an uninden
   below: ListLines,
 ) {
   lines = ["milk: {head?.text else ""}"] + below.map(line => "  {line.text}")
-  noun = each("family", "student")
+  (kind, noun) = each((FileKind.families, "family"), (FileKind.lists, "student"))
   for number, line in lines {
     for at in 1..=line.size {
       var changed = copy lines
       changed[number].insert(at, ":")
       file = "egg: meringue\n{changed.join("\n")}"
-      expect (file, mistake_in(noun, file))
+      expect (file, mistake_in(kind, file))
         == (
           file,
           some(Mistake {
@@ -53,18 +55,6 @@ test "in the families or the synonym lists, a colon only ever follows an uninden
   }
 }
 
-fn mistake_in(noun: Str, file: Str) -> Mistake? {
-  if noun == "family" {
-    _ = read_families(file) catch mistake { return mistake }
-  } else {
-    _ = students.read_synonym_lists(file) catch mistake { return mistake }
-  }
-
-  none
-}
-
-fn refused_line(file: Str) -> Size? { (try mistake_in("family", file)).line }
-
 test "a name or a member is refused on its own line, if it's none or would be as a synonym" {
   bad = each("none", "None.", "TBC", "no nuts", "soy/soya", "and whey", "goats' cheese", "?")
   (family, line) = each(
@@ -73,7 +63,7 @@ test "a name or a member is refused on its own line, if it's none or would be as
     ("milk: {bad}", 2),
     ("milk: whey\n  curd\n  ghee, {bad}", 4),
   )
-  expect refused_line("egg: meringue\n{family}") == line
+  expect refused_line(:families, "egg: meringue\n{family}") == line
 }
 
 test "a name that an earlier family has is refused" {
@@ -90,38 +80,30 @@ test "a family may repeat its own name, and a member may be in many families" {
   expect read_families("egg, Eggs: egg, mayonnaise\nmustard: mayonnaise").all.size == 2
 }
 
-const nuts = """
-  nut: peanut, tree nut
-  peanut, groundnut:
-    arachis oil, satay
-  tree nut: walnut, almond
-  almond: marzipan
-  """
-
 // Returns what the families add to a line, once each.
 fn added(file: Str, line: Str) -> Text {
-  listed = students.read_synonym_lists("Ada: {line}").students_on(["Ada"])
+  listed = [read_student(line)]
   own = listed[0].allergens[0].synonyms.size
   extended = read_families(file).extend_lists(listed)[0].allergens[0]
   Set.of(extended.synonyms[own..].map(name => name.text)).keys().join(", ")
 }
 
 test "any synonym that's a family's name brings in all of it, to any depth" {
-  expect added(nuts, "kiwi, Groundnuts") == "peanut, groundnut, arachis oil, satay"
-  expect added(nuts, "kiwi, Tree-Nuts") == "tree nut, walnut, almond, marzipan"
-  expect added(nuts, "nut")
+  expect added(nut_families, "kiwi, Groundnuts") == "peanut, groundnut, arachis oil, satay"
+  expect added(nut_families, "kiwi, Tree-Nuts") == "tree nut, walnut, almond, marzipan"
+  expect added(nut_families, "nut")
     == "nut, peanut, tree nut, groundnut, arachis oil, satay, walnut, almond, marzipan"
 }
 
 test "the first synonym brings in just the names of the wider families" {
-  expect added(nuts, "walnut") == "nut, tree nut"
-  expect added(nuts, "marzipan") == "nut, tree nut, almond"
-  expect added(nuts, "satay") == "nut, peanut, groundnut"
-  expect added(nuts, "groundnut") == "nut, peanut, groundnut, arachis oil, satay"
+  expect added(nut_families, "walnut") == "nut, tree nut"
+  expect added(nut_families, "marzipan") == "nut, tree nut, almond"
+  expect added(nut_families, "satay") == "nut, peanut, groundnut"
+  expect added(nut_families, "groundnut") == "nut, peanut, groundnut, arachis oil, satay"
 }
 
 test "a later synonym brings in no wider family" {
-  expect added(nuts, "kiwi, walnut") == ""
+  expect added(nut_families, "kiwi, walnut") == ""
   expect added("egg: mayonnaise\nmustard: mayonnaise", "egg, mayonnaise") == "egg, mayonnaise"
 }
 
@@ -140,21 +122,23 @@ test "a synonym or a member that names two families brings in both" {
 
 // Returns the synonyms that the report names as perhaps being separate allergens.
 fn separate(file: Str, list: Str) -> Text {
-  listed = students.read_synonym_lists("Ada: {list}").students_on(["Ada"])
+  listed = [read_student(list)]
   named = read_families(file).taken_as_synonyms(listed).flat_map(student => student.allergens)
   named.map(allergen => allergen.name).join(", ")
 }
 
 test "a later synonym is named as it was written, each time that it loses a wider family" {
-  expect separate(nuts, "kiwi, Walnuts, lychee, satay\n  egg, Walnuts\n  walnut")
+  expect separate(nut_families, "kiwi, Walnuts, lychee, satay\n  egg, Walnuts\n  walnut")
     == "Walnuts, satay, Walnuts"
-  expect separate(nuts, "peanut, walnut") == "walnut"
-  expect separate(nuts, "kiwi, tree nut") == "tree nut"
+  expect separate(nut_families, "peanut, walnut") == "walnut"
+  expect separate(nut_families, "kiwi, tree nut") == "tree nut"
 }
 
 test "a later synonym isn't named if its line has all that it would bring in" {
-  expect separate(nuts, each("walnut, almond", "kiwi, nut", "kiwi, walnut, Nuts", "kiwi, egg"))
-    == ""
+  expect separate(
+    nut_families,
+    each("walnut, almond", "kiwi, nut", "kiwi, walnut, Nuts", "kiwi, egg"),
+  ) == ""
 }
 
 test "a later synonym isn't named if the first brings it in, though it is if another does" {

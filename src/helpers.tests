@@ -1,4 +1,6 @@
 // What the tests share. Those that run the whole program also use the `Trip` of main.tests.
+import ./families
+import ./layout { Mistake }
 import ./menu { Dish, Menu }
 import ./prose { Prose }
 import ./screening { Verdict, screen }
@@ -7,7 +9,39 @@ import ./synonym { Synonym }
 
 pub type Few<T> = List<T> where it.size <= 3
 
-// Each list is an allergen's synonyms, with commas between them.
+pub const nut_families = """
+  nut: peanut, tree nut
+  peanut, groundnut:
+    arachis oil, satay
+  tree nut: walnut, almond
+  almond: marzipan
+  """
+
+pub type FileKind = lists | families | menu
+
+pub fn mistake_in(kind: FileKind, file: Str) -> Mistake? {
+  {
+    match kind {
+      :lists => _ = students.read_synonym_lists(file)
+      :families => _ = families.read_families(file)
+      :menu => _ = menu.read_menu("lunch", file)
+    }
+  } catch mistake {
+    return mistake
+  }
+
+  none
+}
+
+pub fn refused_line(kind: FileKind, file: Str) -> Size? { (try mistake_in(kind, file)).line }
+
+// Reads what follows a student's name and colon in the synonym lists.
+pub fn read_student(list: Str, name: Str = "Ada") -> Student {
+  students.read_synonym_lists("{name}: {list}").students_on([name])[0]
+}
+
+// Each list is an allergen's synonyms, with commas between them. Unlike `read_student`, this
+// refuses none.
 pub fn student_with(lists: [Str]) -> Student {
   allergens = lists.map(list => {
     names = list.split_text(", ")
@@ -26,14 +60,20 @@ pub fn verdicts_on(going: [Student], dishes: [Dish]) -> List<Verdict> {
   screen(going, [Menu { dishes }]).verdicts
 }
 
-fn phrases_in(verdict: Verdict) -> Text {
-  verdict.unsafe_dishes.flat_map(dish => dish.exposures.map(found => found.phrase)).join(" | ")
+// Returns the phrases that are cited for each text, which is empty if nothing is found there.
+pub fn cited_for(student: Student, texts: [Text]) -> List<Text> {
+  var phrases = List.filled(texts.size, Text(""))
+  for dish in verdicts_on([student], texts.map(text => dish_of(text)))[0].unsafe_dishes {
+    phrases[dish.index] = dish.exposures.map(found => found.phrase).join(" | ")
+  }
+
+  phrases
 }
 
-// Returns the phrases that are cited for a student who is allergic to peanuts and tree nuts.
+// The same for one text, and a student who is allergic to peanuts and tree nuts.
 pub fn cited(text: Str) -> Text {
   ada = student_with(["peanut, groundnut, arachis oil, peanut butter", "tree nut, nut, walnut"])
-  phrases_in(verdicts_on([ada], [dish_of(text)])[0])
+  cited_for(ada, [text])[0]
 }
 
 // Returns the pairs of names of which the search of a menu finds either to be the whole of the

@@ -1,5 +1,6 @@
 // These tests run the real main on a simulated machine.
 import server/scenarios { CommandResult, run_command, start_command, write_file }
+import ./helpers { nut_families }
 
 // The files on the machine. Each has its field's name, and one that's none isn't there.
 pub data Trip {
@@ -352,14 +353,6 @@ test "lists that can't be written exit with 3" with scenarios {
     expect process.wait_for_exit(1m) == 3
   })
 }
-
-const nut_families = """
-  nut: peanut, tree nut
-  peanut, groundnut:
-    arachis oil, satay
-  tree nut: walnut, almond
-  almond: marzipan
-  """
 
 test "a student is checked for what the families bring in" with scenarios {
   expected = """

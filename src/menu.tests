@@ -1,10 +1,7 @@
+import ./helpers { refused_line }
+
 fn summary(file: Str) -> List<(Int, Text, Text)> {
   read_menu("lunch", file).dishes.map(dish => (Int(dish.line), dish.name, dish.prose.text))
-}
-
-fn refused_line(file: Str) -> Int? {
-  _ = read_menu("lunch", file) catch mistake { return mistake.line.map(line => Int(line)) }
-  none
 }
 
 test "a dish is its name, its description and the indented lines below" {
@@ -65,7 +62,7 @@ test "a note is never a dish, however it's typed and wherever it is" {
   )
   above = each("", "Satay: chicken\n", "Satay: chicken\n  skewers\n\n")
   below = each("", " peanuts", "\n  peanuts\nRice: plain")
-  expect refused_line("{above}{typed}:{below}") == above.count("\n") + 1
+  expect refused_line(:menu, "{above}{typed}:{below}") == above.count("\n") + 1
 }
 
 test "a note that's indented is part of its dish" {
@@ -91,7 +88,7 @@ test "a notice is never a dish, however it's typed and wherever it is" {
 
 test "a line isn't a notice if it's indented, or has another name" {
   expect notices_in("Soup: leek\n{each("For all dishes", "All dish", "Alldishes")}: nuts") == []
-  expect refused_line("Soup: leek\n{each("  All dishes", "All dishes platter")}: nuts") == 2
+  expect refused_line(:menu, "Soup: leek\n{each("  All dishes", "All dishes platter")}: nuts") == 2
 }
 
 test "a line about all the dishes gets its own advice, even where the layout is wrong too" {
@@ -134,13 +131,13 @@ test "a line about all the dishes ends up in a notice, or else it's refused" (
 
     longer = file + line.text()
     if line.opening.is_about_all and not is_in_notice {
-      expect (longer, refused_line(longer)) == (longer, some(longer.count("\n")))
+      expect (longer, refused_line(:menu, longer)) == (longer, some(longer.count("\n")))
       continue
     }
 
     file = longer
     is_under_notice = is_in_notice
-    expect (file, refused_line(file)) == (file, none)
+    expect (file, refused_line(:menu, file)) == (file, none)
     if line.opening.is_about_all {
       expect notices_in(file).last() is some((_, text)) and text.ends_with(line.text().trim())
     }
@@ -165,17 +162,17 @@ test "a word is refused wherever it's broken, in any alphabet and by any hyphen"
       (start, end) =
         (letters[..at].map(c => "{c}").join(""), letters[at..].map(c => "{c}").join(""))
       file = "{above}{start}{hyphen.text}{line_end}  {end}"
-      expect (file, refused_line(file)) == (file, some(above.count("\n") + 1))
+      expect (file, refused_line(:menu, file)) == (file, some(above.count("\n") + 1))
     }
   }
 }
 
 test "a broken word is refused at the end of a dish or a menu too" {
-  expect refused_line("Stew: pea-{each("", "\n", "\nNuts: salted")}") == 1
+  expect refused_line(:menu, "Stew: pea-{each("", "\n", "\nNuts: salted")}") == 1
 }
 
 test "a line may end with a dash, or with a hyphen that isn't after a letter" {
   ending =
     each("two -", "two--", "two—", "two–", "serves 2-", "(hot)-", "-", "pea\u{ad}nut", "café")
-  expect refused_line("Stew: {ending}\n  {ending}\n  nuts") == none
+  expect refused_line(:menu, "Stew: {ending}\n  {ending}\n  nuts") == none
 }

@@ -1,17 +1,5 @@
 // Tries the rules for apostrophes and plurals, from a list as it's read to the phrase that's cited.
-import ./helpers { dish_of, verdicts_on }
-import ./students
-
-// Returns what's cited for each text, which is empty if the synonym isn't found there.
-fn cited_for(synonym: Str, texts: [Text]) -> List<Text> {
-  going = students.read_synonym_lists("Ada: {synonym}").students_on(["Ada"])
-  var cited = List.filled(texts.size, Text(""))
-  for dish in verdicts_on(going, texts.map(text => dish_of(text)))[0].unsafe_dishes {
-    cited[dish.index] = dish.exposures.map(found => found.phrase).join(" | ")
-  }
-
-  cited
-}
+import ./helpers { cited_for, read_student }
 
 table Sample | listed: Str {
   goat       | "goat"
@@ -26,7 +14,8 @@ table Sample | listed: Str {
 
 type Samples = List<Sample> where it.size <= 4
 
-// The ticket's rule: no apostrophes, and then perhaps one before the s that ends an earlier word.
+// The rule in NOTES.md: no apostrophes, and then perhaps one before the s that ends an earlier
+// word.
 fn spellings(earlier: [Str], last: Str) -> List<Text> {
   var texts: List<Text> = [last.replace("'", "").replace("’", "")]
   for word in reverse earlier {
@@ -46,7 +35,7 @@ test "a synonym matches every spelling of its apostrophes, and their plurals" (
   words = earlier.map(word => word.listed)
   synonym = (words + [last.listed]).join(" ")
   texts = [synonym] + spellings(words, last.listed).flat_map(text => [text, "{text}s"])
-  expect cited_for(synonym, texts) == texts
+  expect cited_for(read_student(synonym), texts) == texts
 }
 
 table Noun | singular: Str | plural: Str {
@@ -83,12 +72,13 @@ test "a synonym is found with any one word in its other number, whatever its las
   }
 
   texts += texts.map(text => text.replace("'", ""))
-  expect cited_for(written(words, []), texts) == texts
+  expect cited_for(read_student(written(words, [])), texts) == texts
 }
 
 test "the rule for apostrophes applies to an earlier word's other number" {
   texts: List<Text> = ["goat cheese", "goats cheese", "goat's cheese", "goats' cheeses"]
-  expect cited_for(each("goat cheese", "goats cheese", "goat’s cheese"), texts) == texts
+  expect cited_for(read_student(each("goat cheese", "goats cheese", "goat’s cheese")), texts)
+    == texts
 }
 
 test "an apostrophe doesn't make one word match another" {
@@ -101,19 +91,20 @@ test "an apostrophe doesn't make one word match another" {
     ("za'atar", "zaatari"),
     ("mac-and-cheese", "macandcheese"),
   )
-  expect cited_for(synonym, [text]) == [""]
+  expect cited_for(read_student(synonym), [text]) == [""]
 }
 
 test "an 's after a synonym isn't part of it, and so doesn't join it to a free" {
-  expect cited_for(each("peanut", "peanuts"), ["the peanut's free today"]) == ["peanut"]
+  expect cited_for(read_student(each("peanut", "peanuts")), ["the peanut's free today"])
+    == ["peanut"]
 }
 
 test "every kind of apostrophe is left out" {
-  expect cited_for("za{each("'", "’", "\u{2bc}")}atar", ["zaatar"]) == ["zaatar"]
+  expect cited_for(read_student("za{each("'", "’", "\u{2bc}")}atar"), ["zaatar"]) == ["zaatar"]
 }
 
 // There are 2^60 ways to write this one.
 test "a synonym may have any number of words that end in s" {
   text = "{"goat's nuts ".repeat(30)}pie"
-  expect cited_for("{"goats nut's ".repeat(30)}pie", [text]) == [text]
+  expect cited_for(read_student("{"goats nut's ".repeat(30)}pie"), [text]) == [text]
 }

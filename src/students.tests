@@ -1,3 +1,5 @@
+import ./helpers { read_student }
+
 const lists_file = """
   Ada Okafor:
     peanut, groundnut , arachis oil,
@@ -63,8 +65,8 @@ test "the word that links a list isn't taken for part of a name" {
 
 // Whether the list is refused, or else has each of the names as a synonym of its own.
 fn loses_no_name(list: Str, names: [Str]) -> Bool {
-  lists = read_synonym_lists("Ada: {list}") catch _ { return true }
-  synonyms = lists.by_student["ada"].allergens.flat_map(allergen => allergen.synonyms)
+  ada = read_student(list) catch _ { return true }
+  synonyms = ada.allergens.flat_map(allergen => allergen.synonyms)
   names.all(name => synonyms.has(Synonym(name)))
 }
 
@@ -113,8 +115,7 @@ test "no name is lost to punctuation, other than a hyphen or an apostrophe withi
 
 test "a name may have spaces, hyphens, apostrophes and an ampersand between initials" {
   name = each("sea bass", "mac-and-cheese", "aka-miso", "M&Ms", "FD&C red 40", "ras el hanout")
-  lists = read_synonym_lists("Ada: egg, {name}, etc.")
-  expect lists.by_student["ada"].allergens[0].synonyms[1] == Synonym(name)
+  expect read_student("egg, {name}, etc.").allergens[0].synonyms[1] == Synonym(name)
 }
 
 // Whether the name is refused, on its own line, wherever it is in a list.
@@ -153,5 +154,5 @@ test "a name that starts with the word no is refused" {
 
 test "a food isn't taken for a remark that it resembles" {
   name = each("nori", "noodles", "yellow no 5", "pinot noir", "allergen mix", "tbsp", "spending")
-  expect read_synonym_lists("Ada: {name}").by_student["ada"].allergens[0].name == name
+  expect read_student(name).allergens[0].name == name
 }
