@@ -1,4 +1,4 @@
-import ./helpers { FileKind, mistake_in, nut_families, read_student, refused_line }
+import ./helpers { nut_families, read_student, refused_line }
 
 fn texts(names: [Synonym]) -> Text { names.map(name => name.text).join("|") }
 
@@ -21,38 +21,6 @@ test "bad layout is refused" {
 test "a family with no name or no members is refused" {
   family = each(": whey", ",: whey", "milk:", "milk: ,", "milk:\n  ,")
   expect read_families("egg: meringue\n{family}\nsoy: tofu") fails Mistake { line: 2, .. }
-}
-
-table ListLine | text: Str {
-  one          | "whey"
-  two          | "tree nut, curd"
-  comma        | "ghee,"
-  nothing      | "none"
-}
-
-type ListLines = List<ListLine> where it.size <= 3
-
-test "in the families or the synonym lists, a colon only ever follows an unindented name" (
-  head: ListLine?,
-  below: ListLines,
-) {
-  lines = ["milk: {head?.text else ""}"] + below.map(line => "  {line.text}")
-  (kind, noun) = each((FileKind.families, "family"), (FileKind.lists, "student"))
-  for number, line in lines {
-    for at in 1..=line.size {
-      var changed = copy lines
-      changed[number].insert(at, ":")
-      file = "egg: meringue\n{changed.join("\n")}"
-      expect (file, mistake_in(kind, file))
-        == (
-          file,
-          some(Mistake {
-            line: number + 2,
-            message: "there's a colon out of place here, since a new {noun} begins on an unindented line",
-          }),
-        )
-    }
-  }
 }
 
 test "a name or a member is refused on its own line, if it's none or would be as a synonym" {

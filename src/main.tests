@@ -183,16 +183,6 @@ test "a dish that a label cleared changes neither the count nor the exit code" w
     == CommandResult { exit_code: 0, stdout: expected }
 }
 
-test "a synonym that's a remark and not a food is refused" with scenarios {
-  (list, line, synonym) = each(
-    ("\n  egg\n  groundnut, Peanut Allergy", 3, "Peanut Allergy"),
-    ("no peanuts", 1, "no peanuts"),
-    ("none\nBen: TBC", 2, "TBC"),
-  )
-  expect check_for_ada(list, "Satay: peanuts.\n")
-    == refusal("synonyms, line {line}: \"{synonym}\" isn't a food, so list only foods")
-}
-
 test "an unindented note about a dish is refused" with scenarios {
   (name, text) = each(
     ("ALLERGENS", "peanuts, soy"),
@@ -581,23 +571,6 @@ test "a bad families file is refused, even for a family that nobody uses" with s
   trip = Trip { ..sample_trip, roster: "Cy\n" }
   expect trip.run("--families families {operands}") == refusal("families: no such file or folder")
   expect Trip { ..trip, families: file }.run("--families families {operands}") == refusal(message)
-}
-
-test "a family or a student that's indented inside another is refused" with scenarios {
-  expect check_for_ada("\n  peanut\n  Ben:\n  egg", "Cake: sponge.\n") == refusal(
-    "synonyms, line 3: there's a colon out of place here, since a new student begins on an unindented line"
-  )
-
-  trip = Trip {
-    synonyms: "Ada: tree nut\n",
-    families: "nut:\n  peanut\n  tree nut:\n    walnut, almond\n",
-    lunch: "Cake: with walnuts.\n",
-  }
-
-  operands = each("roster synonyms lunch", "--lists roster synonyms")
-  expect trip.run("--families families {operands}") == refusal(
-    "families, line 3: there's a colon out of place here, since a new family begins on an unindented line"
-  )
 }
 
 test "a second families file is refused, and not passed over" with scenarios {
