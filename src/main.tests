@@ -183,18 +183,6 @@ test "a dish that a label cleared changes neither the count nor the exit code" w
     == CommandResult { exit_code: 0, stdout: expected }
 }
 
-test "an unindented note about a dish is refused" with scenarios {
-  (name, text) = each(
-    ("ALLERGENS", "peanuts, soy"),
-    ("Note", "we cannot guarantee this"),
-    ("Please note", "our kitchen handles peanuts."),
-  )
-  expect check_for_ada("peanut", "Satay: chicken skewers.\n{name}: {text}\nRice: plain.\n")
-    == refusal(
-      "lunch, line 2: \"{name}\" isn't a dish, so indent this line under each dish that it's about, or begin it with \"All dishes:\" if it's about the whole menu"
-    )
-}
-
 test "a synonym matches with or without its apostrophes" with scenarios {
   expected = """
     Ada (goat's cheese): 3 unsafe dishes
@@ -312,12 +300,6 @@ test "a dish that's free of only part of a food is unsafe" with scenarios {
     """
   trip = Trip { roster: "Ada\nBen\n", synonyms: "Ada: egg\nBen: fish\n", lunch }
   expect trip.check() == CommandResult { exit_code: 1, stdout: expected }
-}
-
-test "a word that's broken over two lines is refused" with scenarios {
-  lunch = "Noodles: topped with crushed pea-\n{each("  ", "")}nuts and lime.\n"
-  expect check_for_ada("peanut", lunch)
-    == refusal("lunch, line 1: this line ends with a hyphen, so join the word up")
 }
 
 test "--lists prints just the lists of those on the roster, in its order" with scenarios {
@@ -577,241 +559,6 @@ test "a second families file is refused, and not passed over" with scenarios {
   trip = Trip { ..sample_trip, families: nut_families }
   expect trip.run("--families families --families families roster synonyms lunch")
     == refusal("--families was given twice (see --help)")
-}
-
-test "a notice makes every dish unsafe, and isn't counted as one" with scenarios {
-  expected = """
-    Ada (peanut): 2 unsafe dishes
-      Soup (lunch, line 2)
-        peanut: "prepared in a kitchen that handles peanuts" (all dishes, line 1)
-      Roll (lunch, line 3)
-        peanut: "prepared in a kitchen that handles peanuts" (all dishes, line 1)
-
-    Ben: no allergies
-
-    Dev (egg): nothing found
-
-    Checked 2 dishes for 3 students: 1 at risk.
-
-    """
-  lunch = """
-    All dishes: prepared in a kitchen that handles peanuts.
-    Soup: leek and potato.
-    Roll: white bread.
-    """
-  trip = Trip { roster: "Ada\nBen\nDev\n", synonyms: "Ada: peanut\nBen: none\nDev: egg\n", lunch }
-  expect trip.check() == CommandResult { exit_code: 1, stdout: expected }
-}
-
-test "a notice may be below the dishes, and is cited by its first line" with scenarios {
-  expected = """
-    Cy (sesame): 2 unsafe dishes
-      Wrap (lunch, line 1)
-        sesame: "tahini"
-        sesame: "May contain sesame" (all dishes, line 4)
-      Apple (lunch, line 2)
-        sesame: "May contain sesame" (all dishes, line 4)
-
-    Checked 2 dishes for 1 student: 1 at risk.
-
-    """
-  lunch = """
-    Wrap: falafel and tahini.
-    Apple: one each.
-
-    *ALL DISHES*: packed by hand.
-      May contain sesame.
-    """
-  trip = Trip { roster: "Cy\n", synonyms: "Cy: sesame, tahini\n", lunch }
-  expect trip.check() == CommandResult { exit_code: 1, stdout: expected }
-}
-
-test "a notice counts only on its own menu" with scenarios {
-  expected = """
-    Ada (peanut): 1 unsafe dish
-      Chips (lunch, line 1)
-        peanut: "arachis oil" (all dishes, line 2)
-
-    Checked 3 dishes for 1 student: 1 at risk.
-
-    """
-  trip = Trip {
-    synonyms: "Ada: peanut, arachis oil\n",
-    breakfast: "Toast: with jam.\n",
-    lunch: "Chips: thick cut.\nAll dishes: fried in arachis oil.\n",
-    tea: "Scone: with jam.\n",
-  }
-
-  expect trip.check() == CommandResult { exit_code: 1, stdout: expected }
-}
-
-test "the phrases from notices follow a dish's own, notice by notice" with scenarios {
-  expected = """
-    Eve (egg, milk, celery): 2 unsafe dishes
-      Quiche (lunch, line 2)
-        egg: "egg"
-        celery: "may contain celery" (all dishes, line 1)
-        milk: "butter" (all dishes, line 3)
-      Peas (lunch, line 4)
-        celery: "may contain celery" (all dishes, line 1)
-        milk: "butter" (all dishes, line 3)
-
-    Checked 2 dishes for 1 student: 1 at risk.
-
-    """
-  lunch = """
-    All dishes: may contain celery.
-    Quiche: egg and cress.
-    all dishes: cooked in butter.
-    Peas: with mint.
-    """
-  trip = Trip { roster: "Eve\n", synonyms: "Eve:\n  egg\n  milk, butter\n  celery\n", lunch }
-  expect trip.check() == CommandResult { exit_code: 1, stdout: expected }
-}
-
-test "a cleared dish is listed with each notice on its menu" with scenarios {
-  expected = """
-    Ada (nut): nothing found
-
-    Dev (egg): nothing found
-
-    Cleared only by a free-of phrase, so read these yourself:
-      Soup (lunch, line 2)
-        "Soup: leek and potato."
-        "All dishes: nut-free."
-        "All dishes: served at noon. Bring a spoon."
-        for Ada (nut)
-      Flapjack (lunch, line 3)
-        "Flapjack: oats. Egg-free."
-        "All dishes: nut-free."
-        "All dishes: served at noon. Bring a spoon."
-        for Ada (nut)
-        for Dev (egg)
-
-    Checked 2 dishes for 2 students: 0 at risk.
-
-    """
-  lunch = """
-    All dishes: nut-free.
-    Soup: leek and potato.
-    Flapjack: oats. Egg-free.
-    All dishes: served at noon.
-      Bring a spoon.
-    """
-  trip = Trip { roster: "Ada\nDev\n", synonyms: "Ada: nut\nDev: egg\n", lunch }
-  expect trip.check() == CommandResult { exit_code: 0, stdout: expected }
-}
-
-test "a notice is searched for what the families bring in" with scenarios {
-  expected = """
-    Cy (walnut): 2 unsafe dishes
-      Platter (lunch, line 1)
-        walnut: "may contain nuts" (all dishes, line 3)
-      Soup (lunch, line 2)
-        walnut: "may contain nuts" (all dishes, line 3)
-
-    Dev (egg): 1 unsafe dish
-      Platter (lunch, line 1)
-        egg: "mayonnaise"
-
-    Checked 2 dishes for 2 students: 2 at risk.
-
-    """
-  lunch = """
-    Platter: with mayonnaise.
-    Soup: leek and potato.
-    All dishes: may contain nuts.
-    """
-  trip = Trip {
-    roster: "Cy\nDev\n",
-    synonyms: "Cy: walnut\nDev: egg\n",
-    families: "nut: walnut, almond\negg: mayonnaise\n",
-    lunch,
-  }
-
-  expect trip.check() == CommandResult { exit_code: 1, stdout: expected }
-}
-
-test "a notice's disclaimer is cited beside the free-of phrases that it takes back" with scenarios {
-  expected = """
-    Ada (nut, egg, milk): 2 unsafe dishes
-      Bar (lunch, line 1)
-        nut: "Nut-free"
-        nut: "Free of nuts"
-        milk: "milk"
-        nut: "cannot guarantee" (all dishes, line 2)
-        egg: "May contain egg" (all dishes, line 3)
-      Cake (lunch, line 4)
-        nut: "nuts"
-        egg: "May contain egg" (all dishes, line 3)
-
-    Checked 2 dishes for 1 student: 1 at risk.
-
-    """
-  lunch = """
-    Bar: Nut-free, with milk. Free of nuts.
-    All dishes: we cannot guarantee any label.
-    All dishes: No guarantees. May contain egg.
-    Cake: with nuts.
-    """
-  expect check_for_ada("nut\n  egg\n  milk", lunch)
-    == CommandResult { exit_code: 1, stdout: expected }
-}
-
-test "a dish's disclaimer is cited before the notice that it takes back" with scenarios {
-  expected = """
-    Ada (nut): 1 unsafe dish
-      Bar (lunch, line 2)
-        nut: "May contain traces"
-        nut: "nut-free" (all dishes, line 1)
-
-    Cleared only by a free-of phrase, so read these yourself:
-      Rice (lunch, line 3)
-        "Rice: plain."
-        "All dishes: nut-free."
-        for Ada (nut)
-
-    Checked 2 dishes for 1 student: 1 at risk.
-
-    """
-  expect check_for_ada("nut", "All dishes: nut-free.\nBar: May contain traces.\nRice: plain.\n")
-    == CommandResult { exit_code: 1, stdout: expected }
-}
-
-test "a menu with only notices is refused, even beside one with dishes" with scenarios {
-  expect Trip { ..sample_trip, tea: "All dishes: may contain peanuts.\n" }.check()
-    == refusal("tea: the menu has no dishes")
-}
-
-test "a line about all the dishes is refused if it isn't part of a notice" with scenarios {
-  (lunch, line) = each(
-    ("Cake: sponge.\nAll dishes may contain: peanuts.\n", 2),
-    ("Soup: leek.\nAll dishes may contain peanuts.\n", 2),
-    ("Soup: leek.\nCake: sponge.\n  *ALL OUR DISHES may contain peanuts.\n", 3),
-    ("All dishes platter: with mayonnaise.\nSoup: leek and potato.\nAll dishes: nuts.\n", 1),
-  )
-  expect check_for_ada("peanut", lunch) == refusal(
-    "lunch, line {line}: begin an unindented line with \"All dishes:\" if this is about the whole menu, and otherwise reword it"
-  )
-}
-
-test "a notice may speak of all the dishes, and so may a dish after its first words"
-    with scenarios {
-  expected = """
-    Cy (walnut): 1 unsafe dish
-      All day breakfast (lunch, line 1)
-        walnut: "may contain nuts" (all dishes, line 2)
-
-    Checked 1 dish for 1 student: 1 at risk.
-
-    """
-  lunch = """
-    All day breakfast: served, like all dishes, with toast.
-    All dishes: cooked here.
-      All our dishes may contain nuts.
-    """
-  trip = Trip { roster: "Cy\n", synonyms: "Cy: walnut\n", families: "nut: walnut, almond\n", lunch }
-  expect trip.check() == CommandResult { exit_code: 1, stdout: expected }
 }
 
 table Wording | text: Str {

@@ -1,4 +1,6 @@
+import server/scenarios { CommandResult }
 import ./helpers { refused_line }
+import ./main { Trip, check_for_ada, refusal, sample_trip }
 
 fn summary(file: Str) -> List<(Int, Text, Text)> {
   read_menu("lunch", file).dishes.map(dish => (Int(dish.line), dish.name, dish.prose.text))
@@ -175,4 +177,58 @@ test "a line may end with a dash, or with a hyphen that isn't after a letter" {
   ending =
     each("two -", "two--", "two—", "two–", "serves 2-", "(hot)-", "-", "pea\u{ad}nut", "café")
   expect refused_line(:menu, "Stew: {ending}\n  {ending}\n  nuts") == none
+}
+
+test "an unindented note about a dish is refused" with scenarios {
+  (name, text) = each(
+    ("ALLERGENS", "peanuts, soy"),
+    ("Note", "we cannot guarantee this"),
+    ("Please note", "our kitchen handles peanuts."),
+  )
+  expect check_for_ada("peanut", "Satay: chicken skewers.\n{name}: {text}\nRice: plain.\n")
+    == refusal(
+      "lunch, line 2: \"{name}\" isn't a dish, so indent this line under each dish that it's about, or begin it with \"All dishes:\" if it's about the whole menu"
+    )
+}
+
+test "a word that's broken over two lines is refused" with scenarios {
+  lunch = "Noodles: topped with crushed pea-\n{each("  ", "")}nuts and lime.\n"
+  expect check_for_ada("peanut", lunch)
+    == refusal("lunch, line 1: this line ends with a hyphen, so join the word up")
+}
+
+test "a menu with only notices is refused, even beside one with dishes" with scenarios {
+  expect Trip { ..sample_trip, tea: "All dishes: may contain peanuts.\n" }.check()
+    == refusal("tea: the menu has no dishes")
+}
+
+test "a line about all the dishes is refused if it isn't part of a notice" with scenarios {
+  (lunch, line) = each(
+    ("Cake: sponge.\nAll dishes may contain: peanuts.\n", 2),
+    ("Soup: leek.\nAll dishes may contain peanuts.\n", 2),
+    ("Soup: leek.\nCake: sponge.\n  *ALL OUR DISHES may contain peanuts.\n", 3),
+    ("All dishes platter: with mayonnaise.\nSoup: leek and potato.\nAll dishes: nuts.\n", 1),
+  )
+  expect check_for_ada("peanut", lunch) == refusal(
+    "lunch, line {line}: begin an unindented line with \"All dishes:\" if this is about the whole menu, and otherwise reword it"
+  )
+}
+
+test "a notice may speak of all the dishes, and so may a dish after its first words"
+    with scenarios {
+  expected = """
+    Cy (walnut): 1 unsafe dish
+      All day breakfast (lunch, line 1)
+        walnut: "may contain nuts" (all dishes, line 2)
+
+    Checked 1 dish for 1 student: 1 at risk.
+
+    """
+  lunch = """
+    All day breakfast: served, like all dishes, with toast.
+    All dishes: cooked here.
+      All our dishes may contain nuts.
+    """
+  trip = Trip { roster: "Cy\n", synonyms: "Cy: walnut\n", families: "nut: walnut, almond\n", lunch }
+  expect trip.check() == CommandResult { exit_code: 1, stdout: expected }
 }
