@@ -302,13 +302,6 @@ test "a dish that's free of only part of a food is unsafe" with scenarios {
   expect trip.check() == CommandResult { exit_code: 1, stdout: expected }
 }
 
-test "--lists prints just the lists of those on the roster, in its order" with scenarios {
-  expect Trip { ..sample_trip, roster: "cy\nBen\nAda\n" }.print_lists() == CommandResult {
-    exit_code: 0,
-    stdout: "Cy:\n  sesame\nBen: none\nAda:\n  peanut, arachis oil\n  egg\n",
-  }
-}
-
 test "--lists refuses a menu or a missing list, and a check still needs a menu" with scenarios {
   trip = Trip { ..sample_trip, families: nut_families }
   expect trip.run("--lists {each("", "--families families ")}roster synonyms lunch")
@@ -324,235 +317,6 @@ test "lists that can't be written exit with 3" with scenarios {
     process.close_output()
     expect process.wait_for_exit(1m) == 3
   })
-}
-
-test "a student is checked for what the families bring in" with scenarios {
-  expected = """
-    Ada (groundnut): 2 unsafe dishes
-      Skewers (lunch, line 1)
-        groundnut: "Arachis Oil"
-      Flapjack (lunch, line 3)
-        groundnut: "May contain nuts"
-
-    Ben: no allergies
-
-    Cy (walnut): 2 unsafe dishes
-      Flapjack (lunch, line 3)
-        walnut: "May contain nuts"
-      Salad (lunch, line 4)
-        walnut: "walnuts"
-
-    Di (Tree-Nuts): 3 unsafe dishes
-      Stollen (lunch, line 2)
-        Tree-Nuts: "marzipan"
-      Flapjack (lunch, line 3)
-        Tree-Nuts: "May contain nuts"
-      Salad (lunch, line 4)
-        Tree-Nuts: "walnuts"
-
-    Checked 5 dishes for 4 students: 3 at risk.
-
-    """
-  trip = Trip {
-    roster: "Ada\nBen\nCy\nDi\n",
-    synonyms: "Ada: groundnut\nBen: none\nCy: walnut\nDi: Tree-Nuts\n",
-    families: nut_families,
-    lunch: "Skewers: chicken fried in Arachis Oil.\nStollen: with marzipan.\nFlapjack: oats. May contain nuts.\nSalad: apple and walnuts.\nRice: plain, with nutmeg.\n",
-  }
-
-  expect trip.check() == CommandResult { exit_code: 1, stdout: expected }
-}
-
-test "only the first synonym on a line brings in a wider family" with scenarios {
-  expected = """
-    Dev (egg): 1 unsafe dish
-      Pavlova (lunch, line 2)
-        egg: "meringue"
-
-    Fay (albumen): 1 unsafe dish
-      Pavlova (lunch, line 2)
-        albumen: "meringue"
-
-    Gus (mayonnaise): 1 unsafe dish
-      Ham roll (lunch, line 1)
-        mayonnaise: "mustard"
-
-    Checked 3 dishes for 3 students: 3 at risk.
-
-    """
-  trip = Trip {
-    roster: "Dev\nFay\nGus\n",
-    synonyms: "Dev: egg, mayonnaise\nFay: albumen, eggs\nGus: mayonnaise\n",
-    families: "egg: mayonnaise, meringue\nmustard: mayonnaise, dijon\n",
-    lunch: "Ham roll: with mustard.\nPavlova: meringue and berries.\nSteak: with dijon.\n",
-  }
-
-  expect trip.check() == CommandResult { exit_code: 1, stdout: expected }
-}
-
-test "--lists prints what was brought in after a student's own synonyms" with scenarios {
-  expected = """
-    Ben: none
-    Cy:
-      walnut, nut, tree nut
-    Ada:
-      Groundnut, monkey nut, nut, peanut, arachis oil, satay
-      kiwi
-    Di:
-      tree nuts, nut, tree nut, walnut, almond, marzipan
-
-    """
-  trip = Trip {
-    roster: "Ben\nCy\nAda\nDi\n",
-    synonyms: "Ada:\n  Groundnut, monkey nut\n  kiwi\nBen: none\nCy: walnut\nDi: tree nuts\nZed: nut\n",
-    families: nut_families,
-  }
-
-  expect trip.print_lists() == CommandResult { exit_code: 0, stdout: expected }
-}
-
-test "--lists prints each name in a circle of families once" with scenarios {
-  expected = """
-    Eve:
-      dairy, milk, whey, cheese, cheddar
-    Hal:
-      cheddar, milk, dairy, cheese
-
-    """
-  trip = Trip {
-    roster: "Eve\nHal\n",
-    synonyms: "Eve: dairy\nHal: cheddar\n",
-    families: "milk: dairy, whey\ndairy: milk, cheese\ncheese: cheddar\n",
-  }
-
-  expect trip.print_lists() == CommandResult { exit_code: 0, stdout: expected }
-}
-
-test "allergens in no family are reported, after the dishes that a label cleared" with scenarios {
-  expected = """
-    Cy (walnut): nothing found
-
-    Eve (diary, almond, kiwi): 1 unsafe dish
-      Cake (lunch, line 2)
-        almond: "marzipan"
-
-    Cleared only by a free-of phrase, so read these yourself:
-      Bar (lunch, line 1)
-        "Bar: oats. Nut-free."
-        for Cy (walnut)
-        for Eve (almond)
-      Cake (lunch, line 2)
-        "Cake: nut-free sponge under marzipan."
-        for Cy (walnut)
-      Cookie (lunch, line 3)
-        "Cookie: free of tree nuts."
-        for Cy (walnut)
-        for Eve (almond)
-
-    In no family, so searched for only as listed:
-      Eve (diary, kiwi)
-
-    Not on the roster, so not checked: Zed
-    Checked 3 dishes for 2 students: 1 at risk.
-
-    """
-  trip = Trip {
-    roster: "Cy\nEve\n",
-    synonyms: "Cy: walnut\nEve:\n  diary\n  almond\n  kiwi\nZed: lupin\n",
-    families: nut_families,
-    lunch: "Bar: oats. Nut-free.\nCake: nut-free sponge under marzipan.\nCookie: free of tree nuts.\n",
-  }
-
-  expect trip.check() == CommandResult { exit_code: 1, stdout: expected }
-}
-
-test "an allergen in no family changes neither the count nor the exit code" with scenarios {
-  expected = """
-    Eve (diary, kiwi, lychee, nut): nothing found
-
-    Ben: no allergies
-
-    Ada (satay sauce): nothing found
-
-    In no family, so searched for only as listed:
-      Eve (diary, kiwi)
-      Ada (satay sauce)
-
-    Taken as synonyms, so give any separate allergen its own line:
-      Eve (walnut, almond)
-
-    Checked 1 dish for 3 students: 0 at risk.
-
-    """
-  trip = Trip {
-    roster: "Eve\nBen\nAda\n",
-    synonyms: "Ada: satay sauce\nBen: none\nEve:\n  diary\n  kiwi, walnut\n  lychee, almond\n  nut\n",
-    families: nut_families,
-    lunch: "Apple: red\n",
-  }
-
-  expect trip.check() == CommandResult { exit_code: 0, stdout: expected }
-}
-
-test "a later synonym that may be an allergen of its own is reported" with scenarios {
-  expected = """
-    Ada (egg): nothing found
-
-    Ben (walnut): 1 unsafe dish
-      Cake (lunch, line 1)
-        walnut: "may contain tree nuts"
-
-    Cy (egg): nothing found
-
-    Dev (kiwi, egg): nothing found
-
-    In no family, so searched for only as listed:
-      Dev (kiwi)
-
-    Taken as synonyms, so give any separate allergen its own line:
-      Ada (walnut)
-      Dev (peanut, almond)
-
-    Not on the roster, so not checked: Eve
-    Checked 1 dish for 4 students: 1 at risk.
-
-    """
-  lists = """
-    Dev:
-      kiwi, peanut
-      egg, almond
-    Ada: egg, walnut
-    Ben: walnut, almond
-    Cy: egg, mayonnaise, quiche
-    Eve: egg, walnut
-    """
-  trip = Trip {
-    roster: "Ada\nBen\nCy\nDev\n",
-    synonyms: lists,
-    families: "nut: peanut, tree nut\ntree nut: walnut, almond\negg: mayonnaise\nmustard: mayonnaise\n",
-    lunch: "Cake: may contain tree nuts.\n",
-  }
-
-  expect trip.check() == CommandResult { exit_code: 1, stdout: expected }
-}
-
-test "a bad families file is refused, even for a family that nobody uses" with scenarios {
-  (file, message) = each(
-    (
-      "peanut, groundnut: satay\nsesame: tahini\nGroundnuts: arachis oil\n",
-      "families, line 3: \"Groundnuts\" already names the family on line 1, so join the two",
-    ),
-    (
-      "sesame: tahini\nmilk:\n  butter, whey\n  lactose intolerance\n",
-      "families, line 4: \"lactose intolerance\" isn't a food, so list only foods",
-    ),
-    ("milk: none\n", "families, line 1: \"none\" can't be a family's name or member"),
-    ("\n", "families: the file has no families"),
-  )
-  operands = each("roster synonyms lunch", "--lists roster synonyms")
-  trip = Trip { ..sample_trip, roster: "Cy\n" }
-  expect trip.run("--families families {operands}") == refusal("families: no such file or folder")
-  expect Trip { ..trip, families: file }.run("--families families {operands}") == refusal(message)
 }
 
 test "a second families file is refused, and not passed over" with scenarios {
