@@ -1,5 +1,7 @@
 // Tries the rules for apostrophes and plurals, from a list as it's read to the phrase that's cited.
+import server/scenarios { CommandResult }
 import ./helpers { cited_for, read_student }
+import ./main { Trip }
 
 table Sample | listed: Str {
   goat       | "goat"
@@ -107,4 +109,90 @@ test "every kind of apostrophe is left out" {
 test "a synonym may have any number of words that end in s" {
   text = "{"goat's nuts ".repeat(30)}pie"
   expect cited_for(read_student("{"goats nut's ".repeat(30)}pie"), [text]) == [text]
+}
+
+test "a synonym matches with or without its apostrophes" with scenarios {
+  expected = """
+    Ada (goat's cheese): 3 unsafe dishes
+      Tart (lunch, line 1)
+        goat's cheese: "goats cheese"
+      Salad (lunch, line 2)
+        goat's cheese: "Goat’s Cheese"
+      Notes of summer (lunch, line 3)
+        goat's cheese: "goats' cheeses"
+
+    Ben (goats cheese, sesame, yellow no 5): 3 unsafe dishes
+      Tart (lunch, line 1)
+        goats cheese: "goats cheese"
+      Salad (lunch, line 2)
+        goats cheese: "Goat’s Cheese"
+        sesame: "zaatar"
+      Notes of summer (lunch, line 3)
+        goats cheese: "goats' cheeses"
+
+    Checked 3 dishes for 2 students: 2 at risk.
+
+    """
+  lunch = """
+    Tart: goats cheese and leek.
+    Salad: Goat’s Cheese, zaatar.
+    Notes of summer: two -
+      Ingredients: goats' cheeses.
+    """
+  trip = Trip {
+    roster: "Ada\nBen\n",
+    synonyms: "Ada: goat's cheese\nBen:\n  goats cheese\n  sesame, za'atar\n  yellow no 5\n",
+    lunch,
+  }
+
+  expect trip.check() == CommandResult { exit_code: 1, stdout: expected }
+}
+
+test "a synonym matches in its plural or singular, whichever word changes" with scenarios {
+  expected = """
+    Ada (heart of palm): 1 unsafe dish
+      Salad (lunch, line 1)
+        heart of palm: "hearts of palm"
+
+    Ben (goat cheese): 2 unsafe dishes
+      Salad (lunch, line 1)
+        goat cheese: "goat's cheese"
+      Tart (lunch, line 2)
+        goat cheese: "goat cheese"
+
+    Cy (fruits de mer, goat's cheese): 3 unsafe dishes
+      Salad (lunch, line 1)
+        goat's cheese: "goat's cheese"
+      Tart (lunch, line 2)
+        goat's cheese: "goat cheese"
+      Rice (lunch, line 3)
+        fruits de mer: "fruit de mer"
+
+    Dev (peanut): 1 unsafe dish
+      Cookie (lunch, line 4)
+        peanut: "M&M"
+
+    Cleared only by a free-of phrase, so read these yourself:
+      Pie (lunch, line 5)
+        "Pie: palm-oil pastry. Free from hearts of palm."
+        for Ada (heart of palm)
+
+    Checked 5 dishes for 4 students: 4 at risk.
+
+    """
+  lunch = """
+    Salad: hearts of palm and goat's cheese.
+    Tart: with goat cheese.
+    Rice: with fruit de mer.
+    Cookie: an M&M cookie.
+    Pie: palm-oil pastry. Free from hearts of palm.
+    """
+  sweets = each("M&Ms", "M&M's")
+  trip = Trip {
+    roster: "Ada\nBen\nCy\nDev\n",
+    synonyms: "Ada: heart of palm\nBen: goat cheese\nCy:\n  fruits de mer\n  goat's cheese\nDev: peanut, {sweets}\n",
+    lunch,
+  }
+
+  expect trip.check() == CommandResult { exit_code: 1, stdout: expected }
 }
