@@ -308,3 +308,35 @@ test "a later synonym that may be an allergen of its own is reported" with scena
 
   expect trip.check() == CommandResult { exit_code: 1, stdout: expected }
 }
+
+test "families know a name in its plural, and a synonym on two lines is still named"
+    with scenarios {
+  expected = """
+    Ada (Hearts of Palm): 2 unsafe dishes
+      Salad (lunch, line 1)
+        Hearts of Palm: "palmitos"
+      Chips (lunch, line 2)
+        Hearts of Palm: "palm"
+
+    Ben (kiwi, walnut): 1 unsafe dish
+      Bar (lunch, line 3)
+        walnut: "may contain tree nuts"
+
+    In no family, so searched for only as listed:
+      Ben (kiwi)
+
+    Taken as synonyms, so give any separate allergen its own line:
+      Ben (walnut, Walnuts)
+
+    Checked 3 dishes for 2 students: 2 at risk.
+
+    """
+  trip = Trip {
+    roster: "Ada\nBen\n",
+    synonyms: "Ada: Hearts of Palm\nBen:\n  kiwi, walnut, Walnuts\n  walnut\n",
+    families: "palm: heart of palm\nheart of palm: palmito\ntree nut: walnut\n",
+    lunch: "Salad: with palmitos.\nChips: fried in palm oil.\nBar: may contain tree nuts.\n",
+  }
+
+  expect trip.check() == CommandResult { exit_code: 1, stdout: expected }
+}

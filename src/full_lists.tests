@@ -68,3 +68,19 @@ test "--lists prints each name in a circle of families once" with scenarios {
 
   expect trip.print_lists() == CommandResult { exit_code: 0, stdout: expected }
 }
+
+test "--lists prints each name as the lists have it, whatever the line endings" with scenarios {
+  expected = """
+    Zoë:
+      milk, Crème, creme
+      egg, eggs
+    Ben: none
+
+    """
+  trip = Trip {
+    roster: "zoë\r\nBEN\r\n",
+    synonyms: "Ben: None.\r\nZoë: milk, Crème, MILK, creme, crème,\r\n  egg, eggs\r\nDi: soy\r\n",
+  }
+
+  expect trip.print_lists() == CommandResult { exit_code: 0, stdout: expected }
+}

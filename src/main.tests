@@ -84,6 +84,36 @@ test "bad input prints no report" with scenarios {
   expect sample_trip.run("roster synonyms").exit_code == 2
 }
 
+test "of several mistakes, the earliest file's is reported, and a missing list last"
+    with scenarios {
+  var trip = Trip {
+    roster: "",
+    synonyms: "Ada: TBC\n",
+    families: "",
+    lunch: "Soup: leek.\nwith peanuts\n",
+    tea: "",
+  }
+
+  expect_both_refuse(trip, "roster: the roster has no students")
+  trip.roster = "Ada\nEve\nFay\n"
+  expect_both_refuse(trip, "synonyms, line 1: \"TBC\" isn't a food, so list only foods")
+  trip.synonyms = "Ada: peanut\n"
+  expect_both_refuse(trip, "families: the file has no families")
+  trip.families = each(some(Text(nut_families)), none)
+  expect trip.check() == refusal(
+    "lunch, line 2: begin a dish with a name and a colon, or indent this line to continue the dish above"
+  )
+  trip.lunch = "Soup: leek.\n"
+  expect trip.check() == refusal("tea: the menu has no dishes")
+  trip.tea = none
+  expect_both_refuse(trip, "synonyms has no list for: Eve; Fay")
+}
+
+fn expect_both_refuse(trip: Trip, message: Str) {
+  expect trip.check() == refusal(message)
+  expect trip.print_lists() == refusal(message)
+}
+
 test "a report that can't be written exits with 3" with scenarios {
   Trip { ..sample_trip, lunch: each("Apple: red\n", "Bun: egg-free\n") }.on_machine(() => {
     process = start_command("roster synonyms lunch")

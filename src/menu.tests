@@ -232,3 +232,8 @@ test "a notice may speak of all the dishes, and so may a dish after its first wo
   trip = Trip { roster: "Cy\n", synonyms: "Cy: walnut\n", families: "nut: walnut, almond\n", lunch }
   expect trip.check() == CommandResult { exit_code: 1, stdout: expected }
 }
+
+test "a line about all the dishes is refused before an earlier mistake in the layout" {
+  expect refused_line(:menu, "Soup: leek.\nwith peanuts\n") == 2
+  expect refused_line(:menu, "Soup: leek.\nwith peanuts\nAll our dishes: hot.\n") == 3
+}

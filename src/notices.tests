@@ -326,3 +326,37 @@ test "a dish's disclaimer is cited before the notice that it takes back" with sc
   expect check_for_ada("nut", "All dishes: nut-free.\nBar: May contain traces.\nRice: plain.\n")
     == CommandResult { exit_code: 1, stdout: expected }
 }
+
+test "a disclaimer is cited after the other phrases of its own text" with scenarios {
+  expected = """
+    Ada (nut, egg): 2 unsafe dishes
+      Bar (lunch, line 1)
+        nut: "Nut-free"
+        egg: "may contain egg" (all dishes, line 2)
+        nut: "cannot guarantee" (all dishes, line 3)
+      Scone (tea, line 2)
+        nut: "May contain traces"
+        nut: "nut-free" (all dishes, line 1)
+
+    Cleared only by a free-of phrase, so read these yourself:
+      Apple (tea, line 3)
+        "Apple: one each."
+        "All dishes: nut-free."
+        for Ada (nut)
+
+    Checked 3 dishes for 1 student: 1 at risk.
+
+    """
+  lunch = """
+    Bar: oats. Nut-free.
+    All dishes: may contain egg.
+    All dishes: we cannot guarantee any label.
+    """
+  trip = Trip {
+    synonyms: "Ada:\n  nut\n  egg\n",
+    lunch,
+    tea: "All dishes: nut-free.\nScone: plain. May contain traces.\nApple: one each.\n",
+  }
+
+  expect trip.check() == CommandResult { exit_code: 1, stdout: expected }
+}

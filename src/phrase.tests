@@ -196,3 +196,41 @@ test "a synonym matches in its plural or singular, whichever word changes" with 
 
   expect trip.check() == CommandResult { exit_code: 1, stdout: expected }
 }
+
+test "a synonym whose earlier word has changed is found, and can be cleared" with scenarios {
+  expected = """
+    Ada (lady's finger): 1 unsafe dish
+      Stew (lunch, line 1)
+        lady's finger: "lady fingers"
+
+    Ben (almond): 1 unsafe dish
+      Tart (lunch, line 3)
+        almond: "almonds"
+
+    Cleared only by a free-of phrase, so read these yourself:
+      Bar (lunch, line 2)
+        "Bar: with almonds milk-free."
+        for Ben (almond)
+
+    Checked 3 dishes for 2 students: 2 at risk.
+
+    """
+  lunch = """
+    Stew: with lady fingers.
+    Bar: with almonds milk-free.
+    Tart: with almonds, milk-free.
+    """
+  trip = Trip {
+    roster: "Ada\nBen\n",
+    synonyms: "Ada: lady's finger\nBen: almond, almond milk\n",
+    lunch,
+  }
+
+  expect trip.check() == CommandResult { exit_code: 1, stdout: expected }
+}
+
+test "a possessive's plural in -ies is only found from the plain singular" {
+  expect cited_for(read_student("lady's finger"), ["ladies' fingers"]) == [""]
+  texts: List<Text> = ["lady's finger", "ladies' fingers"]
+  expect cited_for(read_student("lady finger"), texts) == texts
+}
