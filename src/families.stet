@@ -1,8 +1,7 @@
-// Reads the nurse's families of allergens, and adds what they bring in to the students' lists.
+// Holds the nurse's families of allergens, and adds what they bring in to the students' lists.
 part proofs/families
 
 import graph
-import ./layout { Entry, Line, Mistake }
 import ./name_index { NameIndex }
 import ./rules { Depth }
 import ./students { Allergen, Student }
@@ -27,7 +26,7 @@ pub type Families {
     every outer: Size { outer_ones.has(outer) == rules.includes(@all, outer, inner) }
   }
 
-fn Families.new(take all: List<Family>) -> Families {
+pub fn Families.new(take all: List<Family>) -> Families {
   by_name = NameIndex(all.map(family => family.names))
   by_member = NameIndex(all.map(family => family.members))
   narrower = all.map(family => by_name.find_any(family.members))
@@ -264,6 +263,8 @@ fn contents(all: [Family], whole: Set<Size>, named: Set<Size>) -> List<Synonym> 
   })
 }
 
+pub fn Families.first_with_name(self, name: Synonym) -> Size? { @by_name.find(name).min() }
+
 fn Families.named_by(self, allergen: Allergen) -> List<Size> {
   claim every at: Size {
     result.has(at) == (at < @all.size and rules.overlap(@all[at].names, allergen.synonyms))
@@ -335,37 +336,4 @@ fn reach(starts: [Size], links: [List<Size>]) -> Set<Size> {
   }
 
   graph.reachable(starts, at => links[at])
-}
-
-pub fn read_families(file: Str) -> Families {
-  entries = layout.read_lists(file, "family")
-  if entries.is_empty() {
-    fail Mistake { line: none, message: "the file has no families" }
-  }
-
-  families = Families(entries.map(entry => read_family(entry)))
-  for at, family in families.all {
-    for name in family.names {
-      if families.by_name.find(name).min() is some(first) and first < at {
-        fail entries[at].head.mistake(
-          "\"{name.text}\" already names the family on line {entries[first].head.number}, so join the two"
-        )
-      }
-    }
-  }
-
-  families
-}
-
-fn read_family(entry: Entry) -> Family {
-  names = read_names(Line { ..entry.head, text: entry.name })
-  if names.is_empty() { fail entry.head.mistake("name this family before its colon") }
-  lines = [Line { ..entry.head, text: entry.after_colon }] + entry.continued
-  members = lines.flat_map(line => read_names(line))
-  if members.is_empty() { fail entry.head.mistake("list the members of {entry.name}") }
-  Family { names, members }
-}
-
-fn read_names(line: Line) -> List<Synonym> {
-  synonym.read_all(line, if_none: "\"none\" can't be a family's name or member")
 }

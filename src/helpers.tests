@@ -1,5 +1,5 @@
 // What the tests share. Those that run the whole program also use the `Trip` of main.tests.
-import ./families
+import ./families_file
 import ./layout { Mistake }
 import ./menu { Dish, Menu }
 import ./prose { Prose }
@@ -23,7 +23,7 @@ pub fn mistake_in(kind: FileKind, file: Str) -> Mistake? {
   {
     match kind {
       :lists => _ = students.read_synonym_lists(file)
-      :families => _ = families.read_families(file)
+      :families => _ = families_file.read_families(file)
       :menu => _ = menu.read_menu("lunch", file)
     }
   } catch mistake {

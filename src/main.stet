@@ -4,6 +4,7 @@ import cli
 import io
 import system
 import ./families { Families }
+import ./families_file
 import ./full_lists
 import ./glossary { TooManyTerms }
 import ./layout { Mistake }
@@ -52,7 +53,7 @@ fn read_file<T: Owned>(file: cli.File, parse: fn(Str) -> T fails Mistake) -> T {
 }
 
 fn read_any_families(file: cli.File?) -> Families? {
-  read_file(try file, text => families.read_families(text))
+  read_file(try file, text => families_file.read_families(text))
 }
 
 fn with_families(take listed: List<Student>, known: Families?) -> List<Student> {
@@ -74,7 +75,7 @@ spec fn are_roster_with_families(going: [Student], options: Options) -> Bool {
         and if options.families is none {
           listed == going
         } else {
-          any families.read_families(_) returned known {
+          any families_file.read_families(_) returned known {
             rules.are_extended(known.all, listed, going)
           }
         }
@@ -85,7 +86,7 @@ spec fn are_roster_with_families(going: [Student], options: Options) -> Bool {
 spec fn a_line_was_refused() -> Bool {
   students.read_roster failed _
     or students.read_synonym_lists failed _
-    or families.read_families failed _
+    or families_file.read_families failed _
     or menu.read_menu failed _
 }
 
