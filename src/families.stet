@@ -44,150 +44,6 @@ pub fn Families.extend_lists(self, listed: [Student]) -> List<Student> {
   })
 }
 
-// Returns the students who have an allergen for which no family is found, with just those
-// allergens.
-pub fn Families.in_no_family(self, listed: [Student]) -> List<Student> {
-  claim every own in listed {
-    every allergen in own.allergens {
-      if rules.is_in_no_family(@all, allergen) {
-        any student in result { student.name == own.name and student.allergens.has(allergen) }
-      }
-    }
-  }
-
-  claim every student in result {
-    every allergen in student.allergens { rules.is_in_no_family(@all, allergen) }
-  }
-
-  listed
-    .map(student => Student {
-      name: student.name,
-      allergens: student.allergens.filter(allergen => not @has_family_for(allergen)),
-    })
-    .filter(student => not student.allergens.is_empty())
-}
-
-fn Families.has_family_for(self, allergen: Allergen) -> Bool {
-  claim result == not rules.is_in_no_family(@all, allergen)
-
-  (named, holding) = (@named_by(allergen), @holding(allergen.synonyms[0]))
-  prove if named.first() is some(at) { rules.is_brought_whole(@all, allergen, at) } by {
-    leads_to_itself(@all, named[0])
-  }
-
-  prove if holding.first() is some(at) { rules.is_wider(@all, allergen, at) }
-
-  not (named.is_empty() and holding.is_empty())
-}
-
-// Returns the students who have a later synonym that may be a separate allergen, with just those
-// synonyms, each on a line of its own.
-pub fn Families.taken_as_synonyms(self, listed: [Student]) -> List<Student> {
-  // The harm: no synonym loses a name in silence by sharing a line with another allergen.
-  claim every own in listed {
-    every allergen in own.allergens {
-      every later in allergen.synonyms[1..] {
-        if rules.loses_a_name(@all, allergen, later) {
-          any student in result {
-            student.name == own.name and student.allergens.has(rules.alone(later))
-          }
-        }
-      }
-    }
-  }
-
-  listed
-    .map(student => Student { name: student.name, allergens: @separate_lines(student) })
-    .filter(student => not student.allergens.is_empty())
-}
-
-fn Families.separate_lines(self, student: Student) -> List<Allergen> {
-  claim every allergen in student.allergens {
-    every later in allergen.synonyms[1..] {
-      if rules.loses_a_name(@all, allergen, later) { result.has(rules.alone(later)) }
-    }
-  }
-
-  separate = student.allergens.flat_map(allergen => @separate_ones(allergen))
-  prove every allergen in student.allergens {
-    every later in allergen.synonyms[1..] {
-      if rules.loses_a_name(@all, allergen, later) { separate.has(later) }
-    }
-  } by {
-    lost_name_is_of_wider_family(@all, allergen, later)
-  }
-
-  separate.map(later => on_own_line(later))
-}
-
-fn Families.separate_ones(self, allergen: Allergen) -> List<Synonym> {
-  claim every later: Synonym {
-    result.has(later)
-      == (allergen.synonyms[1..].has(later) and rules.may_be_separate(@all, allergen, later))
-  }
-
-  if allergen.synonyms.size == 1 { return [] }
-  under_lacking = @under_lacking(allergen)
-  lacking = allergen.synonyms[1..].filter(later => @is_in(later, under_lacking, Set()))
-  @not_brought_in(lacking, allergen.synonyms[0])
-}
-
-// Returns those of the names that `first` wouldn't bring in on a line of its own.
-fn Families.not_brought_in(self, names: [Synonym], first: Synonym) -> List<Synonym> {
-  claim every name: Synonym {
-    result.has(name) == (names.has(name) and not rules.brings_in(@all, first, name))
-  }
-
-  (whole, named) = (@brought_whole(on_own_line(first)), @wider_than([first]))
-  prove every at: Size {
-    named.has(at) == (at < @all.size and rules.is_wider(@all, rules.alone(first), at))
-  }
-
-  prove every at: Size {
-    whole.has(at) == (at < @all.size and rules.is_brought_whole(@all, rules.alone(first), at))
-  }
-
-  names.filter(name => {
-    is_brought_in = @is_in(name, whole, named)
-    prove is_brought_in == rules.brings_in(@all, first, name)
-    not is_brought_in
-  })
-}
-
-// Returns the families that are wider than a later synonym but aren't brought in by its line, and
-// all that's below them. One search serves the whole line, which may be as long as the families are
-// deep.
-fn Families.under_lacking(self, allergen: Allergen) -> Set<Size> {
-  claim every later in allergen.synonyms[1..] {
-    (any at, family in @all { result.has(at) and rules.holds(family, later) })
-      == rules.lacks_wider_family(@all, allergen, later)
-  }
-
-  (whole, named) = (@brought_whole(allergen), @wider_than(allergen.synonyms[..1]))
-  wider = @wider_than(allergen.synonyms[1..])
-  lacking = wider.keys().filter(at => not whole.has(at) and not named.has(at))
-  prove every at: Size {
-    lacking.has(at)
-      == (wider.has(at)
-        and not rules.is_brought_whole(@all, allergen, at)
-        and not rules.is_wider(@all, allergen, at))
-  }
-
-  @below(lacking)
-}
-
-// Whether it's a name in either set of families, or a member of one that's `whole`.
-fn Families.is_in(self, name: Synonym, whole: Set<Size>, named: Set<Size>) -> Bool {
-  claim result == any at, family in @all {
-    (whole.has(at) and rules.holds(family, name))
-      or (named.has(at) and rules.has_same(family.names, name))
-  }
-
-  @holding(name).any(at => whole.has(at)) or @by_name.find(name).any(at => named.has(at))
-}
-
-fn on_own_line(name: Synonym) -> Allergen { Allergen { name: name.text, synonyms: [name] } }
-
 fn Families.extended(self, allergen: Allergen) -> Allergen {
   claim rules.is_extended(@all, allergen, result)
 
@@ -219,19 +75,31 @@ fn Families.brought_in(self, allergen: Allergen) -> List<Synonym> {
     result.has(name) == rules.is_brought_in(@all, allergen, name)
   }
 
-  // A later synonym, such as mayonnaise for egg, may be in the families of other allergens too.
-  contents(@all, @brought_whole(allergen), @wider_than(allergen.synonyms[..1]))
+  contents(@all, @brought_by(allergen.synonyms))
 }
 
-fn Families.brought_whole(self, allergen: Allergen) -> Set<Size> {
+// The families that one line of a student's list brings in. A family may be in both sets.
+pub data Brought {
+  whole: Set<Size>,  // these give their names and their members
+  wider: Set<Size>,  // these give just their names
+}
+
+pub fn Families.brought_by(self, line: [Synonym]) -> Brought {
+  require line.size > 0
   claim every at: Size {
-    result.has(at) == (at < @all.size and rules.is_brought_whole(@all, allergen, at))
+    result.whole.has(at) == (at < @all.size and rules.is_named_or_below(@all, line, at))
   }
 
-  @below(@named_by(allergen))
+  claim every at: Size {
+    result.wider.has(at) == (at < @all.size and rules.would_bring_in(@all, at, line[0]))
+  }
+
+  // A later synonym, such as mayonnaise for egg, may be in the families of other allergens too.
+  Brought { whole: @below(@with_any_name(line)), wider: @wider_than(line[..1]) }
 }
 
-fn Families.wider_than(self, names: [Synonym]) -> Set<Size> {
+// Returns the families that would bring in one of these names.
+pub fn Families.wider_than(self, names: [Synonym]) -> Set<Size> {
   claim every at: Size {
     result.has(at)
       == (at < @all.size and any name in names { rules.would_bring_in(@all, at, name) })
@@ -245,36 +113,45 @@ fn Families.wider_than(self, names: [Synonym]) -> Set<Size> {
   @above(holding)
 }
 
-// Returns the names of both sets of families, and the members of those that are `whole`.
-fn contents(all: [Family], whole: Set<Size>, named: Set<Size>) -> List<Synonym> {
+// Returns the names and members that these families give, in the file's order.
+fn contents(all: [Family], brought: Brought) -> List<Synonym> {
   claim every name: Synonym {
     result.has(name) == any at: Size {
       at < all.size
-        and (((whole.has(at) or named.has(at)) and all[at].names.has(name))
-          or (whole.has(at) and all[at].members.has(name)))
+        and (((brought.whole.has(at) or brought.wider.has(at)) and all[at].names.has(name))
+          or (brought.whole.has(at) and all[at].members.has(name)))
     }
   }
 
-  in_order = whole.union(named).keys().sorted()
-  prove every at: Size { in_order.has(at) == (whole.has(at) or named.has(at)) }
+  in_order = brought.whole.union(brought.wider).keys().sorted()
+  prove every at: Size {
+    in_order.has(at) == (brought.whole.has(at) or brought.wider.has(at))
+  }
+
   in_order.flat_map(at => {
     family = all[at]
-    if whole.has(at) { family.names + family.members } else { copy family.names }
+    if brought.whole.has(at) { family.names + family.members } else { copy family.names }
   })
 }
 
-pub fn Families.first_with_name(self, name: Synonym) -> Size? { @by_name.find(name).min() }
-
-fn Families.named_by(self, allergen: Allergen) -> List<Size> {
+pub fn Families.with_name(self, name: Synonym) -> List<Size> {
   claim every at: Size {
-    result.has(at) == (at < @all.size and rules.overlap(@all[at].names, allergen.synonyms))
+    result.has(at) == (at < @all.size and rules.has_same(@all[at].names, name))
   }
 
-  @by_name.find_any(allergen.synonyms)
+  @by_name.find(name)
+}
+
+pub fn Families.with_any_name(self, names: [Synonym]) -> List<Size> {
+  claim every at: Size {
+    result.has(at) == (at < @all.size and rules.overlap(@all[at].names, names))
+  }
+
+  @by_name.find_any(names)
 }
 
 // Returns the families that have it as a name or a member.
-fn Families.holding(self, name: Synonym) -> List<Size> {
+pub fn Families.holding(self, name: Synonym) -> List<Size> {
   claim every at: Size {
     result.has(at) == (at < @all.size and rules.holds(@all[at], name))
   }
@@ -283,7 +160,7 @@ fn Families.holding(self, name: Synonym) -> List<Size> {
 }
 
 // Returns these families, and all that they bring in.
-fn Families.below(self, starts: [Size]) -> Set<Size> {
+pub fn Families.below(self, starts: [Size]) -> Set<Size> {
   proved require every start in starts { start < @all.size }
   claim every at: Size {
     result.has(at) == (at < @all.size and any start in starts { rules.leads_to(@all, start, at) })

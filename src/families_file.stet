@@ -12,7 +12,7 @@ pub fn read_families(file: Str) -> Families {
   known = Families(entries.map(entry => read_family(entry)))
   for at, family in known.all {
     for name in family.names {
-      if known.first_with_name(name) is some(first) and first < at {
+      if known.with_name(name).min() is some(first) and first < at {
         fail entries[at].head.mistake(
           "\"{name.text}\" already names the family on line {entries[first].head.number}, so join the two"
         )

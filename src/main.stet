@@ -5,6 +5,7 @@ import io
 import system
 import ./families { Families }
 import ./families_file
+import ./family_warnings { FamilyWarnings }
 import ./full_lists
 import ./glossary { TooManyTerms }
 import ./layout { Mistake }
@@ -115,8 +116,7 @@ fn run(options: Options) -> Outcome {
   known = read_any_families(options.families)
   menus = options.menus.map(file => read_file(file, text => menu.read_menu(file.text(), text)))
   listed = students_going(roster, lists, options.synonyms)
-  in_no_family = if known is some(given) { given.in_no_family(listed) } else { [] }
-  taken_as_synonyms = if known is some(given) { given.taken_as_synonyms(listed) } else { [] }
+  warnings = if known is some(given) { FamilyWarnings(given, listed) } else { FamilyWarnings {} }
   going = with_families(listed, known)
   screened = screening.screen(going, menus) catch TooManyTerms(_) {
     fail bad_input("{options.synonyms.text()} has too many synonyms to search for")
@@ -125,8 +125,7 @@ fn run(options: Options) -> Outcome {
   report.write(
     screened,
     menus,
-    in_no_family,
-    taken_as_synonyms,
+    warnings,
     lists.names_not_on(roster),
     part => io.write_stdout(part),
   ) catch e {

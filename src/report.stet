@@ -1,18 +1,15 @@
 // Writes the verdicts for the nurse.
 import printf
 import ./citing { Disclaimer, Exposure }
+import ./family_warnings { FamilyWarnings, Warning }
 import ./menu { Dish, Menu }
 import ./screening { ScreenedDish, Screening, Verdict }
-import ./students { Student }
 
-// `in_no_family` has students with just those of their allergens that are in no family.
-// `taken_as_synonyms` has them with just those of their synonyms that may be separate allergens.
 // `not_going` has the students with a synonym list who aren't on the roster.
 pub fn write<E>(
   screened: Screening,
   menus: [Menu],
-  in_no_family: [Student],
-  taken_as_synonyms: [Student],
+  warnings: FamilyWarnings,
   not_going: [Text],
   print: fn(Str) fails E,
 ) {
@@ -41,11 +38,11 @@ pub fn write<E>(
     add_line(edit report, "")
   }
 
-  add_students(edit report, "In no family, so searched for only as listed:", in_no_family)
-  add_students(
+  add_warnings(edit report, "In no family, so searched for only as listed:", warnings.in_no_family)
+  add_warnings(
     edit report,
     "Taken as synonyms, so give any separate allergen its own line:",
-    taken_as_synonyms,
+    warnings.taken_as_synonyms,
   )
 
   if not not_going.is_empty() {
@@ -110,10 +107,13 @@ fn add_cleared_dish(edit report: Text, screened: ScreenedDish, menus: [Menu], ve
   }
 }
 
-fn add_students(edit report: Text, title: Str, students: [Student]) {
-  if students.is_empty() { return }
+fn add_warnings(edit report: Text, title: Str, warnings: [Warning]) {
+  if warnings.is_empty() { return }
   add_line(edit report, title)
-  for student in students { add_line(edit report, "  {with_allergens(student)}") }
+  for warning in warnings {
+    add_line(edit report, "  {warning.student} ({warning.names.join(", ")})")
+  }
+
   add_line(edit report, "")
 }
 
@@ -132,11 +132,8 @@ fn heading(verdict: Verdict) -> Text {
     count.with_noun("unsafe dish", "unsafe dishes")
   }
 
-  "{with_allergens(student)}: {outcome}"
-}
-
-fn with_allergens(student: Student) -> Text {
-  "{student.name} ({student.allergens.map(allergen => allergen.name).join(", ")})"
+  allergens = student.allergens.map(allergen => allergen.name).join(", ")
+  "{student.name} ({allergens}): {outcome}"
 }
 
 // Keeps a caterer's text on its own line, and from controlling the terminal.

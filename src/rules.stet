@@ -143,11 +143,13 @@ pub spec fn is_brought_in(all: [Family], own: Allergen, name: Synonym) -> Bool {
   }
 }
 
-// Whether any synonym on the line names this family, or one that leads to it.
 pub spec fn is_brought_whole(all: [Family], own: Allergen, at: Int) -> Bool {
-  any start, family in all {
-    overlap(family.names, own.synonyms) and leads_to(all, start, at)
-  }
+  is_named_or_below(all, own.synonyms, at)
+}
+
+// Whether any synonym on the line names this family, or one that leads to it.
+pub spec fn is_named_or_below(all: [Family], line: [Synonym], at: Int) -> Bool {
+  any start, family in all { overlap(family.names, line) and leads_to(all, start, at) }
 }
 
 // Whether this family would bring in the first synonym on the line.

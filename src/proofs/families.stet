@@ -128,7 +128,7 @@ proof fn none_missed_above(all: [Family], found: [Int], from: Int, to: Int, step
   }
 }
 
-proof fn leads_to_itself(all: [Family], at: Int) { claim rules.leads_to(all, at, at) }
+pub proof fn leads_to_itself(all: [Family], at: Int) { claim rules.leads_to(all, at, at) }
 
 proof fn leads_one_further(all: [Family], to: Int) {
   claim every from: Size {
@@ -198,9 +198,3 @@ proof fn leads_at_some_depth(all: [Family], from: Int, to: Int, steps: Int) {
 }
 
 proof fn matches_itself(name: Synonym) { claim rules.matches_whole(name, name) }
-
-// A later synonym brings in the families that it names, so only its wider ones can be lacking.
-proof fn lost_name_is_of_wider_family(all: [Family], own: Allergen, later: Synonym) {
-  require own.synonyms.has(later)
-  claim if rules.loses_a_name(all, own, later) { rules.may_be_separate(all, own, later) }
-}
