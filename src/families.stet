@@ -1,10 +1,9 @@
-// Holds the nurse's families of allergens, and adds what they bring in to the students' lists.
+// The nurse's families of allergens, and the searches for those that a name leads to.
 part proofs/families
 
 import graph
 import ./name_index { NameIndex }
 import ./rules { Depth }
-import ./students { Allergen, Student }
 import ./synonym { Synonym }
 
 pub data Family { names: List<Synonym>, members: List<Synonym> }
@@ -32,50 +31,6 @@ pub fn Families.new(take all: List<Family>) -> Families {
   narrower = all.map(family => by_name.find_any(family.members))
   wider = all.map(family => by_member.find_any(family.names))
   Families { all, by_name, by_member, narrower, wider }
-}
-
-// Returns the students with all that their synonyms bring in, at the end of each line.
-pub fn Families.extend_lists(self, listed: [Student]) -> List<Student> {
-  claim rules.are_extended(@all, listed, result)
-
-  listed.map(student => Student {
-    name: student.name,
-    allergens: student.allergens.map(allergen => @extended(allergen)),
-  })
-}
-
-fn Families.extended(self, allergen: Allergen) -> Allergen {
-  claim rules.is_extended(@all, allergen, result)
-
-  // The harm, apart from the rules for sameness and depth: nothing that the nurse typed for a
-  // student is lost, and nor is any member of a family whose very name she typed.
-  claim every own in allergen.synonyms {
-    result.synonyms.has(own) and every family in @all {
-      if family.names.has(own) {
-        every member in family.members { result.synonyms.has(member) }
-      }
-    }
-  }
-
-  prove every own in allergen.synonyms {
-    every at, family in @all {
-      if family.names.has(own) { rules.is_brought_whole(@all, allergen, at) }
-    }
-  } by {
-    matches_itself(own)
-    leads_to_itself(@all, at)
-  }
-
-  Allergen { name: allergen.name, synonyms: allergen.synonyms + @brought_in(allergen) }
-}
-
-// Returns them in the file's order.
-fn Families.brought_in(self, allergen: Allergen) -> List<Synonym> {
-  claim every name: Synonym {
-    result.has(name) == rules.is_brought_in(@all, allergen, name)
-  }
-
-  contents(@all, @brought_by(allergen.synonyms))
 }
 
 // The families that one line of a student's list brings in. A family may be in both sets.
@@ -111,27 +66,6 @@ pub fn Families.wider_than(self, names: [Synonym]) -> Set<Size> {
   }
 
   @above(holding)
-}
-
-// Returns the names and members that these families give, in the file's order.
-fn contents(all: [Family], brought: Brought) -> List<Synonym> {
-  claim every name: Synonym {
-    result.has(name) == any at: Size {
-      at < all.size
-        and (((brought.whole.has(at) or brought.wider.has(at)) and all[at].names.has(name))
-          or (brought.whole.has(at) and all[at].members.has(name)))
-    }
-  }
-
-  in_order = brought.whole.union(brought.wider).keys().sorted()
-  prove every at: Size {
-    in_order.has(at) == (brought.whole.has(at) or brought.wider.has(at))
-  }
-
-  in_order.flat_map(at => {
-    family = all[at]
-    if brought.whole.has(at) { family.names + family.members } else { copy family.names }
-  })
 }
 
 pub fn Families.with_name(self, name: Synonym) -> List<Size> {

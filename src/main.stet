@@ -3,6 +3,7 @@
 import cli
 import io
 import system
+import ./extending
 import ./families { Families }
 import ./families_file
 import ./family_warnings { FamilyWarnings }
@@ -58,7 +59,7 @@ fn read_any_families(file: cli.File?) -> Families? {
 }
 
 fn with_families(take listed: List<Student>, known: Families?) -> List<Student> {
-  if known is some(given) { given.extend_lists(listed) } else { listed }
+  if known is some(given) { extending.extend_lists(given, listed) } else { listed }
 }
 
 fn students_going(roster: [Text], lists: SynonymLists, lists_file: cli.File) -> List<Student> {

@@ -196,5 +196,3 @@ proof fn takes_one_more_step(all: [Family], from: Int, next: Int, to: Int, steps
 proof fn leads_at_some_depth(all: [Family], from: Int, to: Int, steps: Int) {
   claim if rules.leads_within(all, from, to, steps) { rules.leads_to(all, from, to) }
 }
-
-proof fn matches_itself(name: Synonym) { claim rules.matches_whole(name, name) }

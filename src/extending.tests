@@ -7,7 +7,7 @@ import ./main { Trip }
 fn added(file: Str, line: Str) -> Text {
   listed = [read_student(line)]
   own = listed[0].allergens[0].synonyms.size
-  extended = read_families(file).extend_lists(listed)[0].allergens[0]
+  extended = extend_lists(read_families(file), listed)[0].allergens[0]
   Set.of(extended.synonyms[own..].map(name => name.text)).keys().join(", ")
 }
 
