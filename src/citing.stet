@@ -1,4 +1,4 @@
-// Quotes the phrases in one text that expose each student.
+// Quotes the phrases in one text, which is a dish or a notice, that expose each student.
 import ./exposure
 import ./labels { Labels }
 import ./prose { Prose, Span }
@@ -11,16 +11,16 @@ pub data Exposure {
   allergen: Text,
   phrase: Text,
   notice_line: Size? = none,
-  is_taken_back: Bool = false,  // it's a free-of phrase, and its disclaimer is in another text
+  needs_disclaimer: Bool = false,  // it's a free-of phrase that only another text takes back
 }
 
 pub data Disclaimer { phrase: Text, notice_line: Size? }
 
 pub fn disclaimer_in(labels: Labels, notice_line: Size?) -> Disclaimer? {
   claim (result is none) == (labels.disclaimer is none)
-  claim if result is some(found) { found.is_in(labels.dish, notice_line) }
+  claim if result is some(found) { found.is_in(labels.prose, notice_line) }
 
-  Disclaimer { phrase: labels.dish.quote(try labels.disclaimer), notice_line }
+  Disclaimer { phrase: labels.prose.quote(try labels.disclaimer), notice_line }
 }
 
 pub spec fn Disclaimer.is_in(self, text: Prose, notice_line: Size?) -> Bool {
@@ -60,7 +60,7 @@ pub spec fn is_joined(
 }
 
 // Whether each student has all that the text exposes them to, and only phrases from the text.
-pub spec fn are_exposures_to(
+pub spec fn are_exposures_from_text(
   text: Prose,
   notice_line: Size?,
   by_student: ExposuresByStudent,
@@ -137,21 +137,21 @@ pub fn exposures_by_student(
   notice_line: Size?,
   is_disclaimed: Bool,
 ) -> ExposuresByStudent {
-  proved require findings.has_mentions_of(going, labels.dish.words)
-  claim are_exposures_to(labels.dish, notice_line, result, going, is_disclaimed)
+  proved require findings.has_mentions_of(going, labels.prose.words)
+  claim are_exposures_from_text(labels.prose, notice_line, result, going, is_disclaimed)
 
-  spec dish = labels.dish
+  spec text = labels.prose
   var by_student = ExposuresByStudent()
   for allergy, spans in findings.mentions {
     invariant every at, exposures in by_student {
       at < going.size
         and exposures.size > 0
-        and every found in exposures { found.is_cited_from(going[at], dish, notice_line) }
+        and every found in exposures { found.is_cited_from(going[at], text, notice_line) }
     }
 
     invariant every done: Allergy {
       if done.among(going) is some(allergen) and not _rest.has(done) {
-        cites_all(by_student.get(done.student) else [], allergen, dish, notice_line, is_disclaimed)
+        cites_all(by_student.get(done.student) else [], allergen, text, notice_line, is_disclaimed)
       }
     }
 
@@ -165,7 +165,7 @@ pub fn exposures_by_student(
     proof citing_more_misses_nothing(
       by_student.get(allergy.student) else [],
       found,
-      dish,
+      text,
       notice_line,
       is_disclaimed,
     )
@@ -175,7 +175,7 @@ pub fn exposures_by_student(
   prove every at, student in going {
     every index, allergen in student.allergens {
       Allergy { student: at, allergen: index }.among(going) == allergen
-        and cites_all(by_student.get(at) else [], allergen, dish, notice_line, is_disclaimed)
+        and cites_all(by_student.get(at) else [], allergen, text, notice_line, is_disclaimed)
     }
   }
 
@@ -190,19 +190,19 @@ fn exposures_to(
   is_disclaimed: Bool,
 ) -> List<Exposure> {
   proved require every span: Span {
-    mentions.has(span) == rules.is_mention(labels.dish.words, allergen, span)
+    mentions.has(span) == rules.is_mention(labels.prose.words, allergen, span)
   }
 
-  claim cites_all(result, allergen, labels.dish, notice_line, is_disclaimed)
+  claim cites_all(result, allergen, labels.prose, notice_line, is_disclaimed)
   claim every found in result {
-    found.notice_line == notice_line and found.shows(allergen, labels.dish)
+    found.notice_line == notice_line and found.shows(allergen, labels.prose)
   }
 
   as_written = exposure.exposing_phrases(labels, mentions, is_disclaimed: false)
   if not is_disclaimed {
     return as_written.map(span => Exposure {
       allergen: allergen.name,
-      phrase: labels.dish.quote(span),
+      phrase: labels.prose.quote(span),
       notice_line,
     })
   }
@@ -210,9 +210,9 @@ fn exposures_to(
   exposing_anyway = Set.of(as_written)
   exposure.exposing_phrases(labels, mentions, is_disclaimed: true).map(span => Exposure {
     allergen: allergen.name,
-    phrase: labels.dish.quote(span),
+    phrase: labels.prose.quote(span),
     notice_line,
-    is_taken_back: not exposing_anyway.has(span),
+    needs_disclaimer: not exposing_anyway.has(span),
   })
 }
 

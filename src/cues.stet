@@ -1,4 +1,5 @@
 // The wording that changes how an allergen is read. A warning or a doubt reaches only its sentence.
+// A disclaimer reaches all of a dish's texts, which are its own and the notices on its menu.
 import ./glossary { Term }
 import ./phrase { Phrase }
 import ./prose { Span, Word }
@@ -9,7 +10,7 @@ pub type Cue =
   | warning
   | doubt_before  // takes back a later free-of phrase, as in "not peanut-free"
   | doubt_after   // takes back an earlier one, as in "peanut-free on request"
-  | disclaimer    // takes back any in the dish, as in "Peanut-free. We can't guarantee this."
+  | disclaimer    // takes back any at all, as in "Peanut-free. We can't guarantee this."
   | traces        // "may contain traces", which is a disclaimer unless it says of what
 
 pub const terms: List<Term<Cue>> =

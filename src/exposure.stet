@@ -12,7 +12,7 @@ pub fn exposing_phrases(labels: Labels, mentions: [Span], is_disclaimed: Bool) -
     is_covered(mention, result) or any named in mentions {
       not is_disclaimed
         and named.covers(mention)
-        and rules.may_be_suppressed(labels.dish.words, named)
+        and rules.may_be_suppressed(labels.prose.words, named)
     }
   }
 
@@ -35,10 +35,10 @@ fn exposing_phrase(labels: Labels, mention: Span, is_disclaimed: Bool) -> Span? 
   claim if result is some(phrase) {
     phrase.covers(mention)
   } else {
-    not is_disclaimed and rules.may_be_suppressed(labels.dish.words, mention)
+    not is_disclaimed and rules.may_be_suppressed(labels.prose.words, mention)
   }
 
-  label = free_of.around(labels.dish.words, mention)
+  label = free_of.around(labels.prose.words, mention)
   if labels.warning_before(mention) is some(warning) {
     // "May contain sesame, peanut-free" is two labels, and the first doesn't name peanuts.
     is_separate = label is some(free)

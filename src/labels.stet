@@ -4,9 +4,10 @@ import ./glossary { Hit }
 import ./prose { Prose, Span, Word }
 import ./rules
 
-// A dish's words and cues, indexed so that reading a mention doesn't rescan its sentence.
+// The words and cues of one dish or notice, indexed so that reading a mention doesn't rescan its
+// sentence.
 pub type Labels {
-  pub readonly dish: read Prose,
+  pub readonly prose: read Prose,
   sentence_starts: List<Size>,  // for each word, the index of its sentence's first word
   clause_starts: List<Size>,
   warnings: List<Span>,
@@ -14,18 +15,18 @@ pub type Labels {
   doubts_after: List<Span>,
   pub readonly disclaimer: Span?,
 }
-  claim lists_every(@dish.words, :warning, @warnings)
-  claim lists_every(@dish.words, :doubt_before, @doubts_before)
-  claim lists_every(@dish.words, :doubt_after, @doubts_after)
+  claim lists_every(@prose.words, :warning, @warnings)
+  claim lists_every(@prose.words, :doubt_before, @doubts_before)
+  claim lists_every(@prose.words, :doubt_after, @doubts_after)
   claim every span: Span {
-    not rules.is_disclaimer(@dish.words, span) or @disclaimer is not none
+    not rules.is_disclaimer(@prose.words, span) or @disclaimer is not none
   }
-  claim @sentence_starts.size == @dish.words.size and @clause_starts.size == @dish.words.size
+  claim @sentence_starts.size == @prose.words.size and @clause_starts.size == @prose.words.size
   claim every at, start in @sentence_starts {
-    start <= at and (start == 0 or @dish.words[start].gap_before is :stop)
+    start <= at and (start == 0 or @prose.words[start].gap_before is :stop)
   }
   claim every at, start in @clause_starts {
-    start <= at and (start == 0 or not rules.runs_on(@dish.words[start]))
+    start <= at and (start == 0 or not rules.runs_on(@prose.words[start]))
   }
 
 // Whether the spans have every occurrence of the cue, in order of their last words.
@@ -39,31 +40,31 @@ spec fn are_in_order(spans: [Span]) -> Bool {
   }
 }
 
-pub fn Labels.new(dish: Prose, hits: [Hit<Cue>]) -> Labels {
+pub fn Labels.new(prose: Prose, hits: [Hit<Cue>]) -> Labels {
   proved require every meaning: Cue {
     every span: Span {
-      not meaning.is_at(dish.words, span) or hits.has(Hit { span, meaning })
+      not meaning.is_at(prose.words, span) or hits.has(Hit { span, meaning })
     }
   }
 
-  claim result.dish == dish
+  claim result.prose == prose
 
   Labels {
-    dish,
-    sentence_starts: run_starts(dish.words, word => word.gap_before is :stop),
-    clause_starts: run_starts(dish.words, starts_clause),
+    prose,
+    sentence_starts: run_starts(prose.words, word => word.gap_before is :stop),
+    clause_starts: run_starts(prose.words, starts_clause),
     warnings: spans_of(hits, :warning),
     doubts_before: spans_of(hits, :doubt_before),
     doubts_after: spans_of(hits, :doubt_after),
-    disclaimer: first_disclaimer(dish, hits),
+    disclaimer: first_disclaimer(prose, hits),
   }
 }
 
 // Returns the nearest start of a may-contain phrase that's earlier in the mention's sentence.
 pub fn Labels.warning_before(self, mention: Span) -> Span? {
   claim every warning: Span {
-    if Cue.warning.is_at(@dish.words, warning)
-        and rules.is_earlier_in_sentence(@dish.words, warning.last, mention.first) {
+    if Cue.warning.is_at(@prose.words, warning)
+        and rules.is_earlier_in_sentence(@prose.words, warning.last, mention.first) {
       result is some(nearest) and warning.last <= nearest.last
     }
   }
@@ -74,7 +75,7 @@ pub fn Labels.warning_before(self, mention: Span) -> Span? {
 // Whether a new clause starts after the warning's first item, and no later than the mention.
 pub fn Labels.is_past_clause_of(self, warning: Span, mention: Span) -> Bool {
   claim if result {
-    any at in warning.last + 2..mention.first + 1 { not rules.runs_on(@dish.words[at]) }
+    any at in warning.last + 2..mention.first + 1 { not rules.runs_on(@prose.words[at]) }
   }
 
   @clause_starts[mention.first] > warning.last + 1
@@ -82,7 +83,7 @@ pub fn Labels.is_past_clause_of(self, warning: Span, mention: Span) -> Bool {
 
 // Returns the words that negate or weaken a free-of phrase, if there are any.
 pub fn Labels.doubt_about(self, label: Span) -> Span? {
-  claim if rules.is_taken_back(@dish.words, label.first, label.last) { result is not none }
+  claim if rules.is_taken_back(@prose.words, label.first, label.last) { result is not none }
 
   @qualifier_before(label)
     else @answer_no_after(label)
@@ -95,17 +96,17 @@ pub fn Labels.doubt_about(self, label: Span) -> Span? {
 // Finds the first word of "non nut-free", "no nut-free kitchen" or "99% lactose-free". These are
 // too common to count from further away.
 fn Labels.qualifier_before(self, label: Span) -> Span? {
-  word = try @dish.words.get(label.first - 1)
-  is_partial = @dish.text_after(label.first - 1).has('%') and word.key != "100"
+  word = try @prose.words.get(label.first - 1)
+  is_partial = @prose.text_after(label.first - 1).has('%') and word.key != "100"
   if is_partial or word.key is "no" | "non" { Span.of_word(label.first - 1) } else { none }
 }
 
 // Finds the answer in "Nut-free? No." or "Nut-free: not yet", but not the start of "Nut-free. No
 // dairy."
 fn Labels.answer_no_after(self, label: Span) -> Span? {
-  word = try @dish.words.get(label.last + 1)
-  stands_alone = @dish.words.get(label.last + 2)?.gap_before != :space
-  is_answer = if @dish.text_after(label.last).has(':') {
+  word = try @prose.words.get(label.last + 1)
+  stands_alone = @prose.words.get(label.last + 2)?.gap_before != :space
+  is_answer = if @prose.text_after(label.last).has(':') {
     word.key is "no" | "n" | "false" | "not"
   } else {
     word.key is "no" | "n" | "false" and stands_alone
@@ -116,8 +117,8 @@ fn Labels.answer_no_after(self, label: Span) -> Span? {
 
 // "Nut-free?" promises nothing, unless the answer is yes.
 fn Labels.open_question(self, label: Span) -> Span? {
-  if @dish.words.get(label.last + 1) is some(answer) and answer.key == "yes" { return none }
-  if @dish.text_after(label.last).has('?') { label } else { none }
+  if @prose.words.get(label.last + 1) is some(answer) and answer.key == "yes" { return none }
+  if @prose.text_after(label.last).has('?') { label } else { none }
 }
 
 fn Labels.cue_before(self, spans: [Span], phrase: Span) -> Span? {
@@ -138,24 +139,24 @@ fn spans_of(hits: [Hit<Cue>], cue: Cue) -> List<Span> {
   hits.filter(hit => hit.meaning == cue).map(hit => hit.span).sorted_by(span => span.last)
 }
 
-fn first_disclaimer(dish: Prose, hits: [Hit<Cue>]) -> Span? {
+fn first_disclaimer(prose: Prose, hits: [Hit<Cue>]) -> Span? {
   claim every hit in hits {
     if hit.meaning is :disclaimer
-        or (hit.meaning is :traces and rules.ends_sentence(dish.words, hit.span)) {
+        or (hit.meaning is :traces and rules.ends_sentence(prose.words, hit.span)) {
       result is not none
     }
   }
 
   spans_of(hits, :disclaimer).first()
-    else spans_of(hits, :traces).first_where(traces => not says_of_what(dish, traces))
+    else spans_of(hits, :traces).first_where(traces => not says_of_what(prose, traces))
 }
 
 // As in "traces of milk" or "traces: milk", but not "traces of them".
-fn says_of_what(dish: Prose, traces: Span) -> Bool {
-  next = dish.words.get(traces.last + 1) else return false
+fn says_of_what(prose: Prose, traces: Span) -> Bool {
+  next = prose.words.get(traces.last + 1) else return false
   if next.gap_before is :stop { return false }
-  if next.key != "of" { return dish.text_after(traces.last).has(':') }
-  dish.words.get(traces.last + 2) is some(name)
+  if next.key != "of" { return prose.text_after(traces.last).has(':') }
+  prose.words.get(traces.last + 2) is some(name)
     and name.key is not "it" | "them" | "this" | "these" | "those"
 }
 

@@ -19,8 +19,8 @@ pub type Notices {
 }
   claim every allergy: Allergy { @mentioned.has(allergy) == mention(@source, allergy, @going) }
   claim is_disclaimer_of(@source, @disclaimer)
-  claim are_exposures_to(@source, @as_written, @going, false)
-  claim are_exposures_to(@source, @if_disclaimed, @going, true)
+  claim are_exposures_from_notices(@source, @as_written, @going, false)
+  claim are_exposures_from_notices(@source, @if_disclaimed, @going, true)
 
 pub fn Notices.new(going: [Student], searcher: Search, notices: [Notice]) -> Notices {
   proved require searcher.going == going
@@ -36,8 +36,8 @@ pub fn Notices.new(going: [Student], searcher: Search, notices: [Notice]) -> Not
     invariant is_disclaimer_of(notices[..at], disclaimer)
 
     // Both readings have just what the notices so far expose each student to.
-    invariant are_exposures_to(notices[..at], as_written, going, false)
-    invariant are_exposures_to(notices[..at], if_disclaimed, going, true)
+    invariant are_exposures_from_notices(notices[..at], as_written, going, false)
+    invariant are_exposures_from_notices(notices[..at], if_disclaimed, going, true)
 
     findings = searcher.find(notice.prose.words)
     labels = Labels(notice.prose, findings.cues)
@@ -69,29 +69,29 @@ pub fn Notices.exposures_with(
   findings: Findings,
   labels: Labels,
 ) -> ExposuresByStudent {
-  proved require @going == going, findings.has_mentions_of(going, labels.dish.words)
+  proved require @going == going, findings.has_mentions_of(going, labels.prose.words)
   claim every at, exposures in result {
-    at < going.size and are_cited_from(exposures, going[at], labels.dish, @source)
+    at < going.size and are_cited_from(exposures, going[at], labels.prose, @source)
   }
 
   claim every at, student in going {
-    cover_dish(result.get(at) else [], student, labels.dish, @source)
+    cover_dish(result.get(at) else [], student, labels.prose, @source)
   }
 
   var by_student = exposures_by_student(going, findings, labels, none, @disclaimer is not none)
   spec own = by_student
   is_disclaimed = @disclaimer is not none or labels.disclaimer is not none
   from_notices = if is_disclaimed { @if_disclaimed } else { @as_written }
-  prove are_exposures_to(@source, from_notices, going, is_disclaimed)
+  prove are_exposures_from_notices(@source, from_notices, going, is_disclaimed)
   citing.add_all(edit by_student, from_notices)
   prove every at, student in going {
-    cover_dish(by_student.get(at) else [], student, labels.dish, @source)
+    cover_dish(by_student.get(at) else [], student, labels.prose, @source)
   } by {
     both_cover_dish(
       own.get(at) else [],
       from_notices.get(at) else [],
       student,
-      labels.dish,
+      labels.prose,
       @source,
       @disclaimer is not none,
       is_disclaimed,
@@ -154,7 +154,7 @@ spec fn have_disclaimer(notices: [Notice]) -> Bool {
 }
 
 // Whether each student has all that the notices expose them to, and only phrases from the notices.
-spec fn are_exposures_to(
+spec fn are_exposures_from_notices(
   notices: [Notice],
   by_student: ExposuresByStudent,
   going: [Student],
@@ -181,9 +181,15 @@ proof fn one_more_notice(
   is_disclaimed: Bool,
 ) {
   require at < notices.size, citing.is_joined(after, before, more)
-  require are_exposures_to(notices[..at], before, going, is_disclaimed)
-  require citing.are_exposures_to(notices[at].prose, notices[at].line, more, going, is_disclaimed)
-  claim are_exposures_to(notices[..at + 1], after, going, is_disclaimed)
+  require are_exposures_from_notices(notices[..at], before, going, is_disclaimed)
+  require citing.are_exposures_from_text(
+    notices[at].prose,
+    notices[at].line,
+    more,
+    going,
+    is_disclaimed,
+  )
+  claim are_exposures_from_notices(notices[..at + 1], after, going, is_disclaimed)
 
   prove every index, student in going {
     every notice in notices[..at + 1] {

@@ -65,7 +65,7 @@ fn add_verdict(edit report: Text, verdict: Verdict, dishes: [ScreenedDish], menu
     dish = dishes[unsafe_dish.index]
     add_dish_name(edit report, dish.place.dish_in(menus))
     if dish.disclaimer is some(disclaimer)
-        and unsafe_dish.exposures.any(found => found.is_taken_back) {
+        and unsafe_dish.exposures.any(found => found.needs_disclaimer) {
       add_exposures(edit report, with_disclaimer(unsafe_dish.exposures, disclaimer))
     } else {
       add_exposures(edit report, unsafe_dish.exposures)
@@ -75,7 +75,8 @@ fn add_verdict(edit report: Text, verdict: Verdict, dishes: [ScreenedDish], menu
 
 // A free-of phrase doesn't show by itself why it's unsafe, so what took it back is cited too.
 fn with_disclaimer(exposures: [Exposure], disclaimer: Disclaimer) -> List<Exposure> {
-  taken_back = Set.of(exposures.filter(found => found.is_taken_back).map(found => found.allergen))
+  taken_back =
+    Set.of(exposures.filter(found => found.needs_disclaimer).map(found => found.allergen))
   reasons = taken_back.map(allergen => Exposure {
     allergen,
     phrase: disclaimer.phrase,

@@ -60,7 +60,7 @@ pub spec fn is_earlier_in_sentence(words: [Word], earlier: Int, later: Int) -> B
 }
 
 // Rule 3: whether the mention is in a free-of phrase of its own, with nothing between its words but
-// spaces and hyphens, which the dish doesn't take back.
+// spaces and hyphens, which its own text doesn't take back.
 pub spec fn is_in_free_of(words: [Word], mention: Span) -> Bool {
   is_trailed =
     is_before_free(words, mention) and not is_taken_back(words, mention.first, mention.last + 1)

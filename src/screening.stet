@@ -233,11 +233,11 @@ fn add_dish(edit verdicts: [Verdict], index: Size, by_student: ExposuresByStuden
   }
 }
 
-spec fn plainly_exposes(dish: Prose, student: Student) -> Bool {
-  (every word in dish.words { word.key != "free" }) and any allergen in student.allergens {
+spec fn plainly_exposes(text: Prose, student: Student) -> Bool {
+  (every word in text.words { word.key != "free" }) and any allergen in student.allergens {
     any synonym in allergen.synonyms {
       any spelling in synonym.spellings {
-        any span: Span { spelling.is_at(dish.words, span) }
+        any span: Span { spelling.is_at(text.words, span) }
       }
     }
   }

@@ -1,4 +1,4 @@
-// Finds every student's synonyms and all the label wording, in one pass over a dish.
+// Finds every student's synonyms and all the label wording, in one pass over a dish or a notice.
 import ./cues { Cue }
 import ./glossary { Glossary, Hit, Term }
 import ./phrase { Phrase }
