@@ -1,18 +1,10 @@
-// Quotes the phrases in one text, which is a dish or a notice, that expose each student.
-import ./exposure
+// Gathers each student's exposures from one text, which is a dish or a notice.
+import ./exposure { Exposure, cites_all, exposures_to }
 import ./labels { Labels }
-import ./prose { Prose, Span }
+import ./prose { Prose }
 import ./rules
 import ./search { Allergy, Findings }
 import ./students { Allergen, Student }
-
-// `phrase` is as the caterer wrote it. `notice_line` is none if it's in the dish's own text.
-pub data Exposure {
-  allergen: Text,
-  phrase: Text,
-  notice_line: Size? = none,
-  needs_disclaimer: Bool = false,  // it's a free-of phrase that only another text takes back
-}
 
 pub data Disclaimer { phrase: Text, notice_line: Size? }
 
@@ -90,46 +82,6 @@ pub spec fn misses_nothing(
   }
 }
 
-spec fn cites_all(
-  exposures: [Exposure],
-  allergen: Allergen,
-  text: Prose,
-  notice_line: Size?,
-  is_disclaimed: Bool,
-) -> Bool {
-  opaque
-  every mention: Span {
-    if rules.must_be_cited(text.words, allergen, mention, is_disclaimed) {
-      any found in exposures {
-        found.allergen == allergen.name
-          and found.notice_line == notice_line
-          and found.quotes(text, mention)
-      }
-    }
-  }
-}
-
-// Whether the phrase is whole words of the text, with the mention among them.
-spec fn Exposure.quotes(self, text: Prose, mention: Span) -> Bool {
-  any span: Span { span.covers(mention) and text.is_quote(span, @phrase) }
-}
-
-pub spec fn Exposure.is_cited_from(
-  self,
-  student: Student,
-  text: Prose,
-  notice_line: Size?,
-) -> Bool {
-  @notice_line == notice_line and any allergen in student.allergens { @shows(allergen, text) }
-}
-
-spec fn Exposure.shows(self, allergen: Allergen, text: Prose) -> Bool {
-  opaque
-  @allergen == allergen.name and text.text.contains(@phrase) and any mention: Span {
-    rules.is_mention(text.words, allergen, mention) and @quotes(text, mention)
-  }
-}
-
 pub fn exposures_by_student(
   going: [Student],
   findings: Findings,
@@ -180,40 +132,6 @@ pub fn exposures_by_student(
   }
 
   by_student
-}
-
-fn exposures_to(
-  allergen: Allergen,
-  labels: Labels,
-  mentions: [Span],
-  notice_line: Size?,
-  is_disclaimed: Bool,
-) -> List<Exposure> {
-  proved require every span: Span {
-    mentions.has(span) == rules.is_mention(labels.prose.words, allergen, span)
-  }
-
-  claim cites_all(result, allergen, labels.prose, notice_line, is_disclaimed)
-  claim every found in result {
-    found.notice_line == notice_line and found.shows(allergen, labels.prose)
-  }
-
-  as_written = exposure.exposing_phrases(labels, mentions, is_disclaimed: false)
-  if not is_disclaimed {
-    return as_written.map(span => Exposure {
-      allergen: allergen.name,
-      phrase: labels.prose.quote(span),
-      notice_line,
-    })
-  }
-
-  exposing_anyway = Set.of(as_written)
-  exposure.exposing_phrases(labels, mentions, is_disclaimed: true).map(span => Exposure {
-    allergen: allergen.name,
-    phrase: labels.prose.quote(span),
-    notice_line,
-    needs_disclaimer: not exposing_anyway.has(span),
-  })
 }
 
 proof fn citing_more_misses_nothing(

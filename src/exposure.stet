@@ -1,12 +1,95 @@
 // Decides which mentions of one allergen, in one dish or notice, expose a student to it.
 import ./free_of
 import ./labels { Labels }
-import ./prose { Span }
+import ./prose { Prose, Span }
 import ./rules
+import ./students { Allergen, Student }
 
-// Returns the phrases to cite, in the order that they were written. `is_disclaimed` says that a
-// disclaimer applies, which may be in another text.
-pub fn exposing_phrases(labels: Labels, mentions: [Span], is_disclaimed: Bool) -> List<Span> {
+// `phrase` is as the caterer wrote it. `notice_line` is none if it's in the dish's own text.
+pub data Exposure {
+  allergen: Text,
+  phrase: Text,
+  notice_line: Size? = none,
+  needs_disclaimer: Bool = false,  // it's a free-of phrase that only another text takes back
+}
+
+pub spec fn cites_all(
+  exposures: [Exposure],
+  allergen: Allergen,
+  text: Prose,
+  notice_line: Size?,
+  is_disclaimed: Bool,
+) -> Bool {
+  opaque
+  every mention: Span {
+    if rules.must_be_cited(text.words, allergen, mention, is_disclaimed) {
+      any found in exposures {
+        found.allergen == allergen.name
+          and found.notice_line == notice_line
+          and found.quotes(text, mention)
+      }
+    }
+  }
+}
+
+// Whether the phrase is whole words of the text, with the mention among them.
+spec fn Exposure.quotes(self, text: Prose, mention: Span) -> Bool {
+  any span: Span { span.covers(mention) and text.is_quote(span, @phrase) }
+}
+
+pub spec fn Exposure.is_cited_from(
+  self,
+  student: Student,
+  text: Prose,
+  notice_line: Size?,
+) -> Bool {
+  @notice_line == notice_line and any allergen in student.allergens { @shows(allergen, text) }
+}
+
+pub spec fn Exposure.shows(self, allergen: Allergen, text: Prose) -> Bool {
+  opaque
+  @allergen == allergen.name and text.text.contains(@phrase) and any mention: Span {
+    rules.is_mention(text.words, allergen, mention) and @quotes(text, mention)
+  }
+}
+
+// `is_disclaimed` says that a disclaimer applies, which may be in another text.
+pub fn exposures_to(
+  allergen: Allergen,
+  labels: Labels,
+  mentions: [Span],
+  notice_line: Size?,
+  is_disclaimed: Bool,
+) -> List<Exposure> {
+  proved require every span: Span {
+    mentions.has(span) == rules.is_mention(labels.prose.words, allergen, span)
+  }
+
+  claim cites_all(result, allergen, labels.prose, notice_line, is_disclaimed)
+  claim every found in result {
+    found.notice_line == notice_line and found.shows(allergen, labels.prose)
+  }
+
+  as_written = exposing_phrases(labels, mentions, is_disclaimed: false)
+  if not is_disclaimed {
+    return as_written.map(span => Exposure {
+      allergen: allergen.name,
+      phrase: labels.prose.quote(span),
+      notice_line,
+    })
+  }
+
+  exposing_anyway = Set.of(as_written)
+  exposing_phrases(labels, mentions, is_disclaimed: true).map(span => Exposure {
+    allergen: allergen.name,
+    phrase: labels.prose.quote(span),
+    notice_line,
+    needs_disclaimer: not exposing_anyway.has(span),
+  })
+}
+
+// Returns the phrases to cite, in the order that they were written.
+fn exposing_phrases(labels: Labels, mentions: [Span], is_disclaimed: Bool) -> List<Span> {
   // Every mention is cited, unless it's part of a mention of the same allergen that's suppressed.
   claim every mention in mentions {
     is_covered(mention, result) or any named in mentions {

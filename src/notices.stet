@@ -1,5 +1,6 @@
 // Works out what a menu's notices say to the students, once for all of its dishes.
-import ./citing { Disclaimer, Exposure, ExposuresByStudent, exposures_by_student, misses_nothing }
+import ./citing { Disclaimer, ExposuresByStudent, exposures_by_student, misses_nothing }
+import ./exposure { Exposure }
 import ./labels { Labels }
 import ./menu { Notice }
 import ./prose { Prose }

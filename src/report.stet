@@ -1,6 +1,7 @@
 // Writes the verdicts for the nurse.
 import printf
-import ./citing { Disclaimer, Exposure }
+import ./citing { Disclaimer }
+import ./exposure { Exposure }
 import ./family_warnings { FamilyWarnings, Warning }
 import ./menu { Dish, Menu }
 import ./screening { ScreenedDish, Screening, Verdict }

@@ -1,5 +1,6 @@
 // Checks every dish against every student, with one search of each dish and each notice.
-import ./citing { Disclaimer, Exposure, ExposuresByStudent }
+import ./citing { Disclaimer, ExposuresByStudent }
+import ./exposure { Exposure }
 import ./labels { Labels }
 import ./menu { Menu, Place }
 import ./notices { Notices }

@@ -1,4 +1,3 @@
-import ./citing { Exposure }
 import ./helpers { cited, dish_of, student_with, verdicts_on }
 
 test "each synonym is cited as it was written" {
