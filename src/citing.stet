@@ -1,4 +1,5 @@
-// Gathers each student's exposures from one text, which is a dish or a notice.
+// Gathers each student's exposures from one text, which is a dish or a notice, and decides what's
+// cited under an unsafe dish.
 import ./exposure { Exposure, cites_all, exposures_to }
 import ./labels { Labels }
 import ./prose { Prose }
@@ -19,6 +20,39 @@ pub spec fn Disclaimer.is_in(self, text: Prose, notice_line: Size?) -> Bool {
   opaque
   @notice_line == notice_line and text.text.contains(@phrase)
 }
+
+// One line under an unsafe dish. It quotes an exposure, or the disclaimer that made it one.
+pub data Citation { allergen: Str, phrase: Str, notice_line: Size? }
+
+// Returns what to cite for one student's exposures to a dish, in order. A free-of phrase doesn't
+// show by itself why it's unsafe, so the disclaimer is cited too, once for each such allergen.
+// A verdict doesn't keep these, since one notice can add a line to every dish for every student.
+pub fn citations(exposures: [Exposure], disclaimer: Disclaimer?) -> List<Citation> {
+  var cited = exposures.map(found => Citation {
+    allergen: found.allergen,
+    phrase: found.phrase,
+    notice_line: found.notice_line,
+  })
+
+  reason = disclaimer else return cited
+  var explained = Set<Text>()
+  for found in exposures {
+    if found.needs_disclaimer and explained.add(found.allergen) {
+      cited.push(Citation {
+        allergen: found.allergen,
+        phrase: reason.phrase,
+        notice_line: reason.notice_line,
+      })
+    }
+  }
+
+  // The sort is stable, so it only moves the disclaimer up to follow its own text's other phrases.
+  if not explained.is_empty() { cited.sort_by(citation => citation.text_rank()) }
+  cited
+}
+
+// The dish's own text comes first, and then its notices by their lines, which count from 1.
+fn Citation.text_rank(self) -> Size { @notice_line else 0 }
 
 // Leaves out the students who aren't exposed to anything.
 pub type ExposuresByStudent = Map<Size, List<Exposure>>

@@ -1,7 +1,6 @@
 // Writes the verdicts for the nurse.
 import printf
-import ./citing { Disclaimer }
-import ./exposure { Exposure }
+import ./citing { Citation }
 import ./family_warnings { FamilyWarnings, Warning }
 import ./menu { Dish, Menu }
 import ./screening { ScreenedDish, Screening, Verdict }
@@ -65,33 +64,15 @@ fn add_verdict(edit report: Text, verdict: Verdict, dishes: [ScreenedDish], menu
   for unsafe_dish in verdict.unsafe_dishes {
     dish = dishes[unsafe_dish.index]
     add_dish_name(edit report, dish.place.dish_in(menus))
-    if dish.disclaimer is some(disclaimer)
-        and unsafe_dish.exposures.any(found => found.needs_disclaimer) {
-      add_exposures(edit report, with_disclaimer(unsafe_dish.exposures, disclaimer))
-    } else {
-      add_exposures(edit report, unsafe_dish.exposures)
+    for citation in citing.citations(unsafe_dish.exposures, dish.disclaimer) {
+      add_citation(edit report, citation)
     }
   }
 }
 
-// A free-of phrase doesn't show by itself why it's unsafe, so what took it back is cited too.
-fn with_disclaimer(exposures: [Exposure], disclaimer: Disclaimer) -> List<Exposure> {
-  taken_back =
-    Set.of(exposures.filter(found => found.needs_disclaimer).map(found => found.allergen))
-  reasons = taken_back.map(allergen => Exposure {
-    allergen,
-    phrase: disclaimer.phrase,
-    notice_line: disclaimer.notice_line,
-  })
-
-  (exposures + reasons).sorted_by(found => found.notice_line else 0)
-}
-
-fn add_exposures(edit report: Text, exposures: [Exposure]) {
-  for exposure in exposures {
-    source = if exposure.notice_line is some(line) { " (all dishes, line {line})" } else { "" }
-    add_line(edit report, "    {exposure.allergen}: \"{exposure.phrase}\"{source}")
-  }
+fn add_citation(edit report: Text, citation: Citation) {
+  source = if citation.notice_line is some(line) { " (all dishes, line {line})" } else { "" }
+  add_line(edit report, "    {citation.allergen}: \"{citation.phrase}\"{source}")
 }
 
 fn add_cleared_dish(edit report: Text, screened: ScreenedDish, menus: [Menu], verdicts: [Verdict]) {
