@@ -14,6 +14,12 @@ pub data Entry { name: Text, after_colon: Text, head: Line, continued: List<Line
 
 pub fn Line.mistake(self, message: Str) -> Mistake { Mistake { line: @number, message } }
 
+// Returns what's before and after the line's first colon, if there's a name before it.
+pub fn Line.heading(self) -> (Str, Str)? {
+  (name, rest) = @text.cut(':')
+  if name.is_empty() { none } else { (unicode.trim(name), unicode.trim(try rest)) }
+}
+
 pub fn read_lines(file: Str) -> List<Line> {
   var lines = List<Line>()
   for at, raw in file.lines() {
@@ -48,8 +54,8 @@ pub fn read_entries(lines: [Line], noun: Str) -> List<Entry> {
     if line.is_indented {
       edit entry = entries.last() else fail line.mistake("the first {noun} can't be indented")
       entry.continued.push(line)
-    } else if line.text.cut(':') is (name, some(rest)) and not name.is_empty() {
-      entries.push(Entry { name: unicode.trim(name), after_colon: unicode.trim(rest), head: line })
+    } else if line.heading() is some((name, after_colon)) {
+      entries.push(Entry { name, after_colon, head: line })
     } else {
       fail line.mistake(
         "begin a {noun} with a name and a colon, or indent this line to continue the {noun} above"

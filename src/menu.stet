@@ -47,52 +47,56 @@ pub fn read_menu(menu_name: Str, file: Str) -> Menu {
     fail broken.mistake("this line ends with a hyphen, so join the word up")
   }
 
-  refuse_stray_notices(lines)
-  var dishes = List<Dish>(), notices = List<Notice>()
-  for entry in layout.read_entries(lines, "dish") {
-    heading = words_of(entry.name)
+  (notice_lines, dish_lines) = notices_and_dishes(lines)
 
-    // A note may be about the dish above it, the one below or them all, so it isn't guessed at.
-    if note_headings.has(heading) {
-      fail entry.head.mistake(
-        "\"{entry.name}\" isn't a dish, so indent this line under each dish that it's about, or begin it with \"All dishes:\" if it's about the whole menu"
-      )
-    }
-
-    line = entry.head.number
-    if heading == notice_heading {
-      notices.push(Notice { line, prose: prose_of(entry) })
-    } else {
-      dishes.push(Dish { name: entry.name, menu_name, line, prose: prose_of(entry) })
-    }
+  // Read as a dish or as part of one, "All dishes may contain: peanuts" would leave the other
+  // dishes looking safe. This comes before the layout is read, whose advice would be to indent the
+  // line.
+  if dish_lines.first_where(is_about_all_dishes) is some(stray) {
+    fail stray.mistake(
+      "begin an unindented line with \"All dishes:\" if this is about the whole menu, and otherwise reword it"
+    )
   }
 
+  dishes = layout.read_entries(dish_lines, "dish").map(entry => read_dish(menu_name, entry))
   if dishes.is_empty() {
     fail Mistake { line: none, message: "the menu has no dishes" }
   }
 
+  notices = layout.read_entries(notice_lines, "notice")
+    .map(entry => Notice { line: entry.head.number, prose: prose_of(entry) })
+
   Menu { dishes, notices }
 }
 
-// Read as a dish or as part of one, "All dishes may contain: peanuts" would leave the other dishes
-// looking safe. This comes before the layout is read, whose advice would be to indent the line.
-fn refuse_stray_notices(lines: [Line]) {
-  var is_in_notice = false
-  for line in lines {
+// Returns the lines that begin a notice or are indented under one, and then all the others.
+fn notices_and_dishes(take lines: List<Line>) -> (List<Line>, List<Line>) {
+  var notice_lines = List<Line>(), dish_lines = List<Line>(), is_in_notice = false
+  for line in take lines {
     if not line.is_indented {
-      is_in_notice = line.text.cut(':') is (name, some(_)) and words_of(name) == notice_heading
+      is_in_notice = line.heading() is some((name, _)) and words_of(name) == notice_name
     }
 
-    if not is_in_notice and is_about_all_dishes(line) {
-      fail line.mistake(
-        "begin an unindented line with \"All dishes:\" if this is about the whole menu, and otherwise reword it"
-      )
-    }
+    if is_in_notice { notice_lines.push(line) } else { dish_lines.push(line) }
   }
+
+  (notice_lines, dish_lines)
 }
 
 fn is_about_all_dishes(line: Line) -> Bool {
-  prose.first_keys(line.text, 3) is ["all", "dishes", ..] | ["all", "our", "dishes"]
+  keys = prose.first_keys(line.text, longest_opening)
+  openings_about_all.any(opening => keys.first_items(opening.size) == opening)
+}
+
+fn read_dish(menu_name: Str, entry: Entry) -> Dish {
+  // A note may be about the dish above it, the one below or them all, so it isn't guessed at.
+  if note_headings.has(words_of(entry.name)) {
+    fail entry.head.mistake(
+      "\"{entry.name}\" isn't a dish, so indent this line under each dish that it's about, or begin it with \"All dishes:\" if it's about the whole menu"
+    )
+  }
+
+  Dish { name: entry.name, menu_name, line: entry.head.number, prose: prose_of(entry) }
 }
 
 fn prose_of(entry: Entry) -> Prose {
@@ -101,9 +105,16 @@ fn prose_of(entry: Entry) -> Prose {
   Prose(text)
 }
 
-fn words_of(name: Str) -> Text { Prose(name).words.map(word => word.key).join(" ") }
+// Writes a name as the constants below are written, so that only its words count.
+fn words_of(name: Str) -> Text { prose.keys_in(name).join(" ") }
 
-const notice_heading = "all dishes"
+const notice_name = "all dishes"
+
+const openings_about_all: List<List<Text>> =
+  [notice_name, "all our dishes"].map(opening => prose.keys_in(opening))
+
+const longest_opening: Size =
+  openings_about_all.map(opening => opening.size).max() else panic("there are openings")
 
 const note_headings: List<Text> = [
   "allergen", "allergens", "allergy advice", "ingredients", "contains", "may contain", "note",

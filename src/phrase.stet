@@ -1,11 +1,11 @@
 // A run of words to look for, such as a synonym.
-import ./prose { Prose, Span, Word }
+import ./prose { Span, Word }
 
 // `keys` are the words in the form that they're compared in.
 pub data Phrase { keys: List<Text> } where keys.size > 0
 
 // The text has to have a word in it.
-pub fn Phrase.new(text: Str) -> Phrase { Phrase { keys: Prose(text).words.map(word => word.key) } }
+pub fn Phrase.new(text: Str) -> Phrase { Phrase { keys: prose.keys_in(text) } }
 
 pub fn Phrase.last_key(self) -> Str { @keys[@keys.size - 1] }
 

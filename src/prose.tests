@@ -1,4 +1,4 @@
-fn keys(text: Str) -> Text { Prose(text).words.map(word => word.key).join(" ") }
+fn keys(text: Str) -> Text { keys_in(text).join(" ") }
 
 fn gap(between: Str) -> Gap { Prose("a{between}b").words[1].gap_before }
 

@@ -53,11 +53,11 @@ pub fn read_all(line: Line, if_none: Str) -> List<Synonym> {
   synonyms
 }
 
-pub fn says_none(text: Str) -> Bool { Prose(text).words is [word] and word.key == "none" }
+pub fn says_none(text: Str) -> Bool { prose.keys_in(text) is ["none"] }
 
 // No menu would match "peanut allergy", "no peanuts" or "TBC", so every dish would look safe.
 fn is_remark(synonym: Str) -> Bool {
-  keys = Prose(synonym).words.map(word => word.key)
+  keys = prose.keys_in(synonym)
   keys is ["no", ..] or keys.any(key => remark_words.has(key))
 }
 
