@@ -10,7 +10,7 @@ import ./family_warnings { FamilyWarnings }
 import ./full_lists
 import ./glossary { TooManyTerms }
 import ./layout { Mistake }
-import ./menu
+import ./menu { Menu }
 import ./report
 import ./rules
 import ./screening
@@ -54,18 +54,30 @@ fn read_file<T: Owned>(file: cli.File, parse: fn(Str) -> T fails Mistake) -> T {
   }
 }
 
+// What the files say. `listed` is those on the roster, each with just their own list.
+data Inputs {
+  roster: List<Text>,
+  lists: SynonymLists,
+  known: Families?,
+  menus: List<Menu>,
+  listed: List<Student>,
+}
+
+// Only the first mistake is reported, so the order here is one that the nurse sees.
+fn read_inputs(options: Options) -> Inputs {
+  roster = read_file(options.roster, text => students.read_roster(text))
+  lists = read_file(options.synonyms, text => students.read_synonym_lists(text))
+  known = read_any_families(options.families)
+  menus = options.menus.map(file => read_file(file, text => menu.read_menu(file.text(), text)))
+  listed = lists.students_on(roster) catch MissingLists(missing) {
+    fail bad_input("{options.synonyms.text()} has no list for: {missing.names.join("; ")}")
+  }
+
+  Inputs { roster, lists, known, menus, listed }
+}
+
 fn read_any_families(file: cli.File?) -> Families? {
   read_file(try file, text => families_file.read_families(text))
-}
-
-fn with_families(take listed: List<Student>, known: Families?) -> List<Student> {
-  if known is some(given) { extending.extend_lists(given, listed) } else { listed }
-}
-
-fn students_going(roster: [Text], lists: SynonymLists, lists_file: cli.File) -> List<Student> {
-  lists.students_on(roster) catch MissingLists(missing) {
-    fail bad_input("{lists_file.text()} has no list for: {missing.names.join("; ")}")
-  }
 }
 
 // Whether these are the students on the roster, with their own lists and what any families bring
@@ -112,13 +124,13 @@ fn run(options: Options) -> Outcome {
     }
   }
 
-  roster = read_file(options.roster, text => students.read_roster(text))
-  lists = read_file(options.synonyms, text => students.read_synonym_lists(text))
-  known = read_any_families(options.families)
-  menus = options.menus.map(file => read_file(file, text => menu.read_menu(file.text(), text)))
-  listed = students_going(roster, lists, options.synonyms)
-  warnings = if known is some(given) { FamilyWarnings(given, listed) } else { FamilyWarnings {} }
-  going = with_families(listed, known)
+  Inputs { roster, lists, known, menus, listed } = read_inputs(options)
+  (going, warnings) = if known is some(given) {
+    (extending.extend_lists(given, listed), FamilyWarnings(given, listed))
+  } else {
+    (listed, FamilyWarnings {})
+  }
+
   screened = screening.screen(going, menus) catch TooManyTerms(_) {
     fail bad_input("{options.synonyms.text()} has too many synonyms to search for")
   }
@@ -143,10 +155,8 @@ fn run(options: Options) -> Outcome {
 fn print_lists(options: Options) -> Outcome {
   claim before full_lists.text_of(going) { are_roster_with_families(going, options) }
 
-  roster = read_file(options.roster, text => students.read_roster(text))
-  lists = read_file(options.synonyms, text => students.read_synonym_lists(text))
-  known = read_any_families(options.families)
-  going = with_families(students_going(roster, lists, options.synonyms), known)
+  Inputs { known, listed, .. } = read_inputs(options)
+  going = if known is some(given) { extending.extend_lists(given, listed) } else { listed }
   io.write_stdout(full_lists.text_of(going)) catch e {
     fail Failure { outcome: :output_lost, message: "the lists are incomplete: {e.unquoted()}" }
   }
