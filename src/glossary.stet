@@ -1,6 +1,6 @@
 // Finds any number of phrases in a text in one pass, as whole words and in any case.
 import extra/multi_search { Searcher }
-import ./phrase { Phrase, spell, spelled }
+import ./phrase { Phrase, PhraseKey, spell, spelled }
 import ./prose { Span, Word }
 
 // A phrase, and what it means to the caller. One phrase may be given many meanings.
@@ -13,26 +13,18 @@ pub type TooManyTerms {}
 // The searcher finds where phrases may be, and `meanings` settles which are there.
 pub type Glossary<T: Copy + Equal> {
   pub readonly terms: ProofOnly<List<Term<T>>>,
-  meanings: Map<List<u8>, Map<Text, List<T>>>,  // by a phrase's spelling, and then its last word
+  meanings: Map<PhraseKey, List<T>>,
   searcher: Searcher,
 }
   claim every term in @terms {
-    @meanings.get(spelled(term.phrase.keys)) is some(by_last_key)
-      and by_last_key.get(term.phrase.last_key()) is some(meanings)
-      and meanings.has(term.meaning)
+    any key, meanings in @meanings { key.is_of(term.phrase.keys) and meanings.has(term.meaning) }
   }
-  claim every spelling, by_last_key in @meanings {
-    every last_key, meanings in by_last_key {
-      every meaning in meanings {
-        any term in @terms {
-          spelled(term.phrase.keys) == spelling
-            and term.phrase.last_key() == last_key
-            and term.meaning == meaning
-        }
-      }
+  claim every key, meanings in @meanings {
+    every meaning in meanings {
+      any term in @terms { key.is_of(term.phrase.keys) and term.meaning == meaning }
     }
   }
-  claim every spelling, _ in @meanings { never_misses(@searcher, spelling) }
+  claim every key, _ in @meanings { never_misses(@searcher, key.spelling) }
 
 // Whether no search passes over the needle, or stops where it starts but short of its end.
 spec fn never_misses(searcher: Searcher, needle: [u8]) -> Bool {
@@ -51,10 +43,9 @@ spec fn never_misses(searcher: Searcher, needle: [u8]) -> Bool {
 pub fn Glossary.new(terms: [Term<T>]) -> Glossary<T> {
   claim if succeeds { result.terms == terms }
 
-  var meanings = Map<List<u8>, Map<Text, List<T>>>()
+  var meanings = Map<PhraseKey, List<T>>()
   for term in terms {
-    edit by_last_key = meanings.get_or_insert(spell(term.phrase.keys).bytes, Map())
-    by_last_key.get_or_insert(term.phrase.last_key(), []).push(term.meaning)
+    meanings.get_or_insert(PhraseKey(term.phrase.keys), []).push(term.meaning)
   }
 
   searcher = compile(meanings.keys()) else fail TooManyTerms {}
@@ -62,12 +53,12 @@ pub fn Glossary.new(terms: [Term<T>]) -> Glossary<T> {
 }
 
 // The kind `overlapping` would be simpler to use, but it isn't proved to find every match.
-fn compile(needles: [List<u8>]) -> Searcher? {
+fn compile(keys: [PhraseKey]) -> Searcher? {
   claim if result is some(searcher) {
-    every needle in needles { never_misses(searcher, needle) }
+    every key in keys { never_misses(searcher, key.spelling) }
   }
 
-  multi_search.compile(needles.map(needle => needle[..]), :longest, ignore_case: false)
+  multi_search.compile(keys.map(key => key.spelling[..]), :longest, ignore_case: false)
 }
 
 // Returns every meaning of every occurrence, even those that overlap, in order of first word.
@@ -104,8 +95,7 @@ pub fn Glossary.find(self, words: [Word]) -> List<Hit<T>> {
     }
 
     if is_punctuated(words, span) { continue }
-    by_last_key = @meanings.get(spell(keys[span.first..span.last + 1]).bytes) else continue
-    meanings = by_last_key.get(keys[span.last]) else continue
+    meanings = @meanings.get(PhraseKey(keys[span.first..span.last + 1])) else continue
     spec before = hits
     for count, meaning in meanings {
       invariant every hit in before { hits.has(hit) }
@@ -122,10 +112,14 @@ fn is_punctuated(words: [Word], span: Span) -> Bool {
   words[span.first + 1..span.last + 1].any(word => word.gap_before is :comma | :stop)
 }
 
+spec fn Glossary.has_spelling(self, spelling: [u8]) -> Bool {
+  any key, _ in @meanings { key.spelling == spelling }
+}
+
 // Returns the start of each longest match, up to each of its words.
 fn Glossary.candidates(self, keys: [Text]) -> List<Span> {
   claim every span: Span {
-    if span.last < keys.size and @meanings.has(spelled(keys[span.first..span.last + 1])) {
+    if span.last < keys.size and @has_spelling(spelled(keys[span.first..span.last + 1])) {
       result.has(span)
     }
   }
@@ -138,7 +132,7 @@ fn Glossary.candidates(self, keys: [Text]) -> List<Span> {
     invariant every span: Span {
       if span.first < first
           and span.last < keys.size
-          and @meanings.has(spelled(keys[span.first..span.last + 1])) {
+          and @has_spelling(spelled(keys[span.first..span.last + 1])) {
         spans.has(span)
       }
     }
@@ -151,7 +145,7 @@ fn Glossary.candidates(self, keys: [Text]) -> List<Span> {
 
     // A phrase that starts at this word is spelled here, so the match is here and is no shorter.
     prove every last in first..keys.size {
-      if @meanings.has(spelled(keys[first..last + 1])) {
+      if @has_spelling(spelled(keys[first..last + 1])) {
         next is some(longest) and longest.start == start and spelling.spaces[last + 1] < longest.end
       }
     } by {
@@ -170,7 +164,7 @@ fn Glossary.candidates(self, keys: [Text]) -> List<Span> {
     }
 
     prove every last in first..keys.size {
-      if @meanings.has(spelled(keys[first..last + 1])) { spans.has(Span { first, last }) }
+      if @has_spelling(spelled(keys[first..last + 1])) { spans.has(Span { first, last }) }
     }
   }
 

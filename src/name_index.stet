@@ -1,25 +1,17 @@
 // Finds which of many groups of names have one that's the same as a given name. Two names are the
 // same if either, as a synonym, would match the whole of the other. That doesn't chain, so no one
 // key could stand for a name, and each direction is looked up by itself.
-import ./phrase { Phrase, spell, spelled }
+import ./phrase { Phrase, PhraseKey }
 import ./rules
 import ./synonym { Synonym }
 
-// Two phrases match the same words if they have the same key.
-data Key { spelling: List<u8>, last_word: Text }
-
-spec fn Key.is_of(self, words: Phrase) -> Bool {
-  opaque
-  @spelling == spelled(words.keys) and @last_word == words.last_key()
+spec fn is_of_form(key: PhraseKey, name: Synonym) -> Bool {
+  any form: Phrase { name.has_form(form) and key.is_of(form.keys) }
 }
 
-spec fn Key.is_of_form(self, name: Synonym) -> Bool {
-  any form: Phrase { name.has_form(form) and @is_of(form) }
-}
+type Positions = Map<PhraseKey, Set<Size>>
 
-type Positions = Map<Key, Set<Size>>
-
-spec fn is_filed(positions: Positions, key: Key, at: Size) -> Bool {
+spec fn is_filed(positions: Positions, key: PhraseKey, at: Size) -> Bool {
   positions.get(key) is some(found) and found.has(at)
 }
 
@@ -28,16 +20,16 @@ pub type NameIndex {
   as_written: Positions,
   by_form: Positions,
 }
-  claim every key: Key {
+  claim every key: PhraseKey {
     every at: Size {
       is_filed(@as_written, key, at)
-        == (at < @groups.size and any name in @groups[at] { key.is_of(name.spellings[0]) })
+        == (at < @groups.size and any name in @groups[at] { key.is_of(name.spellings[0].keys) })
     }
   }
-  claim every key: Key {
+  claim every key: PhraseKey {
     every at: Size {
       is_filed(@by_form, key, at)
-        == (at < @groups.size and any name in @groups[at] { key.is_of_form(name) })
+        == (at < @groups.size and any name in @groups[at] { is_of_form(key, name) })
     }
   }
 
@@ -77,7 +69,7 @@ fn NameIndex.matched_by(self, name: Synonym) -> List<Size> {
 
   keys = form_keys(name)
   prove every own: Synonym {
-    rules.matches_whole(name, own) == any key in keys { key.is_of(own.spellings[0]) }
+    rules.matches_whole(name, own) == any key in keys { key.is_of(own.spellings[0].keys) }
   }
 
   found = keys.flat_map(key => positions_of(@as_written, key))
@@ -96,27 +88,21 @@ pub fn NameIndex.find_any(self, names: [Synonym]) -> List<Size> {
   names.flat_map(name => @find(name))
 }
 
-fn key_of(words: Phrase) -> Key {
-  claim result.is_of(words)
+fn written_key(name: Synonym) -> PhraseKey { PhraseKey(name.spellings[0].keys) }
 
-  Key { spelling: spell(words.keys).bytes, last_word: words.last_key() }
-}
-
-fn written_key(name: Synonym) -> Key { key_of(name.spellings[0]) }
-
-fn form_keys(name: Synonym) -> List<Key> {
-  claim every key: Key { result.has(key) == key.is_of_form(name) }
+fn form_keys(name: Synonym) -> List<PhraseKey> {
+  claim every key: PhraseKey { result.has(key) == is_of_form(key, name) }
   claim every form: Phrase {
     if name.has_form(form) {
-      any key in result { key.is_of(form) }
+      any key in result { key.is_of(form.keys) }
     }
   }
 
-  name.forms().map(form => key_of(form))
+  name.forms().map(form => PhraseKey(form.keys))
 }
 
-fn positions_by_key(groups: [List<Key>]) -> Positions {
-  claim every key: Key {
+fn positions_by_key(groups: [List<PhraseKey>]) -> Positions {
+  claim every key: PhraseKey {
     every at: Size {
       is_filed(result, key, at) == (at < groups.size and groups[at].has(key))
     }
@@ -125,7 +111,7 @@ fn positions_by_key(groups: [List<Key>]) -> Positions {
   var positions = Positions()
   for at, keys in groups {
     for done, added in keys {
-      invariant every key: Key {
+      invariant every key: PhraseKey {
         every group: Size {
           is_filed(positions, key, group)
             == ((group < at and groups[group].has(key)) or (group == at and keys[..done].has(key)))
@@ -139,7 +125,7 @@ fn positions_by_key(groups: [List<Key>]) -> Positions {
   positions
 }
 
-fn positions_of(positions: Positions, key: Key) -> List<Size> {
+fn positions_of(positions: Positions, key: PhraseKey) -> List<Size> {
   claim every at: Size { result.has(at) == is_filed(positions, key, at) }
 
   if positions.get(key) is some(found) { found.keys() } else { [] }

@@ -29,6 +29,23 @@ spec fn spelled_word(key: [u8]) -> [u8] {
   if last > 0 and key[last] == 's' { spelled_word(key[..last]) + " s" } else { key }
 }
 
+// Two phrases match the same words just when they have the same key. The spelling isn't enough,
+// since "peanuts" is spelled as "peanut's" is. That's wanted within a phrase, but at its end it
+// would make a free-of phrase out of "the peanut's free today". So the last word is kept whole too.
+pub data PhraseKey { spelling: List<u8>, last_word: Text }
+
+pub fn PhraseKey.new(keys: [Text]) -> PhraseKey {
+  require keys.size > 0
+  claim result.is_of(keys)
+
+  PhraseKey { spelling: spell(keys).bytes, last_word: keys[keys.size - 1] }
+}
+
+pub spec fn PhraseKey.is_of(self, keys: [Text]) -> Bool {
+  opaque
+  keys.size > 0 and @spelling == spelled(keys) and @last_word == keys[keys.size - 1]
+}
+
 // `spaces` has the offset of the space before each word, and then of the one after the last.
 pub data Spelling { bytes: List<u8>, spaces: List<Size> }
 

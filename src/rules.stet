@@ -207,6 +207,8 @@ pub spec fn brings_in(all: [Family], first: Synonym, other: Synonym) -> Bool {
 
 pub spec fn alone(name: Synonym) -> Allergen { Allergen { name: name.text, synonyms: [name] } }
 
+// `any steps: Int` would cover only 64 bits, and then the proofs couldn't always take one step
+// more. In a spec record, an Int has no limit.
 pub spec data Depth { steps: Int }
 
 // Whether one family is the other, or brings it in, at any depth.
