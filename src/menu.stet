@@ -58,7 +58,8 @@ pub fn read_menu(menu_name: Str, file: Str) -> Menu {
     )
   }
 
-  dishes = layout.read_entries(dish_lines, "dish").map(entry => read_dish(menu_name, entry))
+  var dishes = List<Dish>()
+  for entry in layout.read_entries(dish_lines, "dish") { dishes.push(read_dish(menu_name, entry)) }
   if dishes.is_empty() {
     fail Mistake { line: none, message: "the menu has no dishes" }
   }
@@ -88,7 +89,7 @@ fn is_about_all_dishes(line: Line) -> Bool {
   openings_about_all.any(opening => keys.first_items(opening.size) == opening)
 }
 
-fn read_dish(menu_name: Str, entry: Entry) -> Dish {
+fn read_dish(menu_name: Str, take entry: Entry) -> Dish {
   // A note may be about the dish above it, the one below or them all, so it isn't guessed at.
   if note_headings.has(words_of(entry.name)) {
     fail entry.head.mistake(

@@ -106,7 +106,8 @@ pub fn Prose.text_after(self, index: Size) -> Str {
   @text[@words[index].end..(@words.get(index + 1)?.start else @text.size)]
 }
 
-pub fn keys_in(text: Str) -> List<Text> { Prose(text).words.map(word => word.key) }
+// No text has more words than bytes.
+pub fn keys_in(text: Str) -> List<Text> { first_keys(text, text.size) }
 
 // Returns the keys of at most `count` words, without reading the rest of the text.
 pub fn first_keys(text: Str, count: Size) -> List<Text> {

@@ -1,4 +1,4 @@
-fn keys(text: Str) -> Text { keys_in(text).join(" ") }
+fn keys(text: Str) -> Text { Prose(text).words.map(word => word.key).join(" ") }
 
 fn gap(between: Str) -> Gap { Prose("a{between}b").words[1].gap_before }
 
@@ -66,4 +66,5 @@ test "a ligature or a stroke that Unicode doesn't take apart doesn't change a wo
 test "the first keys are those of the first words" (text: Text) {
   count = each(0, 1, 3)
   expect first_keys(text, count) == Prose(text).words.first_items(count).map(word => word.key)
+  expect keys_in(text) == Prose(text).words.map(word => word.key)
 }
