@@ -39,6 +39,8 @@ pub data Brought {
   wider: Set<Size>,  // these give just their names
 }
 
+pub fn Brought.has(self, at: Size) -> Bool { @whole.has(at) or @wider.has(at) }
+
 pub fn Families.brought_by(self, line: [Synonym]) -> Brought {
   require line.size > 0
   claim every at: Size {

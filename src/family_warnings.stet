@@ -126,7 +126,8 @@ fn lost_families_and_below(known: Families, allergen: Allergen) -> Set<Size> {
 
   brought = known.brought_by(allergen.synonyms)
   wanted = known.wider_than(allergen.synonyms[1..])
-  lost = wanted.keys().filter(at => not brought.whole.has(at) and not brought.wider.has(at))
+  lost = wanted.keys().filter(at => not brought.has(at))
+  prove every at: Size { lost.has(at) == (wanted.has(at) and not brought.has(at)) }
   prove every at: Size {
     lost.has(at)
       == (wanted.has(at)
