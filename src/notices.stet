@@ -36,8 +36,10 @@ pub fn Notices.new(going: [Student], searcher: Search, notices: [Notice]) -> Not
 
     invariant is_disclaimer_of(notices[..at], disclaimer)
 
-    // Both readings have just what the notices so far expose each student to.
+    // Each student has just what the notices so far expose them to.
     invariant are_exposures_from_notices(notices[..at], as_written, going, false)
+
+    // The same holds of the reading with a disclaimer.
     invariant are_exposures_from_notices(notices[..at], if_disclaimed, going, true)
 
     findings = searcher.find(notice.prose.words)
@@ -231,7 +233,10 @@ proof fn both_cover_dish(
     misses_nothing(own + from_notices, student, notice.prose, notice.line, by_any)
       and misses_nothing(own + from_notices, student, notice.prose, notice.line, false)
   } by {
+    // The dish's own phrases hide none of the notice's.
     citing.joining_misses_nothing(own, from_notices, student, notice.prose, notice.line, by_any)
+
+    // What's enough with a disclaimer is enough without one.
     citing.disclaimer_asks_more(own + from_notices, student, notice.prose, notice.line)
   }
 }
